@@ -1,0 +1,94 @@
+// A course's late policy, and the score that it gives to one piece of work.
+
+pub type Points = Hundredths where it >= 0
+pub type Percent = Hundredths where 0 <= it <= 100
+pub type Hundredths = Decimal(2)
+pub type Count = Int where it >= 0, "can't be negative"
+
+// The percentages are of the assignment's possible points. Both times count from the student's own
+// deadline.
+pub data Policy {
+  grace_minutes: Count,
+  percent_per_day: Percent,
+  cap_percent: Percent,
+  cutoff_days: Count,
+} where 1m * grace_minutes <= 24h * cutoff_days, "the grace window can't end after the cutoff"
+
+pub fn Policy.grace(self) -> Duration { 1m * @grace_minutes }
+
+pub fn Policy.cutoff(self) -> Duration { 24h * @cutoff_days }
+
+pub type Standing = on_time | within_grace | late(Penalty) | past_cutoff
+
+pub data Penalty { days: Int, percent: Percent, is_capped: Bool }
+
+pub data Assessment { standing: Standing, score: Points }
+
+// Returns the number of late days, where a part of a day counts as a whole one.
+fn late_days(lateness: Duration) -> Int {
+  require lateness > 0s
+  claim (result - 1) * (24h).micros() < lateness.micros() <= result * (24h).micros()
+
+  (lateness - 1us) / 24h + 1
+}
+
+// Rounds down, in the student's favor, so that rounding can't take a deduction over the cap.
+fn share_of(possible: Points, percent: Percent) -> Points {
+  claim result.units == possible.units * percent.units / 10_000
+
+  Hundredths.units(Int(i128(possible.units) * percent.units / 10_000))
+}
+
+// Scores work that came `lateness` after the student's deadline, which is negative for early work.
+pub fn Policy.assess(self, raw: Points, possible: Points, lateness: Duration) -> Assessment {
+  claim 0 <= result.score <= raw
+  claim if lateness <= 1m * @grace_minutes { result.score == raw }
+  claim if lateness > 24h * @cutoff_days {
+    result.score == 0
+  } else {
+    (raw.units - result.score.units) * 10_000 <= possible.units * @cap_percent.units
+  }
+
+  // Between the grace window and the cutoff, this is the exact score.
+  claim if 1m * @grace_minutes < lateness <= 24h * @cutoff_days {
+    percent = min(late_days(lateness) * @percent_per_day.units, @cap_percent.units)
+    result.score.units == max(raw.units - possible.units * percent / 10_000, 0)
+  }
+
+  if lateness <= 0s { return Assessment { standing: :on_time, score: raw } }
+  if lateness <= @grace() { return Assessment { standing: :within_grace, score: raw } }
+  if lateness > @cutoff() { return Assessment { standing: :past_cutoff, score: 0 } }
+
+  days = late_days(lateness)
+  uncapped = @percent_per_day * days
+  percent: Percent = min(uncapped, @cap_percent)
+  Assessment {
+    standing: :late(Penalty { days, percent, is_capped: uncapped > @cap_percent }),
+    score: raw - min(share_of(possible, percent), raw),
+  }
+}
+
+// No student would have done better by handing the same work in later.
+pub proof fn waiting_never_pays(
+  policy: Policy,
+  raw: Points,
+  possible: Points,
+  sooner: Duration,
+  later: Duration,
+) {
+  require sooner <= later
+  claim policy.assess(raw, possible, later).score <= policy.assess(raw, possible, sooner).score
+}
+
+// Of two students who were equally late, the one with the better work never ends up behind.
+pub proof fn better_work_never_scores_less(
+  policy: Policy,
+  worse: Points,
+  better: Points,
+  possible: Points,
+  lateness: Duration,
+) {
+  require worse <= better
+  claim policy.assess(worse, possible, lateness).score
+    <= policy.assess(better, possible, lateness).score
+}

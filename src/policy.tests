@@ -1,0 +1,62 @@
+const usual = Policy { grace_minutes: 15, percent_per_day: 10, cap_percent: 25, cutoff_days: 7 }
+
+fn score_after(lateness: Duration) -> Points { usual.assess(90, 100, lateness).score }
+
+test "work loses nothing up to the last moment of the grace window" {
+  expect usual.assess(90, 100, each(-48h, 0s)) == Assessment { standing: :on_time, score: 90 }
+  expect usual.assess(90, 100, each(1us, 15m)) == Assessment { standing: :within_grace, score: 90 }
+}
+
+test "a part of a day counts as a day, from the deadline and not from the end of the grace" {
+  expect score_after(15m + 1us) == 80
+  expect score_after(24h) == 80
+  expect score_after(24h + 1us) == 70
+  expect score_after(48h) == 70
+}
+
+test "the deduction stops at the cap, up to the last moment before the cutoff" {
+  expect usual.assess(90, 100, 49h)
+    == Assessment { standing: :late(Penalty { days: 3, percent: 25, is_capped: true }), score: 65 }
+  expect score_after(24h * 7) == 65
+}
+
+test "work gets a zero after the cutoff" {
+  expect usual.assess(90, 100, each(24h * 7 + 1us, 24h * 3_000_000))
+    == Assessment { standing: :past_cutoff, score: 0 }
+}
+
+test "a penalty that's more than the raw score leaves zero" {
+  expect usual.assess(4, 100, 1h).score == 0
+}
+
+test "a deduction is rounded in the student's favor" {
+  expect usual.assess(9.99, 9.99, 1h).score == 9
+}
+
+test "extra credit is kept, and the largest score doesn't overflow" {
+  expect usual.assess(110, 100, 1h).score == 100
+
+  largest: Points = Hundredths.units(Int.max_value())
+  expect usual.assess(largest, largest, 1h).score.units == Int.max_value() - Int.max_value() / 10
+}
+
+test "the score matches charging one day at a time" (
+  policy: Policy,
+  raw_cents: u16,
+  possible_cents: u16,
+  minutes_late: u16,
+) {
+  var percent = 0, minutes_left = Int(minutes_late)
+  while minutes_left > 0 {
+    percent = min(percent + policy.percent_per_day.units, policy.cap_percent.units)
+    minutes_left -= 1440
+  }
+
+  var expected = max(Int(raw_cents) - Int(possible_cents) * percent / 10_000, 0)
+  if minutes_late <= policy.grace_minutes { expected = raw_cents }
+  if Int(minutes_late).ceil_div(1440) > policy.cutoff_days { expected = 0 }
+
+  raw: Points = Hundredths.units(raw_cents)
+  possible: Points = Hundredths.units(possible_cents)
+  expect policy.assess(raw, possible, 1m * minutes_late).score.units == expected
+}
