@@ -1,10 +1,12 @@
-const usual = Policy { grace_minutes: 15, percent_per_day: 10, cap_percent: 25, cutoff_days: 7 }
+import ./samples { usual_policy }
 
-fn score_after(lateness: Duration) -> Points { usual.assess(90, 100, lateness).score }
+fn score_after(lateness: Duration) -> Points { usual_policy.assess(90, 100, lateness).score }
 
 test "work loses nothing up to the last moment of the grace window" {
-  expect usual.assess(90, 100, each(-48h, 0s)) == Assessment { standing: :on_time, score: 90 }
-  expect usual.assess(90, 100, each(1us, 15m)) == Assessment { standing: :within_grace, score: 90 }
+  expect usual_policy.assess(90, 100, each(-48h, 0s))
+    == Assessment { standing: :on_time, score: 90 }
+  expect usual_policy.assess(90, 100, each(1us, 15m))
+    == Assessment { standing: :within_grace, score: 90 }
 }
 
 test "a part of a day counts as a day, from the deadline and not from the end of the grace" {
@@ -15,29 +17,30 @@ test "a part of a day counts as a day, from the deadline and not from the end of
 }
 
 test "the deduction stops at the cap, up to the last moment before the cutoff" {
-  expect usual.assess(90, 100, 49h)
+  expect usual_policy.assess(90, 100, 49h)
     == Assessment { standing: :late(Penalty { days: 3, percent: 25, is_capped: true }), score: 65 }
   expect score_after(24h * 7) == 65
 }
 
 test "work gets a zero after the cutoff" {
-  expect usual.assess(90, 100, each(24h * 7 + 1us, 24h * 3_000_000))
+  expect usual_policy.assess(90, 100, each(24h * 7 + 1us, 24h * 3_000_000))
     == Assessment { standing: :past_cutoff, score: 0 }
 }
 
 test "a penalty that's more than the raw score leaves zero" {
-  expect usual.assess(4, 100, 1h).score == 0
+  expect usual_policy.assess(4, 100, 1h).score == 0
 }
 
 test "a deduction is rounded in the student's favor" {
-  expect usual.assess(9.99, 9.99, 1h).score == 9
+  expect usual_policy.assess(9.99, 9.99, 1h).score == 9
 }
 
 test "extra credit is kept, and the largest score doesn't overflow" {
-  expect usual.assess(110, 100, 1h).score == 100
+  expect usual_policy.assess(110, 100, 1h).score == 100
 
   largest: Points = Hundredths.units(Int.max_value())
-  expect usual.assess(largest, largest, 1h).score.units == Int.max_value() - Int.max_value() / 10
+  expect usual_policy.assess(largest, largest, 1h).score.units
+    == Int.max_value() - Int.max_value() / 10
 }
 
 test "the score matches charging one day at a time" (
