@@ -1,0 +1,46 @@
+import ./coursework { Extension }
+import ./samples { due, essay, usual_policy }
+
+fn comment_after(lateness: Duration, raw: Points = 87.5) -> Text {
+  mark(usual_policy, essay([]), "ann", due + lateness, raw).comment
+}
+
+test "a late student is told the times, the days and the deduction" {
+  expect comment_after(26h)
+    == "Grade after the late policy: 67.5 out of 100. "
+      + "You submitted on 2027-02-02 at 19:00:00 UTC, "
+      + "and the deadline was 2027-02-01 at 17:00:00 UTC. "
+      + "That counts as 2 late days, at 10% of the possible points a day, "
+      + "so your raw score of 87.5 was lowered by 20."
+}
+
+test "each standing has its own explanation" {
+  expect comment_after(0s).ends_with("That's on time, so nothing was deducted.")
+  expect comment_after(15m).ends_with("grace window of 15 minutes, so nothing was deducted.")
+  expect comment_after(72h).ends_with("capped at 25%, so your raw score of 87.5 was lowered by 25.")
+  expect comment_after(200h)
+    .ends_with("final cutoff, 7 days after the deadline, so your raw score of 87.5 became 0.")
+}
+
+test "the comment gives the points that were really lost" {
+  expect comment_after(1h, raw: 4).ends_with("your raw score of 4 was lowered by 4.")
+}
+
+test "an extension moves the grace window, the late days and the cutoff" {
+  extended = due + 240h
+  work = essay([], [Extension { student: "ann", due_at: extended }])
+  expect mark(usual_policy, work, "ann", extended + 15m, 90).score == 90
+  expect mark(usual_policy, work, "bo", extended + 15m, 90).score == 0
+
+  late = mark(usual_policy, work, "ann", extended + 1h, 90)
+  expect late.score == 80
+  expect late.comment.contains("your extended deadline was 2027-02-11 at 17:00:00 UTC")
+}
+
+test "a comment announces its own score and no other" (raw: Points, other: Points, hours: u8) {
+  given = mark(usual_policy, essay([]), "ann", due + 1h * hours, raw)
+  expect is_from_syncer(given.comment) and announces(given.comment, given.score)
+  expect announces(given.comment, other) == (other == given.score)
+}
+
+expect not announces(comment_after(0s, raw: 87.5), 87)
