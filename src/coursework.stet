@@ -19,6 +19,8 @@ pub data Submission is Json {
   comments: List<Comment>,
 }
 
+pub fn Submission.has_grade(self, score: Points) -> Bool { @grade == F64(score) }
+
 pub data Coursework {
   assignment: Assignment,
   extensions: List<Extension>,

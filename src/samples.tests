@@ -1,6 +1,6 @@
 // An assignment and a policy that several modules' tests share.
 import time
-import ./coursework { Assignment, Coursework, Extension, Submission }
+import ./coursework { Assignment, Coursework, Extension, StudentId, Submission }
 import ./policy { Policy }
 
 pub const usual_policy = Policy {
@@ -19,4 +19,9 @@ pub fn essay(submissions: [Submission], extensions: [Extension] = []) -> Coursew
     extensions,
     submissions: Map.of(submissions, submission => (submission.student, submission)),
   }
+}
+
+// Returns work that has no grade and no comments yet.
+pub fn handed_in(student: StudentId, lateness: Duration) -> Submission {
+  Submission { student, submitted_at: due + lateness, grade: none, comments: [] }
 }

@@ -1,0 +1,64 @@
+// Decides what a run has to post for each student.
+import ./coursework { Coursework, StudentId, Submission }
+import ./feedback { Mark }
+import ./policy { Points, Policy }
+import ./scores { RawScores }
+
+pub data Entry { student: StudentId, verdict: Verdict }
+
+pub type Verdict = change(Change) | unchanged | not_scored | no_submission
+
+pub data Change { previous_grade: F64?, mark: Mark, posts: Posts }
+
+// `:grade_only` finishes for a run that stopped between the comment and the grade. `:comment_only`
+// corrects a comment whose grade was never posted, and is no longer wanted.
+pub type Posts = comment_and_grade | grade_only | comment_only
+
+// Returns an entry for each student who has a raw score, in their order, and then for each one who
+// has submitted work that isn't scored yet.
+pub fn make(policy: Policy, work: Coursework, scores: RawScores) -> List<Entry> {
+  scored =
+    scores.map((student, raw) => Entry { student, verdict: decide(policy, work, student, raw) })
+  waiting = work.submissions.keys().filter(
+    student => work.submissions[student].submitted_at is not none and not scores.has(student)
+  )
+  scored + waiting.map(student => Entry { student, verdict: :not_scored })
+}
+
+fn decide(policy: Policy, work: Coursework, student: Str, raw: Points) -> Verdict {
+  submission = work.submissions.get(student) else return :no_submission
+  submitted_at = submission.submitted_at else return :no_submission
+  mark = feedback.mark(policy, work, student, submitted_at, raw)
+  posts = posts_for(submission, mark) else return :unchanged
+  :change(Change { previous_grade: submission.grade, mark, posts })
+}
+
+fn posts_for(submission: Submission, mark: Mark) -> Posts? {
+  // A grade goes without a comment only if the learning system already holds that very comment.
+  claim if result == :grade_only {
+    submission.comments.any(comment => comment.text == mark.comment)
+  }
+
+  claim (result == :comment_and_grade or result == :grade_only)
+    == not submission.has_grade(mark.score)
+
+  latest = latest_feedback(submission)
+  if not submission.has_grade(mark.score) {
+    return if latest == mark.comment { :grade_only } else { :comment_and_grade }
+  }
+
+  if latest is some(comment) and not feedback.announces(comment, mark.score) {
+    :comment_only
+  } else {
+    none
+  }
+}
+
+// Returns the syncer's latest comment. A student who quotes it doesn't count.
+fn latest_feedback(submission: Submission) -> Str? {
+  comment = try submission.comments.last_where(comment => {
+    comment.author != submission.student and feedback.is_from_syncer(comment.text)
+  })
+
+  comment.text
+}

@@ -1,0 +1,65 @@
+import json
+import ./coursework { Comment }
+import ./policy { Hundredths }
+import ./samples { due, essay, handed_in, usual_policy }
+
+// Ann's work is an hour late in these tests, so it loses 10 points.
+fn comment_for(raw: Points, author: Str = "teacher") -> Comment {
+  Comment { author, text: feedback.mark(usual_policy, essay([]), "ann", due + 1h, raw).comment }
+}
+
+fn posts_for_raw_90(grade: F64?, comments: [Comment]) -> Posts? {
+  work = essay([Submission { ..handed_in("ann", 1h), grade, comments }])
+  match decide(usual_policy, work, "ann", 90) {
+    :change(change) => change.posts
+    :unchanged => none
+    :not_scored | :no_submission => panic("Ann has a submission and a score")
+  }
+}
+
+test "a new or different grade comes with a comment" {
+  expect posts_for_raw_90(none, []) == :comment_and_grade
+  expect posts_for_raw_90(each(90.0, 80.001), []) == :comment_and_grade
+  expect posts_for_raw_90(70.0, [comment_for(80)]) == :comment_and_grade
+}
+
+test "a grade that hasn't changed is skipped" {
+  expect posts_for_raw_90(80.0, []) is none
+  expect posts_for_raw_90(80.0, [comment_for(70), comment_for(90)]) is none
+}
+
+test "a comment that an earlier run posted isn't posted again" {
+  remark = Comment { author: "teacher", text: "Nice work." }
+  expect posts_for_raw_90(none, [comment_for(90), remark]) == :grade_only
+}
+
+test "a comment is posted again if a different one has come since" {
+  expect posts_for_raw_90(70.0, [comment_for(90), comment_for(80)]) == :comment_and_grade
+}
+
+test "a student's copy of the comment doesn't stand in for it" {
+  expect posts_for_raw_90(none, [comment_for(90, author: "ann")]) == :comment_and_grade
+}
+
+test "a comment that announces a grade which never came is corrected" {
+  expect posts_for_raw_90(80.0, [comment_for(90), comment_for(50)]) == :comment_only
+}
+
+test "any grade that was posted is recognized when it's read back" (cents: u32) {
+  score: Points = Hundredths.units(cents)
+  grade = json.decode<F64>(json.encode(score))
+  expect Submission { ..handed_in("ann", 0s), grade }.has_grade(score)
+}
+
+test "nothing is posted for a student who lacks a score or a submission" {
+  work = essay([
+    handed_in("ann", 0s),
+    Submission { ..handed_in("bo", 0s), submitted_at: none },
+    Submission { ..handed_in("cy", 0s), submitted_at: none },
+  ])
+  expect make(usual_policy, work, scores.parse("student,score\nbo,90\ntypo,90\n")) == [
+    Entry { student: "bo", verdict: :no_submission },
+    Entry { student: "typo", verdict: :no_submission },
+    Entry { student: "ann", verdict: :not_scored },
+  ]
+}
