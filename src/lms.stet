@@ -1,0 +1,48 @@
+// The learning system's HTTP API, which README.md describes.
+import error
+import json { Json }
+import web
+import ./coursework { Assignment, Coursework, Extension, StudentId, Submission }
+
+// A client for one assignment.
+pub data Client { api: web.Client, course: Text, assignment: Text }
+
+// `items` has no default, so that a reply in some other shape can't pass for "no extensions".
+data Page<T> { items: List<T>, next: Text? }
+Page<T: Json> is Json
+
+pub fn Client.fetch(self) -> Coursework {
+  assignment = @get(@root()).parse_json<Assignment>()
+  extensions = @list<Extension>("{@root()}/extensions")
+
+  var submissions = Map<StudentId, Submission>()
+  for submission in @list<Submission>("{@root()}/submissions") {
+    if submissions.has(submission.student) {
+      fail error.other("the learning system lists {submission.student} twice")
+    }
+
+    submissions[submission.student] = submission
+  }
+
+  Coursework { assignment, extensions, submissions }
+}
+
+fn Client.root(self) -> Url { "/courses/{@course}/assignments/{@assignment}" }
+
+// Returns the items of every page.
+fn Client.list<T: Json + Owned>(self, first_page: Url) -> List<T> {
+  var items = List<T>(), cursors = Set<Text>(), path = first_page
+  loop {
+    page = @get(path).parse_json<Page<T>>()
+    items.append(take page.items)
+    cursor = page.next else return items
+    if cursors.has(cursor) {
+      fail error.other("the learning system's pages go in a circle")
+    }
+
+    cursors.add(cursor)
+    path = "{first_page}?cursor={cursor}"
+  }
+}
+
+fn Client.get(self, path: Url) -> web.Response { @api.get(path) }
