@@ -1,4 +1,5 @@
 // A course's late policy, and the score that it gives to one piece of work.
+import json { Json }
 
 pub type Points = Hundredths where it >= 0
 pub type Percent = Hundredths where 0 <= it <= 100
@@ -7,7 +8,7 @@ pub type Count = Int where it >= 0, "can't be negative"
 
 // The percentages are of the assignment's possible points. Both times count from the student's own
 // deadline.
-pub data Policy {
+pub data Policy is Json {
   grace_minutes: Count,
   percent_per_day: Percent,
   cap_percent: Percent,

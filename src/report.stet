@@ -1,0 +1,36 @@
+// What happened for each student, in the words that the teacher sees.
+import printf
+import ./feedback
+import ./plan { Change }
+
+pub type Outcome = unchanged | not_scored | no_submission | would_post(Change)
+
+pub table Outcome.needs_attention(self) -> Bool {
+  :unchanged or :not_scored or :would_post(_) => false
+  :no_submission                              => true
+}
+
+// The student's id comes from outside, so it's made safe to show in a terminal.
+pub fn line(student: Str, outcome: Outcome) -> Text {
+  "{printf.replace_control_chars(student)}: {describe(outcome)}"
+}
+
+fn describe(outcome: Outcome) -> Text {
+  match outcome {
+    :unchanged => "unchanged"
+    :not_scored => "skipped, since there's no raw score yet"
+    :no_submission => "NOT POSTED: there's a raw score, but no submission"
+    :would_post(change) if change.posts is :grade_only => "would post {describe_change(change)}"
+    :would_post(change) => "would post {describe_change(change)}\n  {change.mark.comment}"
+  }
+}
+
+fn describe_change(change: Change) -> Text {
+  score = feedback.number(change.mark.score)
+  grade = if change.previous_grade is some(previous) { "{score} (was {previous})" } else { score }
+  match change.posts {
+    :comment_and_grade => "a comment and the grade {grade}"
+    :grade_only => "the grade {grade}, whose comment was accepted earlier"
+    :comment_only => "a corrected comment for the unchanged grade {score}"
+  }
+}
