@@ -1,0 +1,49 @@
+// Publishes one student's change: first the comment, and then the grade.
+import ./plan { Change }
+import ./policy { Points }
+
+// The learning system's two writes, for one assignment. Its provider limits each attempt's time.
+pub port Gradebook {
+  post_comment(student: Str, text: Str) within forever -> accepted | failed(Problem)
+  post_grade(student: Str, score: Points) within forever -> accepted | failed(Problem)
+}
+
+// `is_in_doubt` means that the write may have been saved anyway.
+pub data Problem { reason: Text, is_in_doubt: Bool }
+
+pub type NotPosted = comment(Problem) | grade(Problem)
+
+const interrupted = Problem { reason: "the call was interrupted", is_in_doubt: true }
+
+pub fn publish(student: Str, change: Change) {
+  claim before Gradebook.post_grade(graded, score) {
+    graded == student
+      and score == change.mark.score
+      and (change.posts is :grade_only
+        or Gradebook.post_comment(student, change.mark.comment) returned :accepted)
+  }
+
+  claim if succeeds and change.posts is not :comment_only {
+    Gradebook.post_grade(student, change.mark.score) returned :accepted
+  }
+
+  claim if succeeds and change.posts is not :grade_only {
+    Gradebook.post_comment(student, change.mark.comment) returned :accepted
+  }
+
+  if change.posts is not :grade_only {
+    match Gradebook.post_comment(student, change.mark.comment) {
+      :accepted => {}
+      :failed(problem) => fail NotPosted.comment(problem)
+      :timed_out | :canceled | :malformed => fail NotPosted.comment(interrupted)
+    }
+  }
+
+  if change.posts is not :comment_only {
+    match Gradebook.post_grade(student, change.mark.score) {
+      :accepted => {}
+      :failed(problem) => fail NotPosted.grade(problem)
+      :timed_out | :canceled | :malformed => fail NotPosted.grade(interrupted)
+    }
+  }
+}
