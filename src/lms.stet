@@ -3,6 +3,8 @@ import error
 import json { Json }
 import web
 import ./coursework { Assignment, Coursework, Extension, StudentId, Submission }
+import ./gradebook { Gradebook, Problem }
+import ./policy { Points }
 
 // A client for one assignment.
 pub data Client { api: web.Client, course: Text, assignment: Text }
@@ -10,6 +12,23 @@ pub data Client { api: web.Client, course: Text, assignment: Text }
 // `items` has no default, so that a reply in some other shape can't pass for "no extensions".
 data Page<T> { items: List<T>, next: Text? }
 Page<T: Json> is Json
+
+data NewComment is Json { text: Text }
+data NewGrade is Json { score: Points }
+
+pub Client is Gradebook {
+  fn post_comment(self, student: Str, text: Str) -> Gradebook.post_comment {
+    body = json.encode(NewComment { text })
+    problem = @write("POST", "{@root()}/submissions/{student}/comments", body) else return :accepted
+    :failed(problem)
+  }
+
+  fn post_grade(self, student: Str, score: Points) -> Gradebook.post_grade {
+    body = json.encode(NewGrade { score })
+    problem = @write("PUT", "{@root()}/submissions/{student}/grade", body) else return :accepted
+    :failed(problem)
+  }
+}
 
 pub fn Client.fetch(self) -> Coursework {
   assignment = @get(@root()).parse_json<Assignment>()
@@ -46,3 +65,11 @@ fn Client.list<T: Json + Owned>(self, first_page: Url) -> List<T> {
 }
 
 fn Client.get(self, path: Url) -> web.Response { @api.get(path) }
+
+// Returns none if the write was accepted. Only a 2xx counts, since a redirect may be to a sign-in
+// page.
+fn Client.write(self, method: Str, path: Url, body: Str) -> Problem? {
+  sent = @api.send(path, web.Request { method, body: :json(body), truncate_body: true })
+  if sent is :response(response) and 200 <= response.status <= 299 { return none }
+  Problem { reason: sent.describe(), is_in_doubt: not sent.shows_not_done() }
+}

@@ -1,23 +1,25 @@
-// late-sync --course ID --assignment ID --policy FILE --scores FILE
+// late-sync --course ID --assignment ID --policy FILE --scores FILE [--dry-run]
 //
-// Applies a course's late policy to one assignment's raw scores. LMS_URL says where the learning
-// system is, and LMS_TOKEN is the teacher's token for it.
+// Applies a course's late policy to one assignment's raw scores, and posts the grades. LMS_URL says
+// where the learning system is, and LMS_TOKEN is the teacher's token for it.
 import cli
 import io
 import json
 import web
+import ./gradebook { Gradebook }
 import ./lms
 import ./plan
 import ./policy { Policy }
 import ./scores { RawScores }
 import ./sync
 
-// Applies late penalties to raw scores. Set LMS_URL and LMS_TOKEN first.
+// Applies late penalties to raw scores, and posts the grades. Set LMS_URL and LMS_TOKEN first.
 data Options {
   course: Text,      // the course's id in the learning system
   assignment: Text,  // the assignment's id
   policy: cli.File,  // the course's late policy, as JSON
   scores: cli.File,  // the raw scores, as CSV with the columns student and score
+  dry_run: Bool,     // print what would change, and post nothing
 }
 
 Options is cli.Cli { course as "--course ID", assignment as "--assignment ID" }
@@ -40,13 +42,14 @@ fn run(options: Options) {
   late_policy = read_policy(options.policy)
   raw_scores = read_scores(options.scores)
   api = web.from_env(url: "LMS_URL", bearer: "LMS_TOKEN") catch e { fail Failure.bad_input("{e}") }
-  gradebook = lms.Client { api, course: options.course, assignment: options.assignment }
+  school = lms.Client { api, course: options.course, assignment: options.assignment }
 
-  work = gradebook.fetch() catch e {
+  work = school.fetch() catch e {
     fail Failure.cannot_fetch("can't fetch the assignment, so nothing was posted: {e}")
   }
 
-  count = sync.run(plan.make(late_policy, work, raw_scores))
+  entries = plan.make(late_policy, work, raw_scores)
+  count = with Gradebook = school { sync.run(entries, options.dry_run) }
   if count > 0 {
     fail Failure.needs_attention("students who need attention: {count}")
   }

@@ -1,16 +1,16 @@
 // These tests run the real main against a fake learning system, on a simulated network and clock.
 import server/scenarios {
-  CommandResult, FakeResponse, PeerRequest, Peers, checkpoint, peer_address, run_command, set_peer,
-  write_file,
+  Behavior, set_peer_behavior, CommandResult, FakeResponse, PeerRequest, Peers, checkpoint,
+  peer_address, run_command, set_peer, write_file,
 }
-import ./coursework { Coursework, Extension }
+import ./coursework { Comment, Coursework, Extension }
 import ./samples { due, essay, handed_in, usual_policy }
 
 with scenarios
 
 // ## The fake learning system
 
-shared type School { work: Coursework }
+shared type School { work: Coursework, closed_to_comments: Text? = none }
 
 School is Peers {
   fn respond(edit self, request: PeerRequest) -> FakeResponse {
@@ -25,6 +25,23 @@ School is Peers {
       ("GET", []) => FakeResponse { body: json.encode(@work.assignment) }
       ("GET", ["extensions"]) => page_of(@work.extensions, request)
       ("GET", ["submissions"]) => page_of(@work.submissions.values(), request)
+      ("POST", ["submissions", student, "comments"]) => {
+        if @closed_to_comments == student { return FakeResponse { status: 422 } }
+        comment = Comment { author: "teacher", text: request.text_at("text") }
+        @work.submissions[student].comments.push(comment)
+        FakeResponse { status: 201 }
+      }
+      ("PUT", ["submissions", student, "grade"]) => {
+        edit submission = @work.submissions[student]
+        score = json.parse(request.body).at("score").float() catch _ {
+          return FakeResponse { status: 400 }
+        }
+
+        // No grade ever arrives before a comment that explains it.
+        expect submission.comments.any(comment => comment.text.contains(": {score} out of 100."))
+        submission.grade = score
+        FakeResponse { status: 204 }
+      }
       else => FakeResponse { status: 404 }
     }
   }
@@ -61,12 +78,64 @@ fn with_school(story: fn()) {
 
 fn write_scores(rows: Str) { write_file("scores.csv", "student,score\n{rows}\n") }
 
+fn grades() -> List<F64?> {
+  Peers.work.submissions.values().map(submission => submission.grade)
+}
+
+fn comment_counts() -> List<Int> {
+  Peers.work.submissions.values().map(submission => submission.comments.size)
+}
+
 // ## Tests
 
-test "it prints each grade and comment that would be posted" {
+test "a run posts each grade, and the next one only posts what has changed" {
+  with_school(() => {
+    expect run_command(arguments) == CommandResult {
+      stdout: "ann: posted a comment and the grade 90\n"
+        + "bo: posted a comment and the grade 70\n"
+        + "cy: posted a comment and the grade 80\n",
+    }
+
+    expect grades() == [90.0, 70.0, 80.0]
+
+    write_scores("ann,90\nbo,95.25\ncy,90")
+    since = checkpoint()
+    expect run_command(arguments) == CommandResult {
+      stdout: "ann: unchanged\nbo: posted a comment and the grade 75.25 (was 70)\ncy: unchanged\n",
+    }
+
+    expect since.outgoing_calls("PUT").size == 1
+    expect grades() == [90.0, 75.25, 80.0] and comment_counts() == [1, 2, 1]
+  })
+}
+
+test "a rejected comment holds back that student's grade, and nobody else's" {
+  with_school(() => {
+    Peers.closed_to_comments = "bo"
+    run = run_command(arguments)
+    expect run.exit_code == 1
+    expect run.stdout.contains("bo: NOT POSTED: the comment wasn't accepted (")
+    expect grades() == [90.0, none, 80.0]
+  })
+}
+
+test "a grade that was refused is posted by the next run, with no second comment" {
+  with_school(() => {
+    path = "/courses/bio/assignments/essay/submissions/bo/grade"
+    set_peer_behavior("lms", Behavior { path, response: :status(403) })
+    run = run_command(arguments)
+    expect run.exit_code == 1 and run.stdout.contains("bo: COMMENT ONLY: the grade wasn't accepted")
+
+    set_peer_behavior("lms", Behavior { path })
+    expect run_command(arguments).stdout.contains("bo: posted the grade 70, whose comment was")
+    expect grades() == [90.0, 70.0, 80.0] and comment_counts() == [1, 1, 1]
+  })
+}
+
+test "a dry run prints each grade and comment, and posts nothing" {
   with_school(() => {
     write_scores("cy,87.5\nann,")
-    expect run_command(arguments) == CommandResult {
+    expect run_command("{arguments} --dry-run") == CommandResult {
       stdout: "cy: would post a comment and the grade 77.5\n"
         + "  Grade after the late policy: 77.5 out of 100. "
         + "You submitted on 2027-02-11 at 18:00:00 UTC, "
@@ -76,6 +145,8 @@ test "it prints each grade and comment that would be posted" {
         + "ann: skipped, since there's no raw score yet\n"
         + "bo: skipped, since there's no raw score yet\n",
     }
+
+    expect grades() == [none, none, none] and comment_counts() == [0, 0, 0]
   })
 }
 

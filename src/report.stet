@@ -1,13 +1,20 @@
 // What happened for each student, in the words that the teacher sees.
 import printf
 import ./feedback
+import ./gradebook { NotPosted, Problem }
 import ./plan { Change }
 
-pub type Outcome = unchanged | not_scored | no_submission | would_post(Change)
+pub type Outcome =
+  | unchanged
+  | not_scored
+  | no_submission
+  | would_post(Change)
+  | posted(Change)
+  | failed(NotPosted)
 
 pub table Outcome.needs_attention(self) -> Bool {
-  :unchanged or :not_scored or :would_post(_) => false
-  :no_submission                              => true
+  :unchanged or :not_scored or :would_post(_) or :posted(_) => false
+  :no_submission or :failed(_)                              => true
 }
 
 // The student's id comes from outside, so it's made safe to show in a terminal.
@@ -22,7 +29,15 @@ fn describe(outcome: Outcome) -> Text {
     :no_submission => "NOT POSTED: there's a raw score, but no submission"
     :would_post(change) if change.posts is :grade_only => "would post {describe_change(change)}"
     :would_post(change) => "would post {describe_change(change)}\n  {change.mark.comment}"
+    :posted(change) => "posted {describe_change(change)}"
+    :failed(:comment(problem)) => "NOT POSTED: the comment {describe_problem(problem)}"
+    :failed(:grade(problem)) => "COMMENT ONLY: the grade {describe_problem(problem)}"
   }
+}
+
+fn describe_problem(problem: Problem) -> Text {
+  verdict = if problem.is_in_doubt { "wasn't confirmed" } else { "wasn't accepted" }
+  "{verdict} ({printf.replace_control_chars(problem.reason)})"
 }
 
 fn describe_change(change: Change) -> Text {

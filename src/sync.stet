@@ -1,16 +1,22 @@
-// Goes through a plan, and prints what happens for each student.
-import ./plan { Entry }
+// Carries out a plan, and prints what happens for each student.
+import ./gradebook { Gradebook }
+import ./plan { Change, Entry }
 import ./report { Outcome }
 
 // Returns the number of students who need the teacher's attention.
-pub fn run(entries: [Entry]) -> Int {
+pub fn run(entries: [Entry], is_dry_run: Bool) -> Int {
+  claim if is_dry_run {
+    Gradebook.post_comment never called and Gradebook.post_grade never called
+  }
+
   var needing_attention = 0
   for entry in entries {
     outcome: Outcome = match entry.verdict {
       :unchanged => :unchanged
       :not_scored => :not_scored
       :no_submission => :no_submission
-      :change(change) => :would_post(change)
+      :change(change) if is_dry_run => :would_post(change)
+      :change(change) => post(entry.student, change)
     }
 
     Console.print(report.line(entry.student, outcome))
@@ -18,4 +24,9 @@ pub fn run(entries: [Entry]) -> Int {
   }
 
   needing_attention
+}
+
+fn post(student: Str, change: Change) -> Outcome {
+  gradebook.publish(student, change) catch failure { return :failed(failure) }
+  :posted(change)
 }
