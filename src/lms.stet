@@ -4,6 +4,7 @@ import json { Json }
 import web
 import ./coursework { Assignment, Coursework, Extension, StudentId, Submission }
 import ./gradebook { Gradebook, Problem }
+import ./pacing
 import ./policy { Points }
 
 // A client for one assignment.
@@ -64,12 +65,15 @@ fn Client.list<T: Json + Owned>(self, first_page: Url) -> List<T> {
   }
 }
 
-fn Client.get(self, path: Url) -> web.Response { @api.get(path) }
+fn Client.get(self, path: Url) -> web.Response {
+  request = web.Request { truncate_body: true }
+  pacing.send(@api, path, request).require_success(request)
+}
 
 // Returns none if the write was accepted. Only a 2xx counts, since a redirect may be to a sign-in
 // page.
 fn Client.write(self, method: Str, path: Url, body: Str) -> Problem? {
-  sent = @api.send(path, web.Request { method, body: :json(body), truncate_body: true })
+  sent = pacing.send(@api, path, web.Request { method, body: :json(body), truncate_body: true })
   if sent is :response(response) and 200 <= response.status <= 299 { return none }
   Problem { reason: sent.describe(), is_in_doubt: not sent.shows_not_done() }
 }

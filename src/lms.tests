@@ -1,4 +1,7 @@
+import ./pacing { Pace }
 import ./samples { due }
+
+with Pace = pacing.limiter(1000)
 
 const root = "https://school.example/courses/bio%20101/assignments/essay"
 

@@ -1,4 +1,4 @@
-// late-sync --course ID --assignment ID --policy FILE --scores FILE [--dry-run]
+// late-sync --course ID --assignment ID --policy FILE --scores FILE [--dry-run] [--rate N]
 //
 // Applies a course's late policy to one assignment's raw scores, and posts the grades. LMS_URL says
 // where the learning system is, and LMS_TOKEN is the teacher's token for it.
@@ -8,6 +8,7 @@ import json
 import web
 import ./gradebook { Gradebook }
 import ./lms
+import ./pacing { CallsPerSecond, Pace }
 import ./plan
 import ./policy { Policy }
 import ./scores { RawScores }
@@ -15,11 +16,12 @@ import ./sync
 
 // Applies late penalties to raw scores, and posts the grades. Set LMS_URL and LMS_TOKEN first.
 data Options {
-  course: Text,      // the course's id in the learning system
-  assignment: Text,  // the assignment's id
-  policy: cli.File,  // the course's late policy, as JSON
-  scores: cli.File,  // the raw scores, as CSV with the columns student and score
-  dry_run: Bool,     // print what would change, and post nothing
+  course: Text,              // the course's id in the learning system
+  assignment: Text,          // the assignment's id
+  policy: cli.File,          // the course's late policy, as JSON
+  scores: cli.File,          // the raw scores, as CSV with the columns student and score
+  dry_run: Bool,             // print what would change, and post nothing
+  rate: CallsPerSecond = 5,  // make at most N calls a second
 }
 
 Options is cli.Cli { course as "--course ID", assignment as "--assignment ID" }
@@ -57,7 +59,7 @@ fn run(options: Options) {
 
 fn main() -> u8 {
   options = cli.read<Options>("late-sync") catch e { return cli.report(e) }
-  run(options) catch failure {
+  with Pace = pacing.limiter(options.rate) { run(options) } catch failure {
     return match failure {
       :needs_attention(message) => io.report(1, "late-sync: {message}")
       :bad_input(message) => io.report(2, "late-sync: {message}")

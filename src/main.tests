@@ -197,3 +197,23 @@ test "a token that's refused is reported, and never printed" {
     expect run.stderr.contains("401") and not run.stderr.contains("expired-token")
   })
 }
+
+test "calls keep to the rate" {
+  with_school(() => {
+    since = checkpoint()
+    expect run_command("{arguments} --rate 2").exit_code == 0
+    calls = since.outgoing_calls("")
+    expect calls.size == 10
+    for i in 2..calls.size { expect calls[i].at - calls[i - 2].at >= 1000 }
+  })
+}
+
+test "a fetch that keeps being told to slow down gives up, and nothing is posted" {
+  with_school(() => {
+    path = "/courses/bio/assignments/essay/extensions"
+    set_peer_behavior("lms", Behavior { path, response: :status(429) })
+    since = checkpoint()
+    expect run_command(arguments).exit_code == 3
+    expect since.outgoing_calls("GET {path}").size == 6 and comment_counts() == [0, 0, 0]
+  })
+}

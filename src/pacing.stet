@@ -1,0 +1,46 @@
+// Sends calls no faster than the learning system wants them, and tries again where that's safe.
+import backoff
+import rate_limit
+import web
+
+pub locked port Pace = rate_limit.Limiter
+
+pub type CallsPerSecond = Int where 1 <= it <= 1000
+
+const max_attempts = 6
+
+pub fn limiter(rate: CallsPerSecond) -> rate_limit.Limiter {
+  rate_limit.Limiter.new(rate_limit.WindowLimit { n: rate, per: 1s })
+}
+
+// Returns the result of the last attempt. A wait is kept by the limiter and not by this call, so it
+// also holds back the next call if this one isn't tried again.
+pub fn send(api: web.Client, path: Url, request: web.Request) -> web.SendResult {
+  var attempts = 0
+  loop {
+    rate_limit.wait_for_turn(Pace) catch reason { return :not_sent(:no_turn(reason)) }
+    sent = api.send(path, request)
+    attempts += 1
+    if sent is :response(response)
+        and response.retry_after(Clock.now(), limit: forever) is some(wait) {
+      Log.line("the learning system asked for a wait of {wait}")
+      Pace.pause(wait)
+    }
+
+    if not is_temporary_failure(request, sent) { return sent }
+    Pace.pause(backoff.delay_after(attempts, first: 1s, longest: 30s))
+    if attempts == max_attempts or not is_safe_to_repeat(request, sent) { return sent }
+  }
+}
+
+fn is_temporary_failure(request: web.Request, sent: web.SendResult) -> Bool {
+  match web.verdict(request, sent) {
+    :retry(_) | :busy(_) | :outcome_unknown(_) => true
+    :done(_) | :give_up(_, _) => false
+  }
+}
+
+// A POST that may have been saved isn't sent again, or the student could get a comment twice.
+fn is_safe_to_repeat(request: web.Request, sent: web.SendResult) -> Bool {
+  request.method != "POST" or sent.shows_not_done()
+}

@@ -1,0 +1,116 @@
+// These tests run a sync over simulated sockets, against a learning system that follows a script.
+import client
+import fake_net
+import test_peers { Step, with_peers }
+import web
+import ./lms
+import ./pacing { Pace }
+import ./samples { essay, handed_in, usual_policy }
+import ./scores
+
+with fake_net,
+  Http = client.new_pool(),
+  Pace = pacing.limiter(5),
+  Gradebook = lms.Client {
+    api: web.Client { site: web.site("http://lms:80") },
+    course: "bio",
+    assignment: "essay",
+  }
+
+type Answer = status(Int) | wait(status: Int, retry_after: Text) | hang_up | silence
+
+fn Answer.steps(self) -> List<Step> {
+  match self {
+    :status(status) => test_peers.response_steps(0, status, "")
+    :wait(status, retry_after) => {
+      headers = "retry-after: {retry_after}\r\ncontent-length: 0\r\nconnection: close"
+      [test_peers.send(0, "HTTP/1.1 {status} Wait\r\n{headers}\r\n\r\n"), Step { action: :close }]
+    }
+    :hang_up => [Step { action: :reset }]
+    :silence => []
+  }
+}
+
+// `calls` has the end of each call's path, as in "ann/comments".
+data Transcript { calls: List<Text> = [], times_ms: List<Int> = [], needing_attention: Int? = none }
+
+fn Transcript.gap_before(self, call: Int) -> Duration {
+  1ms * (@times_ms[call] - @times_ms[call - 1])
+}
+
+// Syncs two late essays, and checks the order of the posts. Once the script runs out, every call is
+// accepted.
+fn sync_with(script: [Answer]) -> Transcript {
+  work = essay([handed_in("ann", 1h), handed_in("bo", 26h)])
+  entries = plan.make(usual_policy, work, scores.parse("student,score\nann,90\nbo,90"))
+  var transcript = Transcript {}
+  outcome = with_peers(
+    72h,
+    [test_peers.Server { port: 80 }],
+    [],
+    (event, received) => {
+      request = test_peers.read_http_message(edit received) else return []
+      (_, some(rest)) =
+        request.cut_text("/submissions/") else panic("every write is to a submission")
+      answer = script.get(transcript.calls.size) else Answer.status(200)
+      transcript.calls.push(rest.cut(' ').0)
+      transcript.times_ms.push(event.at_ms)
+      answer.steps()
+    },
+    () => run(entries, is_dry_run: false),
+  )
+
+  expect before Gradebook.post_grade(student, _) {
+    Gradebook.post_comment(student, _) returned :accepted
+  }
+
+  expect outcome.unfinished_steps.is_empty()
+  Transcript { ..transcript, needing_attention: outcome.result }
+}
+
+test "each comment is accepted before its grade is posted" {
+  transcript = sync_with([])
+  expect transcript.calls == ["ann/comments", "ann/grade", "bo/comments", "bo/grade"]
+  expect Gradebook.post_grade("ann", 80) called and Gradebook.post_grade("bo", 70) called
+  expect transcript.needing_attention == 0
+}
+
+test "a comment that's rejected or redirected gets no grade" {
+  transcript = sync_with([:status(each(302, 303, 400, 403, 404, 409, 422))])
+  expect transcript.calls == ["ann/comments", "bo/comments", "bo/grade"]
+  expect transcript.needing_attention == 1
+}
+
+test "a comment that may have been saved gets no grade, and isn't sent again" {
+  transcript = sync_with([each(Answer.hang_up, :silence, :status(500), :status(504))])
+  expect transcript.calls == ["ann/comments", "bo/comments", "bo/grade"]
+  expect Gradebook.post_comment.calls[0].result is some(:failed(problem)) and problem.is_in_doubt
+  expect transcript.needing_attention == 1
+}
+
+test "a grade that may have been saved is sent again" {
+  transcript = sync_with([:status(201), each(Answer.hang_up, :silence, :status(500))])
+  expect transcript.calls == ["ann/comments", "ann/grade", "ann/grade", "bo/comments", "bo/grade"]
+  expect transcript.needing_attention == 0
+}
+
+test "a call is tried again once the wait that was asked for is over" {
+  seconds = each(30, 100_000)
+  transcript = sync_with([:wait(each(429, 503), "{seconds}")])
+  expect transcript.calls
+    == ["ann/comments", "ann/comments", "ann/grade", "bo/comments", "bo/grade"]
+  expect 1s * seconds <= transcript.gap_before(1) < 1s * (seconds + 1)
+  expect transcript.needing_attention == 0
+}
+
+test "a wait also holds back the next call, when this one isn't tried again" {
+  transcript = sync_with([:wait(each(201, 403, 500), "30")])
+  expect transcript.calls[1] != "ann/comments" and transcript.gap_before(1) >= 30s
+}
+
+test "a slow-down that gives no usable time doubles the wait at each try" {
+  busy = each(Answer.status(429), :wait(429, "0"), :wait(429, "soon"))
+  transcript = sync_with([busy, busy, busy])
+  expect [1, 2, 3].map(call => transcript.gap_before(call).seconds()) == [1, 2, 4]
+  expect transcript.needing_attention == 0
+}
