@@ -8,12 +8,17 @@ pub port Gradebook {
   post_grade(student: Str, score: Points) within forever -> accepted | failed(Problem)
 }
 
-// `is_in_doubt` means that the write may have been saved anyway.
-pub data Problem { reason: Text, is_in_doubt: Bool }
+// `is_in_doubt` means that the write may have been saved anyway. `is_outage` means that the cause
+// isn't this student's, so the next write will probably fail too.
+pub data Problem { reason: Text, is_in_doubt: Bool, is_outage: Bool }
 
 pub type NotPosted = comment(Problem) | grade(Problem)
 
-const interrupted = Problem { reason: "the call was interrupted", is_in_doubt: true }
+const interrupted = Problem {
+  reason: "the call was interrupted",
+  is_in_doubt: true,
+  is_outage: true,
+}
 
 pub fn publish(student: Str, change: Change) {
   claim before Gradebook.post_grade(graded, score) {

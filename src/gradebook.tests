@@ -10,7 +10,7 @@ Agreeable is Gradebook {
 
 with Gradebook = Agreeable {}
 
-const refusal = Problem { reason: "no", is_in_doubt: false }
+const refusal = Problem { reason: "no", is_in_doubt: false, is_outage: false }
 
 fn publish_for_ann(posts: Posts) {
   publish("ann", Change { previous_grade: none, mark: Mark { score: 80, comment: "Late." }, posts })

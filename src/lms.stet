@@ -73,7 +73,12 @@ fn Client.get(self, path: Url) -> web.Response {
 // Returns none if the write was accepted. Only a 2xx counts, since a redirect may be to a sign-in
 // page.
 fn Client.write(self, method: Str, path: Url, body: Str) -> Problem? {
-  sent = pacing.send(@api, path, web.Request { method, body: :json(body), truncate_body: true })
+  request = web.Request { method, body: :json(body), truncate_body: true }
+  sent = pacing.send(@api, path, request)
   if sent is :response(response) and 200 <= response.status <= 299 { return none }
-  Problem { reason: sent.describe(), is_in_doubt: not sent.shows_not_done() }
+  Problem {
+    reason: sent.describe(),
+    is_in_doubt: not sent.shows_not_done(),
+    is_outage: sent.status() == 401 or pacing.is_temporary_failure(request, sent),
+  }
 }

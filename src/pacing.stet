@@ -33,7 +33,7 @@ pub fn send(api: web.Client, path: Url, request: web.Request) -> web.SendResult 
   }
 }
 
-fn is_temporary_failure(request: web.Request, sent: web.SendResult) -> Bool {
+pub fn is_temporary_failure(request: web.Request, sent: web.SendResult) -> Bool {
   match web.verdict(request, sent) {
     :retry(_) | :busy(_) | :outcome_unknown(_) => true
     :done(_) | :give_up(_, _) => false

@@ -11,10 +11,15 @@ pub type Outcome =
   | would_post(Change)
   | posted(Change)
   | failed(NotPosted)
+  | not_tried
 
 pub table Outcome.needs_attention(self) -> Bool {
   :unchanged or :not_scored or :would_post(_) or :posted(_) => false
-  :no_submission or :failed(_)                              => true
+  :no_submission or :failed(_) or :not_tried                => true
+}
+
+pub fn Outcome.is_outage(self) -> Bool {
+  self is :failed(:comment(problem) | :grade(problem)) and problem.is_outage
 }
 
 // The student's id comes from outside, so it's made safe to show in a terminal.
@@ -30,6 +35,7 @@ fn describe(outcome: Outcome) -> Text {
     :would_post(change) if change.posts is :grade_only => "would post {describe_change(change)}"
     :would_post(change) => "would post {describe_change(change)}\n  {change.mark.comment}"
     :posted(change) => "posted {describe_change(change)}"
+    :not_tried => "NOT POSTED: not tried, since the learning system kept failing"
     :failed(:comment(problem)) => "NOT POSTED: the comment {describe_problem(problem)}"
     :failed(:grade(problem)) => "COMMENT ONLY: the grade {describe_problem(problem)}"
   }

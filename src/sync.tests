@@ -6,7 +6,6 @@ import web
 import ./lms
 import ./pacing { Pace }
 import ./samples { essay, handed_in, usual_policy }
-import ./scores
 
 with fake_net,
   Http = client.new_pool(),
@@ -38,11 +37,11 @@ fn Transcript.gap_before(self, call: Int) -> Duration {
   1ms * (@times_ms[call] - @times_ms[call - 1])
 }
 
-// Syncs two late essays, and checks the order of the posts. Once the script runs out, every call is
-// accepted.
-fn sync_with(script: [Answer]) -> Transcript {
-  work = essay([handed_in("ann", 1h), handed_in("bo", 26h)])
-  entries = plan.make(usual_policy, work, scores.parse("student,score\nann,90\nbo,90"))
+// Syncs the students' essays, which are an hour late, and checks the order of the posts. Once the
+// script runs out, every call is accepted.
+fn sync_with(script: [Answer], students: [Text] = ["ann", "bo"]) -> Transcript {
+  work = essay(students.map(student => handed_in(student, 1h)))
+  entries = plan.make(usual_policy, work, Map.of(students, student => (student, 90)))
   var transcript = Transcript {}
   outcome = with_peers(
     72h,
@@ -71,7 +70,7 @@ fn sync_with(script: [Answer]) -> Transcript {
 test "each comment is accepted before its grade is posted" {
   transcript = sync_with([])
   expect transcript.calls == ["ann/comments", "ann/grade", "bo/comments", "bo/grade"]
-  expect Gradebook.post_grade("ann", 80) called and Gradebook.post_grade("bo", 70) called
+  expect Gradebook.post_grade("ann", 80) called and Gradebook.post_grade("bo", 80) called
   expect transcript.needing_attention == 0
 }
 
@@ -113,4 +112,24 @@ test "a slow-down that gives no usable time doubles the wait at each try" {
   transcript = sync_with([busy, busy, busy])
   expect [1, 2, 3].map(call => transcript.gap_before(call).seconds()) == [1, 2, 4]
   expect transcript.needing_attention == 0
+}
+
+const five_students: List<Text> = ["ann", "bo", "cy", "di", "ed"]
+
+test "a learning system that keeps failing is left alone after three students" {
+  (status, tries_each) = each((429, 6), (500, 1), (401, 1))
+  transcript = sync_with(List.filled(100, Answer.status(status)), five_students)
+  expect transcript.calls.size == 3 * tries_each and transcript.calls.last() == "cy/comments"
+  expect transcript.needing_attention == 5
+}
+
+test "a success between failures keeps the run going" {
+  script: [Answer] = [:status(500), :status(500), :status(201), :status(200), :status(500)]
+  transcript = sync_with(script, five_students)
+  expect transcript.calls.last() == "ed/grade" and transcript.needing_attention == 3
+}
+
+test "rejected comments never stop the run" {
+  transcript = sync_with(List.filled(4, Answer.status(422)), five_students)
+  expect transcript.calls.last() == "ed/grade" and transcript.needing_attention == 4
 }
