@@ -1,7 +1,8 @@
 // These tests run the real main against a fake learning system, on a simulated network and clock.
+import tasks
 import server/scenarios {
-  Behavior, set_peer_behavior, CommandResult, FakeResponse, PeerRequest, Peers, checkpoint,
-  peer_address, run_command, set_peer, write_file,
+  Behavior, CommandResult, FakeResponse, PeerRequest, Peers, checkpoint, peer_address, run_command,
+  set_peer, set_peer_behavior, write_file,
 }
 import ./coursework { Comment, Coursework, Extension }
 import ./samples { due, essay, handed_in, usual_policy }
@@ -215,5 +216,44 @@ test "a fetch that keeps being told to slow down gives up, and nothing is posted
     since = checkpoint()
     expect run_command(arguments).exit_code == 3
     expect since.outgoing_calls("GET {path}").size == 6 and comment_counts() == [0, 0, 0]
+  })
+}
+
+// ## Failures and races
+// The fake checks at every grade that its comment came first.
+
+test "whatever fails, the next run finishes, and nobody gets a comment twice" {
+  with_school(() => {
+    first = simulate(() => run_command(arguments))
+    if first.exit_code == 0 { expect grades() == [90.0, 70.0, 80.0] }
+
+    expect run_command(arguments).exit_code == 0
+    expect grades() == [90.0, 70.0, 80.0] and comment_counts() == [1, 1, 1]
+  })
+}
+
+test "whatever fails, a change that's taken back leaves the right grade and comment" {
+  with_school(() => {
+    write_scores("bo,90")
+    expect run_command(arguments).exit_code == 0
+    write_scores("bo,50")
+    _ = simulate(() => run_command(arguments))
+
+    write_scores("bo,90")
+    expect run_command(arguments).exit_code == 0
+    bo = Peers.work.submissions["bo"]
+    expect bo.grade == 70.0
+    expect bo.comments.last() is some(comment) and comment.text.contains(": 70 out of 100.")
+  })
+}
+
+test "two runs at once, against a flaky learning system, leave the right grades" {
+  with_school(() => {
+    set_peer("lms", :flaky(30))
+    _ = simulate(only: [], () => tasks.map_index(2, _ => run_command(arguments)))
+
+    set_peer("lms", :ok)
+    expect run_command(arguments).exit_code == 0
+    expect grades() == [90.0, 70.0, 80.0] and comment_counts().all(count => 1 <= count <= 2)
   })
 }
