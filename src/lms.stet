@@ -19,6 +19,10 @@ data NewGrade is Json { score: Points }
 
 pub Client is Gradebook {
   fn post_comment(self, student: Str, text: Str) -> Gradebook.post_comment {
+    claim if result is :accepted {
+      last web.Client.send returned :response(response) and 200 <= response.status <= 299
+    }
+
     body = json.encode(NewComment { text })
     problem = @write("POST", "{@root()}/submissions/{student}/comments", body) else return :accepted
     :failed(problem)
@@ -73,6 +77,10 @@ fn Client.get(self, path: Url) -> web.Response {
 // Returns none if the write was accepted. Only a 2xx counts, since a redirect may be to a sign-in
 // page.
 fn Client.write(self, method: Str, path: Url, body: Str) -> Problem? {
+  claim if result is none {
+    last web.Client.send returned :response(response) and 200 <= response.status <= 299
+  }
+
   request = web.Request { method, body: :json(body), truncate_body: true }
   sent = pacing.send(@api, path, request)
   if sent is :response(response) and 200 <= response.status <= 299 { return none }

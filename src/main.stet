@@ -14,6 +14,11 @@ import ./policy { Policy }
 import ./scores { RawScores }
 import ./sync
 
+// Every grade goes through the function that posts its comment first, and every call is paced.
+claim never uses Gradebook except [gradebook.publish]
+claim never uses lms.Client.write except [Gradebook]
+claim never uses network except [pacing.send]
+
 // Applies late penalties to raw scores, and posts the grades. Set LMS_URL and LMS_TOKEN first.
 data Options {
   course: Text,              // the course's id in the learning system
@@ -41,6 +46,10 @@ fn read_scores(file: cli.File) -> RawScores {
 }
 
 fn run(options: Options) {
+  claim before web.Client.send(_, _, request) {
+    if options.dry_run { request.method == "GET" }
+  }
+
   late_policy = read_policy(options.policy)
   raw_scores = read_scores(options.scores)
   api = web.from_env(url: "LMS_URL", bearer: "LMS_TOKEN") catch e { fail Failure.bad_input("{e}") }
