@@ -1,0 +1,115 @@
+#!/usr/bin/env python3
+# Runs the built program, $PROGRAM, over real sockets, for a class of 2,000 students. The learning
+# system asks it to slow down once, and rejects one student's comment.
+import datetime
+import http.server
+import json
+import os
+import pathlib
+import subprocess
+import threading
+import time
+import urllib.parse
+
+CLASS_SIZE = 2000
+PAGE_SIZE = 100
+ROOT = "/courses/bio101/assignments/essay1"
+DUE = datetime.datetime(2027, 2, 1, 17, tzinfo=datetime.timezone.utc)
+
+# The hours after the original deadline, the days of extension, and the grade for a raw 87.5.
+CASES = [(-1, 0, 87.5), (0.25, 0, 87.5), (26, 0, 67.5), (100, 0, 62.5), (169, 0, 0), (241, 10, 77.5)]
+
+submissions, extensions, expected = {}, [], {}
+for number in range(CLASS_SIZE):
+    student = f"student {number}"
+    hours, extra_days, expected[student] = CASES[number % len(CASES)]
+    submitted_at = (DUE + datetime.timedelta(hours=hours)).isoformat()
+    submissions[student] = {"student": student, "submitted_at": submitted_at, "grade": None, "comments": []}
+    if extra_days:
+        extensions.append({"student": student, "due_at": (DUE + datetime.timedelta(days=extra_days)).isoformat()})
+
+closed_to_comments = {"student 7"}
+write_times = []
+graded_without_comment = []
+
+
+class LearningSystem(http.server.BaseHTTPRequestHandler):
+    protocol_version = "HTTP/1.1"
+    disable_nagle_algorithm = True
+
+    def do_GET(self):
+        path, _, cursor = self.path.partition("?cursor=")
+        if path == ROOT:
+            return self.reply(200, {"due_at": DUE.isoformat(), "points_possible": 100})
+        items = {f"{ROOT}/extensions": extensions, f"{ROOT}/submissions": list(submissions.values())}[path]
+        start = int(cursor or 0)
+        end = start + PAGE_SIZE
+        self.reply(200, {"items": items[start:end], "next": str(end) if end < len(items) else None})
+
+    def do_POST(self):
+        submission, body = self.read_write()
+        if len(write_times) == 1:
+            return self.reply(429, {}, retry_after="2")
+        if submission["student"] in closed_to_comments:
+            return self.reply(422, {})
+        submission["comments"].append({"author": "teacher", "text": body["text"]})
+        self.reply(201, {})
+
+    def do_PUT(self):
+        submission, body = self.read_write()
+        if not submission["comments"]:
+            graded_without_comment.append(submission["student"])
+        submission["grade"] = body["score"]
+        self.reply(200, {})
+
+    def read_write(self):
+        write_times.append(time.monotonic())
+        student = urllib.parse.unquote(self.path.split("/")[-2])
+        return submissions[student], json.loads(self.rfile.read(int(self.headers["Content-Length"])))
+
+    def reply(self, status, value, retry_after=None):
+        body = json.dumps(value).encode()
+        self.send_response(status)
+        self.send_header("Content-Length", str(len(body)))
+        if retry_after:
+            self.send_header("Retry-After", retry_after)
+        self.end_headers()
+        self.wfile.write(body)
+
+    def log_message(self, *_):
+        pass
+
+
+def sync(*options, exit_code):
+    command = [os.environ["PROGRAM"], "--course", "bio101", "--assignment", "essay1"]
+    command += ["--policy", "policy.json", "--scores", "scores.csv", "--rate", "1000", *options]
+    settings = {"LMS_URL": f"http://127.0.0.1:{server.server_port}", "LMS_TOKEN": "placeholder-token"}
+    run = subprocess.run(command, env={**os.environ, **settings}, capture_output=True, text=True, timeout=120)
+    assert run.returncode == exit_code, (run.returncode, run.stderr)
+    return run.stdout
+
+
+def grades():
+    return {student: submission["grade"] for student, submission in submissions.items()}
+
+
+server = http.server.ThreadingHTTPServer(("127.0.0.1", int(os.environ["PORT"])), LearningSystem)
+threading.Thread(target=server.serve_forever, daemon=True).start()
+
+policy = {"grace_minutes": 15, "percent_per_day": 10, "cap_percent": 25, "cutoff_days": 7}
+pathlib.Path("policy.json").write_text(json.dumps(policy))
+pathlib.Path("scores.csv").write_text("student,score\n" + "".join(f"{student},87.5\n" for student in submissions))
+
+assert sync("--dry-run", exit_code=0).count(": would post ") == CLASS_SIZE
+assert not write_times
+
+assert "student 7: NOT POSTED" in sync(exit_code=1)
+assert write_times[1] - write_times[0] >= 2
+assert grades() == {**expected, "student 7": None}
+
+closed_to_comments.clear()
+writes_before = len(write_times)
+assert sync(exit_code=0).count(": unchanged") == CLASS_SIZE - 1
+assert len(write_times) == writes_before + 2
+assert grades() == expected and not graded_without_comment
+assert all(len(submission["comments"]) == 1 for submission in submissions.values())
