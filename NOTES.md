@@ -25,3 +25,27 @@ SPEC.md leaves these open. Each has the answer that the program takes for now.
 5. No grade is posted until the comment that explains it has been accepted.
 6. A dry run changes nothing, and a real run doesn't post a grade that's already there.
 7. When the learning system asks for a wait, it gets no call until the wait is over.
+
+## Other rules
+- A late day is 24 hours, whatever the local clocks do, and comments give their times in UTC.
+- Work that comes exactly at the end of the grace window, a late day or the cutoff is still inside it.
+- A policy whose grace window ends after its cutoff is refused, since rules 2 and 4 would conflict.
+- A deduction is rounded down to a hundredth of a point, in the student's favor.
+- A raw score may be above the possible points, as extra credit.
+- On-time work gets a comment too, which says that nothing was deducted.
+- A student with a raw score but no submission gets no grade, and needs attention. Missing work is
+  never given a zero.
+- A student who's listed twice, in the scores or in the submissions, stops the run before any post.
+  So does an assignment with no deadline.
+- The scores file wins: a grade that was changed by hand in the learning system is overwritten. To
+  keep it, leave that student's score blank.
+- A comment isn't posted again if it's the syncer's latest one on that submission. The syncer knows
+  its comments by their opening words, and ignores any that the student wrote.
+- If the grade is unchanged, but the syncer's latest comment announces another, only a corrected
+  comment is posted.
+- A call is tried up to six times, with waits that double from 1 s, or as long as Retry-After asks if
+  that's longer.
+- A comment that may have been saved, as after a timeout or a 500, isn't sent again in that run, and
+  its grade waits for the next. Runs that overlap may each post the same comment.
+- After three students in a row fail by an outage, a slow-down that doesn't end or a refused token,
+  the rest aren't tried. A rejected comment or grade only affects its own student.
