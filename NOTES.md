@@ -16,6 +16,10 @@ SPEC.md leaves these open. Each has the answer that the program takes for now.
 6. **What if an "extension" is earlier than the original deadline?** It still counts, since SPEC.md
    says never to count from the original. Of several extensions for one student, the latest date
    counts.
+7. **How late can the learning system save a write that it didn't confirm?** Up to 30 s, so a run
+   doesn't end until 30 s after such a write. One that's saved later still, or after its run was
+   killed, can undo the next run's post until a further run mends it. Ruling that out would take a
+   conditional write in the API.
 
 ## Rules that must always hold
 1. A penalized score is never below zero, or above the raw score.

@@ -12,6 +12,7 @@ import ./pacing { CallsPerSecond, Pace }
 import ./plan
 import ./policy { Policy }
 import ./scores { RawScores }
+import ./settling
 import ./sync
 
 // Every grade goes through the function that posts its comment first, and every call is paced.
@@ -66,9 +67,9 @@ fn run(options: Options) {
   }
 }
 
-fn main() -> u8 {
-  options = cli.read<Options>("late-sync") catch e { return cli.report(e) }
-  with Pace = pacing.limiter(options.rate) { run(options) } catch failure {
+// Returns the exit code.
+fn run_and_report(options: Options) -> u8 {
+  run(options) catch failure {
     return match failure {
       :needs_attention(message) => io.report(1, "late-sync: {message}")
       :bad_input(message) => io.report(2, "late-sync: {message}")
@@ -77,4 +78,11 @@ fn main() -> u8 {
   }
 
   0
+}
+
+fn main() -> u8 {
+  options = cli.read<Options>("late-sync") catch e { return cli.report(e) }
+  exit_code = with Pace = pacing.limiter(options.rate) { run_and_report(options) }
+  settling.wait()
+  exit_code
 }

@@ -2,9 +2,9 @@
 import tasks
 import server/scenarios {
   Behavior, CommandResult, FakeResponse, PeerRequest, Peers, checkpoint, peer_address, run_command,
-  set_peer, set_peer_behavior, write_file,
+  set_peer, set_peer_behavior, wait, write_file,
 }
-import ./coursework { Comment, Coursework, Extension }
+import ./coursework { Comment, Coursework, Extension, Submission }
 import ./samples { due, essay, handed_in, usual_policy }
 
 with scenarios
@@ -38,14 +38,22 @@ School is Peers {
           return FakeResponse { status: 400 }
         }
 
-        // No grade ever arrives before a comment that explains it.
-        expect submission.comments.any(comment => comment.text.contains(": {score} out of 100."))
+        // No grade ever arrives unless it's the one that the student was told last.
+        expect announced_grade(submission) == score
         submission.grade = score
         FakeResponse { status: 204 }
       }
       else => FakeResponse { status: 404 }
     }
   }
+}
+
+// Returns the grade in the teacher's latest comment that gives one.
+fn announced_grade(submission: Submission) -> F64? {
+  announcements = submission.comments
+    .filter(comment => comment.author == "teacher")
+    .filter_map(comment => comment.text.strip_prefix("Grade after the late policy: "))
+  (try announcements.last()).cut_text(" out of 100.").0.to_float()
 }
 
 // Lists come two items at a time.
@@ -130,6 +138,29 @@ test "a grade that was refused is posted by the next run, with no second comment
     set_peer_behavior("lms", Behavior { path })
     expect run_command(arguments).stdout.contains("bo: posted the grade 70, whose comment was")
     expect grades() == [90.0, 70.0, 80.0] and comment_counts() == [1, 1, 1]
+  })
+}
+
+test "a grade that goes back to an earlier one is announced again" {
+  with_school(() => {
+    for raw in [90, 50, 90] {
+      write_scores("bo,{raw}")
+      expect run_command(arguments).exit_code == 0
+    }
+
+    expect grades() == [none, 70.0, none] and comment_counts() == [0, 3, 0]
+  })
+}
+
+test "a student can't stand in for the comment by posting a copy of it" {
+  with_school(() => {
+    write_scores("bo,90")
+    text = run_command("{arguments} --dry-run").stdout.lines()[1].trim()
+    Peers.work.submissions["bo"].comments.push(Comment { author: "bo", text })
+
+    expect run_command(arguments).exit_code == 0
+    expect Peers.work.submissions["bo"].comments
+      == [Comment { author: "bo", text }, Comment { author: "teacher", text }]
   })
 }
 
@@ -220,7 +251,7 @@ test "a fetch that keeps being told to slow down gives up, and nothing is posted
 }
 
 // ## Failures and races
-// The fake checks at every grade that its comment came first.
+// The fake checks at every grade that the latest comment announces it.
 
 test "whatever fails, the next run finishes, and nobody gets a comment twice" {
   with_school(() => {
@@ -237,13 +268,44 @@ test "whatever fails, a change that's taken back leaves the right grade and comm
     write_scores("bo,90")
     expect run_command(arguments).exit_code == 0
     write_scores("bo,50")
-    _ = simulate(() => run_command(arguments))
+    interrupted = simulate(() => run_command(arguments))
+
+    // A run that's killed can't wait for its last write, and no later run can see that it's coming.
+    if interrupted.exit_code == 128 + 9 { wait(30s) }
 
     write_scores("bo,90")
     expect run_command(arguments).exit_code == 0
+    wait(1m)
     bo = Peers.work.submissions["bo"]
     expect bo.grade == 70.0
     expect bo.comments.last() is some(comment) and comment.text.contains(": 70 out of 100.")
+  })
+}
+
+test "a write that's saved late can't undo the next run" {
+  with_school(() => {
+    write_scores("bo,90")
+    expect run_command(arguments).exit_code == 0
+
+    path = "/courses/bio/assignments/essay/submissions/bo/{each("comments", "grade")}"
+    set_peer_behavior("lms", Behavior { path, response: :late(29s) })
+    write_scores("bo,50")
+    expect run_command(arguments).exit_code == 1
+
+    set_peer_behavior("lms", Behavior { path })
+    write_scores("bo,90")
+    expect run_command(arguments).exit_code == 0
+    wait(1m)
+    expect grades() == [none, 70.0, none] and announced_grade(Peers.work.submissions["bo"]) == 70.0
+  })
+}
+
+test "a run ends at once if no write is in doubt" {
+  with_school(() => {
+    Peers.closed_to_comments = each(none, some("bo"))
+    since = checkpoint()
+    _ = run_command("{arguments} --rate 100")
+    expect checkpoint().at - since.at < 1000
   })
 }
 

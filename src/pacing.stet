@@ -2,12 +2,17 @@
 import backoff
 import rate_limit
 import web
+import ./settling { Settling }
 
 pub locked port Pace = rate_limit.Limiter
 
 pub type CallsPerSecond = Int where 1 <= it <= 1000
 
 const max_attempts = 6
+
+// A write that wasn't confirmed may still be saved this much later, even if its retry has been. It
+// would then undo whatever another run had posted meanwhile.
+const longest_write_delay = 30s
 
 pub fn limiter(rate: CallsPerSecond) -> rate_limit.Limiter {
   rate_limit.Limiter.new(rate_limit.WindowLimit { n: rate, per: 1s })
@@ -27,6 +32,7 @@ pub fn send(api: web.Client, path: Url, request: web.Request) -> web.SendResult 
       Pace.pause(wait)
     }
 
+    if web.verdict(request, sent) is :outcome_unknown(_) { Settling.hold_for(longest_write_delay) }
     if not is_temporary_failure(request, sent) { return sent }
     Pace.pause(backoff.delay_after(attempts, first: 1s, longest: 30s))
     if attempts == max_attempts or not is_safe_to_repeat(request, sent) { return sent }

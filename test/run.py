@@ -1,11 +1,13 @@
 #!/usr/bin/env python3
 # Runs the built program, $PROGRAM, over real sockets, for a class of 2,000 students. The learning
-# system asks it to slow down once, and rejects one student's comment.
+# system asks it to slow down once, and rejects one student's comment. Then some scores change, and
+# change back.
 import datetime
 import http.server
 import json
 import os
 import pathlib
+import re
 import subprocess
 import threading
 import time
@@ -33,6 +35,13 @@ write_times = []
 graded_without_comment = []
 
 
+def announced_grade(submission):
+    """Returns the grade that the latest comment gives, if there is one."""
+    latest = submission["comments"][-1]["text"] if submission["comments"] else ""
+    found = re.match(r"Grade after the late policy: ([\d.]+) out of 100\.", latest)
+    return float(found[1]) if found else None
+
+
 class LearningSystem(http.server.BaseHTTPRequestHandler):
     protocol_version = "HTTP/1.1"
     disable_nagle_algorithm = True
@@ -57,7 +66,7 @@ class LearningSystem(http.server.BaseHTTPRequestHandler):
 
     def do_PUT(self):
         submission, body = self.read_write()
-        if not submission["comments"]:
+        if announced_grade(submission) != body["score"]:
             graded_without_comment.append(submission["student"])
         submission["grade"] = body["score"]
         self.reply(200, {})
@@ -89,6 +98,10 @@ def sync(*options, exit_code):
     return run.stdout
 
 
+def write_scores(students, raw):
+    pathlib.Path("scores.csv").write_text("student,score\n" + "".join(f"{student},{raw}\n" for student in students))
+
+
 def grades():
     return {student: submission["grade"] for student, submission in submissions.items()}
 
@@ -98,7 +111,7 @@ threading.Thread(target=server.serve_forever, daemon=True).start()
 
 policy = {"grace_minutes": 15, "percent_per_day": 10, "cap_percent": 25, "cutoff_days": 7}
 pathlib.Path("policy.json").write_text(json.dumps(policy))
-pathlib.Path("scores.csv").write_text("student,score\n" + "".join(f"{student},87.5\n" for student in submissions))
+write_scores(submissions, 87.5)
 
 assert sync("--dry-run", exit_code=0).count(": would post ") == CLASS_SIZE
 assert not write_times
@@ -113,3 +126,14 @@ assert sync(exit_code=0).count(": unchanged") == CLASS_SIZE - 1
 assert len(write_times) == writes_before + 2
 assert grades() == expected and not graded_without_comment
 assert all(len(submission["comments"]) == 1 for submission in submissions.values())
+
+# Each of these grades needs a new comment, though an older one may give the same score.
+rescored = [student for student in submissions if expected[student] > 0][:50]
+write_scores(rescored, 97.5)
+sync(exit_code=0)
+assert grades() == {**expected, **{student: expected[student] + 10 for student in rescored}}
+
+write_scores(submissions, 87.5)
+assert sync(exit_code=0).count(": unchanged") == CLASS_SIZE - len(rescored)
+assert grades() == expected and not graded_without_comment
+assert all(len(submissions[student]["comments"]) == 3 for student in rescored)
