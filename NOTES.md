@@ -49,6 +49,10 @@ SPEC.md leaves these open. Each has the answer that the program takes for now.
   comment is posted.
 - A call is tried up to six times, with waits that double from 1 s, or as long as Retry-After asks if
   that's longer.
+- A date in Retry-After is measured from the reply's Date header, or without one, from the teacher's
+  clock.
+- A run doesn't end until the last wait that it was asked for is over, so the next run keeps it too.
+  A run knows nothing of the waits of one that overlaps it, or of one that was killed.
 - A comment that may have been saved, as after a timeout or a 500, isn't sent again in that run, and
   its grade waits for the next. Runs that overlap may each post the same comment.
 - After three students in a row fail by an outage, a slow-down that doesn't end or a refused token,

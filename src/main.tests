@@ -1,5 +1,6 @@
 // These tests run the real main against a fake learning system, on a simulated network and clock.
 import tasks
+import time
 import server/scenarios {
   Behavior, CommandResult, FakeResponse, PeerRequest, Peers, checkpoint, peer_address, run_command,
   set_peer, set_peer_behavior, wait, write_file,
@@ -11,10 +12,31 @@ with scenarios
 
 // ## The fake learning system
 
-shared type School { work: Coursework, closed_to_comments: Text? = none }
+shared type School {
+  work: Coursework,
+  closed_to_comments: Text? = none,
+  slow_down: SlowDown? = none,
+  calls: Int = 0,
+  quiet_until: Moment = Moment.epoch(),
+}
+
+// The call with this number, counting from 0, is asked to wait for 90 seconds.
+data SlowDown { call: Int, status: Int = 429, wording: Wording = :seconds }
+
+// A date may come with a Date header, from a clock that's ahead of the teacher's by this much.
+type Wording = seconds | date | date_by_own_clock(ahead: Duration)
 
 School is Peers {
   fn respond(edit self, request: PeerRequest) -> FakeResponse {
+    // No call ever arrives during a wait.
+    expect request.at >= @quiet_until
+
+    @calls += 1
+    if @slow_down is some(slow_down) and slow_down.call == @calls - 1 {
+      @quiet_until = Moment.from_seconds(request.at.seconds()) + 90s
+      return FakeResponse { status: slow_down.status, headers: slow_down.headers(request.at) }
+    }
+
     if request.header("authorization") != "Bearer placeholder-token" {
       return FakeResponse { status: 401 }
     }
@@ -45,6 +67,17 @@ School is Peers {
       }
       else => FakeResponse { status: 404 }
     }
+  }
+}
+
+fn SlowDown.headers(self, now: Moment) -> List<(Text, Text)> {
+  match @wording {
+    :seconds => [("retry-after", "90")]
+    :date => [("retry-after", time.format_http(now + 90s))]
+    :date_by_own_clock(ahead) => [
+      ("retry-after", time.format_http(now + ahead + 90s)),
+      ("date", time.format_http(now + ahead)),
+    ]
   }
 }
 
@@ -230,13 +263,35 @@ test "a token that's refused is reported, and never printed" {
   })
 }
 
-test "calls keep to the rate" {
+test "calls keep to the rate, which is 5 a second by default, and make full use of it" {
   with_school(() => {
+    (option, rate) = each(("", 5), ("--rate 2", 2), ("--rate 7", 7))
     since = checkpoint()
-    expect run_command("{arguments} --rate 2").exit_code == 0
+    expect run_command("{arguments} {option}").exit_code == 0
     calls = since.outgoing_calls("")
-    expect calls.size == 10
-    for i in 2..calls.size { expect calls[i].at - calls[i - 2].at >= 1000 }
+    expect calls.size == 10 and calls[rate - 1].at - calls[0].at < 1000
+    for i in rate..calls.size { expect 1000 <= calls[i].at - calls[i - rate].at < 1200 }
+  })
+}
+
+// A run makes four calls to fetch, and then six to post.
+test "a wait is kept at any call, in seconds or as a date, even if the clocks differ" {
+  with_school(() => {
+    wording = each(Wording.seconds, :date, :date_by_own_clock(-1h), :date_by_own_clock(1h))
+    Peers.slow_down = SlowDown { call: each(0..10), status: each(429, 503), wording }
+    since = checkpoint()
+    expect run_command(arguments).exit_code == 0
+    expect 89_000 <= checkpoint().at - since.at < 95_000
+    expect Peers.calls == 11 and grades() == [90.0, 70.0, 80.0] and comment_counts() == [1, 1, 1]
+  })
+}
+
+test "a wait that's asked of a run's last call holds back the next run" {
+  with_school(() => {
+    (call, exit_code) = each((0, 3), (9, 1))
+    Peers.slow_down = SlowDown { call, status: 403 }
+    expect run_command(arguments).exit_code == exit_code
+    expect run_command(arguments).exit_code == 0
   })
 }
 

@@ -1,6 +1,7 @@
 // Sends calls no faster than the learning system wants them, and tries again where that's safe.
 import backoff
 import rate_limit
+import time
 import web
 import ./settling { Settling }
 
@@ -26,10 +27,10 @@ pub fn send(api: web.Client, path: Url, request: web.Request) -> web.SendResult 
     rate_limit.wait_for_turn(Pace) catch reason { return :not_sent(:no_turn(reason)) }
     sent = api.send(path, request)
     attempts += 1
-    if sent is :response(response)
-        and response.retry_after(Clock.now(), limit: forever) is some(wait) {
+    if requested_wait(sent, Clock.now()) is some(wait) {
       Log.line("the learning system asked for a wait of {wait}")
       Pace.pause(wait)
+      Settling.hold_for(wait)
     }
 
     if web.verdict(request, sent) is :outcome_unknown(_) { Settling.hold_for(longest_write_delay) }
@@ -37,6 +38,14 @@ pub fn send(api: web.Client, path: Url, request: web.Request) -> web.SendResult 
     Pace.pause(backoff.delay_after(attempts, first: 1s, longest: 30s))
     if attempts == max_attempts or not is_safe_to_repeat(request, sent) { return sent }
   }
+}
+
+// A date in Retry-After is on the learning system's clock, so it's measured from the reply's own
+// date if there is one. From a clock that runs fast, the wait would be cut short.
+fn requested_wait(sent: web.SendResult, now: Moment) -> Duration? {
+  :response(response) = sent else return none
+  their_now = time.parse_http(response.header("date") else "", now) else now
+  response.retry_after(their_now, limit: forever)
 }
 
 pub fn is_temporary_failure(request: web.Request, sent: web.SendResult) -> Bool {

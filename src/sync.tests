@@ -16,7 +16,7 @@ with fake_net,
     assignment: "essay",
   }
 
-type Answer = status(Int) | wait(status: Int, retry_after: Text) | hang_up | silence
+type Answer = status(Int) | wait(status: Int, retry_after: Text) | wait_cut_off | hang_up | silence
 
 fn Answer.steps(self) -> List<Step> {
   match self {
@@ -24,6 +24,10 @@ fn Answer.steps(self) -> List<Step> {
     :wait(status, retry_after) => {
       headers = "retry-after: {retry_after}\r\ncontent-length: 0\r\nconnection: close"
       [test_peers.send(0, "HTTP/1.1 {status} Wait\r\n{headers}\r\n\r\n"), Step { action: :close }]
+    }
+    :wait_cut_off => {
+      start = "HTTP/1.1 429 Wait\r\nretry-after: 30\r\ncontent-length: 100\r\n\r\nSlow d"
+      [test_peers.send(0, start), Step { action: :close }]
     }
     :hang_up => [Step { action: :reset }]
     :silence => []
@@ -105,6 +109,16 @@ test "a call is tried again once the wait that was asked for is over" {
 test "a wait also holds back the next call, when this one isn't tried again" {
   transcript = sync_with([:wait(each(201, 403, 500), "30")])
   expect transcript.calls[1] != "ann/comments" and transcript.gap_before(1) >= 30s
+}
+
+test "a wait is kept even if the rest of its reply never comes" {
+  expect sync_with([:wait_cut_off]).gap_before(1) >= 30s
+}
+
+test "a wait that's too long for any clock isn't taken for no wait" {
+  endless = each("99999999999999999999999", "Fri, 31 Dec 9999 23:59:59 GMT")
+  transcript = sync_with([:wait(429, endless)])
+  expect transcript.calls == ["ann/comments"]
 }
 
 test "a slow-down that gives no usable time doubles the wait at each try" {
