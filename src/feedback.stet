@@ -28,6 +28,9 @@ pub fn mark(
     if extension.student == student and submitted_at <= extension.due_at { result.score == raw }
   }
 
+  // The comment gives this very score, in words that a later run will know.
+  claim announces(result.comment, result.score) and is_from_syncer(result.comment)
+
   deadline = work.deadline_for(student)
   possible = work.assignment.points_possible
   assessment = policy.assess(raw, possible, submitted_at - deadline.at)

@@ -2,6 +2,7 @@
 import ./coursework { Coursework, StudentId, Submission }
 import ./feedback { Mark }
 import ./policy { Points, Policy }
+import ./rules
 import ./scores { RawScores }
 
 pub data Entry { student: StudentId, verdict: Verdict }
@@ -34,13 +35,16 @@ fn decide(policy: Policy, work: Coursework, student: Str, raw: Points) -> Verdic
 }
 
 fn posts_for(submission: Submission, mark: Mark) -> Posts? {
-  // A grade goes without a comment only if the learning system already holds that very comment.
-  claim if result == :grade_only {
-    submission.comments.any(comment => comment.text == mark.comment)
-  }
-
+  // A grade is posted just when it differs. It goes without a comment just when that very comment
+  // is the last that the student was told.
   claim (result == :comment_and_grade or result == :grade_only)
-    == not submission.has_grade(mark.score)
+    == not rules.holds_grade(submission, mark.score)
+  claim (result == :grade_only)
+    == (not rules.holds_grade(submission, mark.score) and rules.was_told(submission, mark.comment))
+
+  // A comment goes alone just when the grade is right, and the student was last told another.
+  claim (result == :comment_only)
+    == (rules.holds_grade(submission, mark.score) and rules.was_misled(submission, mark.score))
 
   latest = latest_feedback(submission)
   if not submission.has_grade(mark.score) {

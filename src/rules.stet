@@ -1,0 +1,35 @@
+// The terms in which the claims say what a run may post. None of this is built, and it's kept apart
+// from the code that it judges.
+import ./coursework { Submission }
+import ./feedback
+import ./policy { Points }
+
+pub spec fn holds_grade(submission: Submission, score: Points) -> Bool {
+  submission.grade is some(grade) and grade == F64(score)
+}
+
+// The syncer's latest comment on this submission has exactly this text.
+pub spec fn was_told(submission: Submission, text: Str) -> Bool {
+  any at, comment in submission.comments {
+    is_latest_feedback(submission, at) and comment.text == text
+  }
+}
+
+// The syncer's latest comment on this submission announces some other score.
+pub spec fn was_misled(submission: Submission, score: Points) -> Bool {
+  any at, comment in submission.comments {
+    is_latest_feedback(submission, at) and not feedback.announces(comment.text, score)
+  }
+}
+
+spec fn is_latest_feedback(submission: Submission, at: Int) -> Bool {
+  is_feedback(submission, at)
+    and every later in at + 1..submission.comments.size { not is_feedback(submission, later) }
+}
+
+// What the student wrote never counts, however it's worded.
+spec fn is_feedback(submission: Submission, at: Int) -> Bool {
+  submission.comments.get(at) is some(comment)
+    and comment.author != submission.student
+    and feedback.is_from_syncer(comment.text)
+}
