@@ -18,12 +18,39 @@ pub type Posts = comment_and_grade | grade_only | comment_only
 // Returns an entry for each student who has a raw score, in their order, and then for each one who
 // has submitted work that isn't scored yet.
 pub fn make(policy: Policy, work: Coursework, scores: RawScores) -> List<Entry> {
+  claim every entry in result { is_right(entry, policy, work, scores) }
+  claim every student, _ in scores {
+    any entry in result { entry.student == student }
+  }
+
+  claim every later in 0..result.size {
+    every earlier in 0..later { result[earlier].student != result[later].student }
+  }
+
   scored =
     scores.map((student, raw) => Entry { student, verdict: decide(policy, work, student, raw) })
   waiting = work.submissions.keys().filter(
     student => work.submissions[student].submitted_at is not none and not scores.has(student)
   )
   scored + waiting.map(student => Entry { student, verdict: :not_scored })
+}
+
+// The verdict follows from this student's own score and submission.
+pub spec fn is_right(entry: Entry, policy: Policy, work: Coursework, scores: RawScores) -> Bool {
+  if not scores.has(entry.student) { return entry.verdict is :not_scored }
+  mark =
+    rules.earned(policy, work, scores, entry.student) else return entry.verdict is :no_submission
+  submission = work.submissions[entry.student]
+  is_graded = rules.holds_grade(submission, mark.score)
+  match entry.verdict {
+    :not_scored | :no_submission => false
+    :unchanged => is_graded and not rules.was_misled(submission, mark.score)
+    :change(change) => change.mark == mark and match change.posts {
+      :comment_and_grade => not is_graded and not rules.was_told(submission, mark.comment)
+      :grade_only => not is_graded and rules.was_told(submission, mark.comment)
+      :comment_only => is_graded and rules.was_misled(submission, mark.score)
+    }
+  }
 }
 
 fn decide(policy: Policy, work: Coursework, student: Str, raw: Points) -> Verdict {

@@ -1,8 +1,17 @@
 // The terms in which the claims say what a run may post. None of this is built, and it's kept apart
 // from the code that it judges.
-import ./coursework { Submission }
-import ./feedback
-import ./policy { Points }
+import ./coursework { Coursework, Submission }
+import ./feedback { Mark }
+import ./policy { Points, Policy }
+import ./scores { RawScores }
+
+// Returns the mark for this student's own raw score, submission time and deadline, if they have
+// both a score and a submission.
+pub spec fn earned(policy: Policy, work: Coursework, scores: RawScores, student: Str) -> Mark? {
+  raw = try scores.get(student)
+  submission = try work.submissions.get(student)
+  feedback.mark(policy, work, student, try submission.submitted_at, raw)
+}
 
 pub spec fn holds_grade(submission: Submission, score: Points) -> Bool {
   submission.grade is some(grade) and grade == F64(score)
