@@ -36,6 +36,12 @@ pub fn publish(student: Str, change: Change) {
     Gradebook.post_comment(student, change.mark.comment) returned :accepted
   }
 
+  // It only fails when a post wasn't accepted.
+  claim if fails {
+    any Gradebook.post_comment returned answer { answer is not :accepted }
+      or any Gradebook.post_grade returned answer { answer is not :accepted }
+  }
+
   if change.posts is not :grade_only {
     match Gradebook.post_comment(student, change.mark.comment) {
       :accepted => {}

@@ -6,11 +6,13 @@ import cli
 import io
 import json
 import web
+import ./coursework { Coursework }
 import ./gradebook { Gradebook }
 import ./lms
 import ./pacing { CallsPerSecond, Pace }
 import ./plan
 import ./policy { Policy }
+import ./rules
 import ./scores { RawScores }
 import ./settling
 import ./sync
@@ -19,6 +21,35 @@ import ./sync
 claim never uses Gradebook except [gradebook.publish]
 claim never uses lms.Client.write except [Gradebook]
 claim never uses network except [pacing.send]
+
+// A student is only ever given the grade that they earned, only if they don't have it already, and
+// only once its comment is the last that they were told.
+claim before lms.Client.post_grade(school, student, score) {
+  last read_policy returned late_policy
+    and last read_scores returned raw_scores
+    and last lms.Client.fetch(source) returned work
+    and identical(source, school)
+    and rules.earned(late_policy, work, raw_scores, student) is some(mark)
+    and score == mark.score
+    and not rules.holds_grade(work.submissions[student], score)
+    and (rules.was_told(work.submissions[student], mark.comment)
+      or lms.Client.post_comment(_, student, mark.comment) returned :accepted)
+}
+
+// A student only ever gets the comment for the grade that they earned, and only if it's news.
+claim before lms.Client.post_comment(school, student, text) {
+  last read_policy returned late_policy
+    and last read_scores returned raw_scores
+    and last lms.Client.fetch(source) returned work
+    and identical(source, school)
+    and rules.earned(late_policy, work, raw_scores, student) is some(mark)
+    and text == mark.comment
+    and if rules.holds_grade(work.submissions[student], mark.score) {
+      rules.was_misled(work.submissions[student], mark.score)
+    } else {
+      not rules.was_told(work.submissions[student], text)
+    }
+}
 
 // Applies late penalties to raw scores, and posts the grades. Set LMS_URL and LMS_TOKEN first.
 data Options {
@@ -35,12 +66,16 @@ Options is cli.Cli { course as "--course ID", assignment as "--assignment ID" }
 type Failure = needs_attention(LogLine) | bad_input(LogLine) | cannot_fetch(LogLine)
 
 fn read_policy(file: cli.File) -> Policy {
+  claim if fails { fails Failure.bad_input(_) }
+
   json.decode_strict<Policy>(io.read(file.path())) catch e {
     fail Failure.bad_input("can't read the policy: {e}")
   }
 }
 
 fn read_scores(file: cli.File) -> RawScores {
+  claim if fails { fails Failure.bad_input(_) }
+
   scores.parse(io.read_text(file.path())) catch e {
     fail Failure.bad_input("can't read the scores: {e}")
   }
@@ -49,6 +84,26 @@ fn read_scores(file: cli.File) -> RawScores {
 fn run(options: Options) {
   claim before web.Client.send(_, _, request) {
     if options.dry_run { request.method == "GET" }
+  }
+
+  // A real run succeeds only if every raw score's grade is in place, and no comment is left to say
+  // otherwise.
+  claim if succeeds and not options.dry_run {
+    last read_policy returned late_policy
+      and last read_scores returned raw_scores
+      and last lms.Client.fetch returned work
+      and every student, _ in raw_scores { is_in_place(late_policy, work, raw_scores, student) }
+  }
+
+  // Students only need attention if a post failed, or a raw score has no submission.
+  claim if fails Failure.needs_attention(_) {
+    gradebook.publish failed _
+      or (last read_policy returned late_policy
+        and last read_scores returned raw_scores
+        and last lms.Client.fetch returned work
+        and any student, _ in raw_scores {
+          rules.earned(late_policy, work, raw_scores, student) is none
+        })
   }
 
   late_policy = read_policy(options.policy)
@@ -65,6 +120,38 @@ fn run(options: Options) {
   if count > 0 {
     fail Failure.needs_attention("students who need attention: {count}")
   }
+
+  prove every entry in entries { entry.verdict is not :no_submission }
+  prove every entry in entries { plan.is_right(entry, late_policy, work, raw_scores) }
+  prove every entry in entries {
+    if not options.dry_run and entry.verdict is :change(change) {
+      (change.posts is :grade_only
+          or lms.Client.post_comment(_, entry.student, change.mark.comment) returned :accepted)
+        and (change.posts is :comment_only
+          or lms.Client.post_grade(_, entry.student, change.mark.score) returned :accepted)
+    }
+  }
+
+  prove every entry in entries {
+    if not options.dry_run and raw_scores.has(entry.student) {
+      is_in_place(late_policy, work, raw_scores, entry.student)
+    }
+  }
+}
+
+spec fn is_in_place(
+  late_policy: Policy,
+  work: Coursework,
+  raw_scores: RawScores,
+  student: Str,
+) -> Bool {
+  rules.earned(late_policy, work, raw_scores, student) is some(mark)
+    and if rules.holds_grade(work.submissions[student], mark.score) {
+      not rules.was_misled(work.submissions[student], mark.score)
+        or lms.Client.post_comment(_, student, mark.comment) returned :accepted
+    } else {
+      lms.Client.post_grade(_, student, mark.score) returned :accepted
+    }
 }
 
 // Returns the exit code.
@@ -81,6 +168,16 @@ fn run_and_report(options: Options) -> u8 {
 }
 
 fn main() -> u8 {
+  // Once the options have been read, the exit code is 0 just when the run succeeded.
+  claim if cli.read<Options> returned _ { (result == 0) == (run returned _) }
+  claim if result != 0 and result != 1 {
+    lms.Client.post_comment never called and lms.Client.post_grade never called
+  }
+
+  claim before run(given) {
+    last cli.read<Options> returned options and identical(options, given)
+  }
+
   options = cli.read<Options>("late-sync") catch e { return cli.report(e) }
   exit_code = with Pace = pacing.limiter(options.rate) { run_and_report(options) }
   settling.wait()

@@ -12,8 +12,29 @@ pub fn run(entries: [Entry], is_dry_run: Bool) -> Int {
     Gradebook.post_comment never called and Gradebook.post_grade never called
   }
 
+  claim result >= 0
+  claim if result == 0 {
+    every entry in entries { is_done(entry, is_dry_run) }
+  }
+
+  // Nobody needs attention without a cause.
+  claim if result > 0 {
+    entries.any(entry => entry.verdict is :no_submission) or gradebook.publish failed _
+  }
+
   var needing_attention = 0, outages_in_a_row = 0
-  for entry in entries {
+  for at, entry in entries {
+    invariant needing_attention >= 0
+    invariant if needing_attention == 0 {
+      every earlier in entries[..at] { is_done(earlier, is_dry_run) }
+    }
+
+    invariant if needing_attention > 0 {
+      entries.any(other => other.verdict is :no_submission) or gradebook.publish failed _
+    }
+
+    invariant if outages_in_a_row != 0 { gradebook.publish failed _ }
+
     outcome: Outcome = match entry.verdict {
       :unchanged => :unchanged
       :not_scored => :not_scored
@@ -32,6 +53,19 @@ pub fn run(entries: [Entry], is_dry_run: Bool) -> Int {
   }
 
   needing_attention
+}
+
+// All that the entry calls for has been accepted, or in a dry run could be posted.
+spec fn is_done(entry: Entry, is_dry_run: Bool) -> Bool {
+  match entry.verdict {
+    :unchanged | :not_scored => true
+    :no_submission => false
+    :change(_) if is_dry_run => true
+    :change(change) => (change.posts is :grade_only
+        or Gradebook.post_comment(entry.student, change.mark.comment) returned :accepted)
+      and (change.posts is :comment_only
+        or Gradebook.post_grade(entry.student, change.mark.score) returned :accepted)
+  }
 }
 
 fn post(student: Str, change: Change) -> Outcome {
