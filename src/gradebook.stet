@@ -36,6 +36,8 @@ pub fn publish(student: Str, change: Change) {
     Gradebook.post_comment(student, change.mark.comment) returned :accepted
   }
 
+  claim Gradebook.post_comment.calls.size <= 1 and Gradebook.post_grade.calls.size <= 1
+
   // It only fails when a post wasn't accepted.
   claim if fails {
     any Gradebook.post_comment returned answer { answer is not :accepted }

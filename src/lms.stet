@@ -19,9 +19,7 @@ data NewGrade is Json { score: Points }
 
 pub Client is Gradebook {
   fn post_comment(self, student: Str, text: Str) -> Gradebook.post_comment {
-    claim if result is :accepted {
-      last web.Client.send returned :response(response) and 200 <= response.status <= 299
-    }
+    claim if result is :accepted { was_accepted() }
 
     body = json.encode(NewComment { text })
     problem = @write("POST", "{@root()}/submissions/{student}/comments", body) else return :accepted
@@ -29,13 +27,24 @@ pub Client is Gradebook {
   }
 
   fn post_grade(self, student: Str, score: Points) -> Gradebook.post_grade {
+    claim if result is :accepted { was_accepted() }
+
     body = json.encode(NewGrade { score })
     problem = @write("PUT", "{@root()}/submissions/{student}/grade", body) else return :accepted
     :failed(problem)
   }
 }
 
+spec fn was_accepted() -> Bool {
+  last web.Client.send returned :response(response) and 200 <= response.status <= 299
+}
+
 pub fn Client.fetch(self) -> Coursework {
+  // Each submission is filed under the student who made it.
+  claim if succeeds {
+    every student, submission in result.submissions { submission.student == student }
+  }
+
   assignment = @get(@root()).parse_json<Assignment>()
   extensions = @list<Extension>("{@root()}/extensions")
 
@@ -77,9 +86,7 @@ fn Client.get(self, path: Url) -> web.Response {
 // Returns none if the write was accepted. Only a 2xx counts, since a redirect may be to a sign-in
 // page.
 fn Client.write(self, method: Str, path: Url, body: Str) -> Problem? {
-  claim if result is none {
-    last web.Client.send returned :response(response) and 200 <= response.status <= 299
-  }
+  claim if result is none { was_accepted() }
 
   request = web.Request { method, body: :json(body), truncate_body: true }
   sent = pacing.send(@api, path, request)

@@ -224,6 +224,27 @@ test "a score with no submission needs attention, and its id can't control the t
   })
 }
 
+test "an odd id gets its own grade, and never another student's" {
+  with_school(() => {
+    id: Text = each("ann/grade?", "ann#", "%61nn", "Ann", "zoë lee")
+    Peers.work = essay([handed_in("ann", 0s), handed_in(id, 1h)])
+    write_scores("{id},90")
+    expect run_command(arguments).exit_code == 0
+    expect grades() == [none, 80.0] and comment_counts() == [0, 1]
+  })
+}
+
+test "an id that would lead to another path gets no call" {
+  with_school(() => {
+    id: Text = each("..", ".", "bo/../ann")
+    Peers.work = essay([handed_in("ann", 0s), handed_in(id, 1h)])
+    write_scores("{id},90")
+    since = checkpoint()
+    expect run_command(arguments).exit_code == 1
+    expect since.outgoing_calls("POST").is_empty() and since.outgoing_calls("PUT").is_empty()
+  })
+}
+
 test "a bad policy is refused before any call" {
   with_school(() => {
     (good, bad) = each(

@@ -22,8 +22,27 @@ pub fn limiter(rate: CallsPerSecond) -> rate_limit.Limiter {
 // Returns the result of the last attempt. A wait is kept by the limiter and not by this call, so it
 // also holds back the next call if this one isn't tried again.
 pub fn send(api: web.Client, path: Url, request: web.Request) -> web.SendResult {
+  // Each attempt has a turn of its own from the limiter.
+  claim before web.Client.send(_, _, _) {
+    last rate_limit.wait_for_turn returned _
+      and after web.Client.send returned _ { rate_limit.wait_for_turn returned _ }
+  }
+
+  // A wait that's asked for goes to the limiter before the next turn, and outlasts this call.
+  claim before rate_limit.wait_for_turn(_, _) { has_kept_every_wait() }
+  claim has_kept_every_wait()
+
+  // A comment is sent again only if no earlier attempt can have been saved.
+  claim before web.Client.send(_, _, _) {
+    request.method != "POST" or every web.Client.send returned earlier { earlier.shows_not_done() }
+  }
+
+  claim web.Client.send.calls.size <= 6
+
   var attempts = 0
   loop {
+    invariant attempts == web.Client.send.calls.size and attempts < max_attempts
+
     rate_limit.wait_for_turn(Pace) catch reason { return :not_sent(:no_turn(reason)) }
     sent = api.send(path, request)
     attempts += 1
@@ -37,6 +56,15 @@ pub fn send(api: web.Client, path: Url, request: web.Request) -> web.SendResult 
     if not is_temporary_failure(request, sent) { return sent }
     Pace.pause(backoff.delay_after(attempts, first: 1s, longest: 30s))
     if attempts == max_attempts or not is_safe_to_repeat(request, sent) { return sent }
+  }
+}
+
+spec fn has_kept_every_wait() -> Bool {
+  after web.Client.send returned sent {
+    any requested_wait(given, _) returned asked {
+      identical(given, sent)
+        and if asked is some(wait) { Pace.pause(wait) called and Settling.hold_for(wait) called }
+    }
   }
 }
 

@@ -23,9 +23,7 @@ pub fn make(policy: Policy, work: Coursework, scores: RawScores) -> List<Entry> 
     any entry in result { entry.student == student }
   }
 
-  claim every later in 0..result.size {
-    every earlier in 0..later { result[earlier].student != result[later].student }
-  }
+  claim has_each_student_once(result)
 
   scored =
     scores.map((student, raw) => Entry { student, verdict: decide(policy, work, student, raw) })
@@ -33,6 +31,12 @@ pub fn make(policy: Policy, work: Coursework, scores: RawScores) -> List<Entry> 
     student => work.submissions[student].submitted_at is not none and not scores.has(student)
   )
   scored + waiting.map(student => Entry { student, verdict: :not_scored })
+}
+
+pub spec fn has_each_student_once(entries: [Entry]) -> Bool {
+  every later in 0..entries.size {
+    every earlier in 0..later { entries[earlier].student != entries[later].student }
+  }
 }
 
 // The verdict follows from this student's own score and submission.

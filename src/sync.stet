@@ -8,6 +8,11 @@ const max_outages_in_a_row = 3
 
 // Returns the number of students who need the teacher's attention.
 pub fn run(entries: [Entry], is_dry_run: Bool) -> Int {
+  proved require plan.has_each_student_once(entries)
+
+  // No student is posted to twice.
+  claim before gradebook.publish(student, _) { gradebook.publish(student, _) never called }
+
   claim if is_dry_run {
     Gradebook.post_comment never called and Gradebook.post_grade never called
   }
@@ -24,6 +29,7 @@ pub fn run(entries: [Entry], is_dry_run: Bool) -> Int {
 
   var needing_attention = 0, outages_in_a_row = 0
   for at, entry in entries {
+    invariant every later in entries[at..] { gradebook.publish(later.student, _) never called }
     invariant needing_attention >= 0
     invariant if needing_attention == 0 {
       every earlier in entries[..at] { is_done(earlier, is_dry_run) }

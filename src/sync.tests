@@ -84,6 +84,12 @@ test "a comment that's rejected or redirected gets no grade" {
   expect transcript.needing_attention == 1
 }
 
+test "a grade that's rejected needs attention" {
+  transcript = sync_with([:status(201), :status(each(400, 403, 404, 409, 422))])
+  expect transcript.calls == ["ann/comments", "ann/grade", "bo/comments", "bo/grade"]
+  expect transcript.needing_attention == 1
+}
+
 test "a comment that may have been saved gets no grade, and isn't sent again" {
   transcript = sync_with([each(Answer.hang_up, :silence, :status(500), :status(504))])
   expect transcript.calls == ["ann/comments", "bo/comments", "bo/grade"]
@@ -92,7 +98,8 @@ test "a comment that may have been saved gets no grade, and isn't sent again" {
 }
 
 test "a grade that may have been saved is sent again" {
-  transcript = sync_with([:status(201), each(Answer.hang_up, :silence, :status(500))])
+  transcript =
+    sync_with([:status(201), each(Answer.hang_up, :silence, :status(each(302, 303, 500)))])
   expect transcript.calls == ["ann/comments", "ann/grade", "ann/grade", "bo/comments", "bo/grade"]
   expect transcript.needing_attention == 0
 }
