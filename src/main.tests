@@ -15,6 +15,7 @@ with scenarios
 shared type School {
   work: Coursework,
   closed_to_comments: Text? = none,
+  closed_to_grades: Text? = none,
   slow_down: SlowDown? = none,
   calls: Int = 0,
   quiet_until: Moment = Moment.epoch(),
@@ -55,6 +56,7 @@ School is Peers {
         FakeResponse { status: 201 }
       }
       ("PUT", ["submissions", student, "grade"]) => {
+        if @closed_to_grades == student { return FakeResponse { status: 422 } }
         edit submission = @work.submissions[student]
         score = json.parse(request.body).at("score").float() catch _ {
           return FakeResponse { status: 400 }
@@ -323,6 +325,131 @@ test "a fetch that keeps being told to slow down gives up, and nothing is posted
     since = checkpoint()
     expect run_command(arguments).exit_code == 3
     expect since.outgoing_calls("GET {path}").size == 6 and comment_counts() == [0, 0, 0]
+  })
+}
+
+// ## A plain model
+// It's written from SPEC.md and NOTES.md, and shares no code with the syncer or with its claims.
+
+table Student | id: Text {
+  ann         | "ann"
+  bo          | "bo"
+}
+
+table Raw | points: Int {
+  zero    | 0
+  fair    | 80
+  good    | 90
+}
+
+table Timing  | minutes: Int {
+  in_grace    | 15
+  day_one     | 16
+  capped      | 4000
+  past_cutoff | 10_081
+}
+
+type Event =
+  | nothing
+  | rescore(Student, Raw)
+  | resubmit(Student, Timing)
+  | extend_by_a_day(Student)
+  | grade_by_hand(Student, Raw)
+  | quote_the_comments(Student)
+
+type Ending = usual | dry_run | comment_refused(Student) | grade_refused(Student)
+
+// In each round something happens, and then the teacher runs the syncer.
+type Rounds = List<(Event, Ending)> where it.size <= 8
+
+// All that a comment tells the student.
+data Facts { raw: Int = 90, minutes: Int = 16, extra_days: Int = 0 }
+
+data Record { facts: Facts = Facts {}, told: Facts? = none, grade: Int? = none, comments: Int = 0 }
+
+fn Facts.score(self) -> Int {
+  late = @minutes - @extra_days * 1440
+  if late <= 15 { return @raw }
+  if late > 7 * 1440 { return 0 }
+  max(@raw - min(10 * late.ceil_div(1440), 25), 0)
+}
+
+// Returns false if the student needs attention.
+fn Record.sync(edit self, student: Student, ending: Ending) -> Bool {
+  score = @facts.score()
+  needs_comment = if @grade == score {
+    @told is some(told) and told.score() != score
+  } else {
+    @told != @facts
+  }
+
+  if needs_comment {
+    if ending == :comment_refused(student) { return false }
+    @told = @facts
+    @comments += 1
+  }
+
+  if @grade != score and ending == :grade_refused(student) { return false }
+  @grade = score
+  true
+}
+
+// Makes the event happen in both the model and the fake.
+fn happen(event: Event, edit records: [Record]) {
+  match event {
+    :nothing => {}
+    :rescore(student, raw) => records[Int(student)].facts.raw = raw.points
+    :resubmit(student, timing) => {
+      records[Int(student)].facts.minutes = timing.minutes
+      Peers.work.submissions[student.id].submitted_at = due + 1m * timing.minutes
+    }
+    :extend_by_a_day(student) => {
+      edit facts = records[Int(student)].facts
+      facts.extra_days += 1
+      due_at = due + 24h * facts.extra_days
+      Peers.work.extensions.insert(0, Extension { student: student.id, due_at })
+    }
+    :grade_by_hand(student, raw) => {
+      records[Int(student)].grade = raw.points
+      Peers.work.submissions[student.id].grade = F64(raw.points)
+    }
+    :quote_the_comments(student) => {
+      quotes = Peers.work.submissions[student.id].comments.reversed()
+        .map(comment => Comment { author: student.id, text: comment.text })
+      Peers.work.submissions[student.id].comments.append(quotes)
+    }
+  }
+}
+
+test "any series of runs agrees with a plain model" (rounds: Rounds) {
+  with_school(() => {
+    Peers.work = essay([handed_in("ann", 16m), handed_in("bo", 16m)])
+    var records = [Record {}, Record {}]
+    for (event, ending) in rounds {
+      happen(event, edit records)
+      write_scores("ann,{records[0].facts.raw}\nbo,{records[1].facts.raw}")
+      Peers.closed_to_comments = if ending is :comment_refused(student) { student.id } else { none }
+      Peers.closed_to_grades = if ending is :grade_refused(student) { student.id } else { none }
+      since = checkpoint()
+      run = run_command(if ending is :dry_run { "{arguments} --dry-run" } else { arguments })
+
+      var is_complete = true
+      for student in Student.all {
+        edit record = records[Int(student)]
+        was_graded = record.grade == record.facts.score()
+        if ending is not :dry_run and not record.sync(student, ending) { is_complete = false }
+
+        submission = Peers.work.submissions[student.id]
+        expect submission.grade == record.grade.map(grade => F64(grade))
+        expect announced_grade(submission) == record.told.map(told => F64(told.score()))
+        expect submission.comments.count(comment => comment.author == "teacher") == record.comments
+
+        grade_call = "PUT /courses/bio/assignments/essay/submissions/{student.id}/"
+        if was_graded { expect since.outgoing_calls(grade_call).is_empty() }
+      }
+
+      expect run.exit_code == if is_complete { 0 } else { 1 }
+    }
   })
 }
 
