@@ -40,6 +40,8 @@ spec fn was_accepted() -> Bool {
 }
 
 pub fn Client.fetch(self) -> Coursework {
+  claim before web.Client.send(_, _, request) { request.method == "GET" }
+
   // Each submission is filed under the student who made it.
   claim if succeeds {
     every student, submission in result.submissions { submission.student == student }

@@ -22,6 +22,10 @@ claim never uses Gradebook except [gradebook.publish]
 claim never uses lms.Client.write except [Gradebook]
 claim never uses network except [pacing.send]
 
+// These leave no way to the learning system that the claims below and in src/pacing.stet don't see.
+claim never uses network except [web.Client.send]
+claim never uses pacing.send except [lms.Client.fetch, lms.Client.write]
+
 // A student is only ever given the grade that they earned, only if they don't have it already, and
 // only once its comment is the last that they were told.
 claim before lms.Client.post_grade(school, student, score) {

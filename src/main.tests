@@ -278,6 +278,15 @@ test "bad scores are refused before any call" {
   })
 }
 
+test "a bad option or setting is refused before any call" {
+  with_school(() => {
+    since = checkpoint()
+    command = each("{arguments} --rate 0", "{arguments} --dryrun", "LMS_URL=nowhere {arguments}")
+    expect run_command(command).exit_code == 2
+    expect since.outgoing_calls("").is_empty()
+  })
+}
+
 test "a token that's refused is reported, and never printed" {
   with_school(() => {
     run = run_command("LMS_TOKEN=expired-token {arguments}")
