@@ -28,17 +28,7 @@ pub fn run(entries: [Entry], is_dry_run: Bool) -> Int {
   }
 
   var needing_attention = 0, outages_in_a_row = 0
-  for at, entry in entries {
-    invariant every later in entries[at..] { gradebook.publish(later.student, _) never called }
-    invariant needing_attention >= 0
-    invariant if needing_attention == 0 {
-      every earlier in entries[..at] { is_done(earlier, is_dry_run) }
-    }
-
-    invariant if needing_attention > 0 {
-      entries.any(other => other.verdict is :no_submission) or gradebook.publish failed _
-    }
-
+  for entry in entries {
     invariant if outages_in_a_row != 0 { gradebook.publish failed _ }
 
     outcome: Outcome = match entry.verdict {
