@@ -21,6 +21,10 @@ pub Client is Gradebook {
   fn post_comment(self, student: Str, text: Str) -> Gradebook.post_comment {
     claim if result is :accepted { was_accepted() }
 
+    // It's one POST, which pacing.send never repeats if it may have been saved.
+    claim pacing.send.calls.size <= 1
+    claim before web.Client.send(_, _, request) { request.method == "POST" }
+
     body = json.encode(NewComment { text })
     problem = @write("POST", "{@root()}/submissions/{student}/comments", body) else return :accepted
     :failed(problem)
@@ -28,6 +32,7 @@ pub Client is Gradebook {
 
   fn post_grade(self, student: Str, score: Points) -> Gradebook.post_grade {
     claim if result is :accepted { was_accepted() }
+    claim pacing.send.calls.size <= 1
 
     body = json.encode(NewGrade { score })
     problem = @write("PUT", "{@root()}/submissions/{student}/grade", body) else return :accepted

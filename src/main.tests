@@ -2,8 +2,8 @@
 import tasks
 import time
 import server/scenarios {
-  Behavior, CommandResult, FakeResponse, PeerRequest, Peers, checkpoint, peer_address, run_command,
-  set_peer, set_peer_behavior, wait, write_file,
+  Behavior, CommandResult, FakeResponse, PeerRequest, PeerResponse, Peers, checkpoint, peer_address,
+  run_command, set_peer, set_peer_behavior, wait, write_file,
 }
 import ./coursework { Comment, Coursework, Extension, Submission }
 import ./samples { due, essay, handed_in, usual_policy }
@@ -509,6 +509,17 @@ test "a write that's saved late can't undo the next run" {
     expect run_command(arguments).exit_code == 0
     wait(1m)
     expect grades() == [none, 70.0, none] and announced_grade(Peers.work.submissions["bo"]) == 70.0
+  })
+}
+
+test "a run stays for 30 s after any post that wasn't confirmed" {
+  with_school(() => {
+    path = "/courses/bio/assignments/essay/submissions/cy/comments"
+    response = each(PeerResponse.drop, :status(302), :status(500), :status(501))
+    set_peer_behavior("lms", Behavior { path, response })
+    since = checkpoint()
+    expect run_command(arguments).stdout.contains("cy: NOT POSTED: the comment wasn't confirmed")
+    expect 30_000 <= checkpoint().at - since.at < 35_000
   })
 }
 

@@ -52,7 +52,7 @@ pub fn send(api: web.Client, path: Url, request: web.Request) -> web.SendResult 
       Settling.hold_for(wait)
     }
 
-    if web.verdict(request, sent) is :outcome_unknown(_) { Settling.hold_for(longest_write_delay) }
+    if is_unconfirmed_write(request, sent) { Settling.hold_for(longest_write_delay) }
     if not is_temporary_failure(request, sent) { return sent }
     Pace.pause(backoff.delay_after(attempts, first: 1s, longest: 30s))
     if attempts == max_attempts or not is_safe_to_repeat(request, sent) { return sent }
@@ -81,6 +81,10 @@ pub fn is_temporary_failure(request: web.Request, sent: web.SendResult) -> Bool 
     :retry(_) | :busy(_) | :outcome_unknown(_) => true
     :done(_) | :give_up(_, _) => false
   }
+}
+
+fn is_unconfirmed_write(request: web.Request, sent: web.SendResult) -> Bool {
+  request.is_write() and web.verdict(request, sent) is not :done(_) and not sent.shows_not_done()
 }
 
 // A POST that may have been saved isn't sent again, or the student could get a comment twice.
