@@ -3,7 +3,7 @@ import tasks
 import time
 import server/scenarios {
   Behavior, CommandResult, FakeResponse, PeerRequest, PeerResponse, Peers, checkpoint, peer_address,
-  run_command, set_peer, set_peer_behavior, wait, write_file,
+  run_command, set_peer, set_peer_behavior, start_command, wait, write_file,
 }
 import ./coursework { Comment, Coursework, Extension, Submission }
 import ./samples { due, essay, handed_in, usual_policy }
@@ -520,6 +520,38 @@ test "a run stays for 30 s after any post that wasn't confirmed" {
     since = checkpoint()
     expect run_command(arguments).stdout.contains("cy: NOT POSTED: the comment wasn't confirmed")
     expect 30_000 <= checkpoint().at - since.at < 35_000
+  })
+}
+
+// As after `| head`, or when the teacher quits a pager.
+test "a run whose output is closed still posts every grade, and says that its report was lost" {
+  with_school(() => {
+    process = start_command(arguments)
+    process.close_output()
+    exit_code = process.wait_for_exit(1m)
+    expect grades() == [90.0, 70.0, 80.0] and comment_counts() == [1, 1, 1]
+    expect exit_code == 4 and process.stderr().count("can't print") == 1
+  })
+}
+
+test "a run whose output is closed still stays for a write that may be saved late" {
+  with_school(() => {
+    write_scores("bo,90")
+    expect run_command(arguments).exit_code == 0
+
+    path = "/courses/bio/assignments/essay/submissions/bo/comments"
+    set_peer_behavior("lms", Behavior { path, response: :late(29s) })
+    write_scores("bo,50")
+    process = start_command(arguments)
+    process.close_output()
+    exit_code = process.wait_for_exit(1m)
+
+    set_peer_behavior("lms", Behavior { path })
+    write_scores("bo,90")
+    expect run_command(arguments).exit_code == 0
+    wait(1m)
+    expect grades() == [none, 70.0, none] and announced_grade(Peers.work.submissions["bo"]) == 70.0
+    expect exit_code == 1
   })
 }
 
