@@ -26,6 +26,9 @@ claim never uses network except [pacing.send]
 claim never uses network except [web.Client.send]
 claim never uses pacing.send except [lms.Client.fetch, lms.Client.write]
 
+// Any other way to print ends the program if the pipe is closed, with the posts unfinished.
+claim never uses Stdout except [io.write_stdout, cli.read, cli.report]
+
 // A student is only ever given the grade that they earned, only if they don't have it already, and
 // only once its comment is the last that they were told.
 claim before lms.Client.post_grade(school, student, score) {
