@@ -70,7 +70,7 @@ data Options {
 
 Options is cli.Cli { course as "--course ID", assignment as "--assignment ID" }
 
-type Failure = needs_attention(LogLine) | bad_input(LogLine) | cannot_fetch(LogLine)
+type Failure = needs_attention(LogLine) | bad_input(LogLine) | cannot_fetch(LogLine) | report_lost
 
 fn read_policy(file: cli.File) -> Policy {
   claim if fails { fails Failure.bad_input(_) }
@@ -93,9 +93,9 @@ fn run(options: Options) {
     if options.dry_run { request.method == "GET" }
   }
 
-  // A real run succeeds only if every raw score's grade is in place, and no comment is left to say
-  // otherwise.
-  claim if succeeds and not options.dry_run {
+  // A real run succeeds, or just loses its report, only if every raw score's grade is in place, and
+  // no comment is left to say otherwise.
+  claim if (succeeds or fails Failure.report_lost) and not options.dry_run {
     last read_policy returned late_policy
       and last read_scores returned raw_scores
       and last lms.Client.fetch returned work
@@ -123,9 +123,9 @@ fn run(options: Options) {
   }
 
   entries = plan.make(late_policy, work, raw_scores)
-  count = with Gradebook = school { sync.run(entries, options.dry_run) }
-  if count > 0 {
-    fail Failure.needs_attention("students who need attention: {count}")
+  summary = with Gradebook = school { sync.run(entries, options.dry_run) }
+  if summary.needing_attention > 0 {
+    fail Failure.needs_attention("students who need attention: {summary.needing_attention}")
   }
 
   // The plan is right for each student, and all of it was accepted.
@@ -139,6 +139,8 @@ fn run(options: Options) {
           or lms.Client.post_grade(_, entry.student, change.mark.score) returned :accepted)
     }
   }
+
+  if summary.is_report_lost { fail Failure.report_lost }
 }
 
 spec fn is_in_place(
@@ -163,6 +165,7 @@ fn run_and_report(options: Options) -> u8 {
       :needs_attention(message) => io.report(1, "late-sync: {message}")
       :bad_input(message) => io.report(2, "late-sync: {message}")
       :cannot_fetch(message) => io.report(3, "late-sync: {message}")
+      :report_lost => io.report(4, "late-sync: nobody needs attention, but the report was lost")
     }
   }
 
@@ -172,7 +175,8 @@ fn run_and_report(options: Options) -> u8 {
 fn main() -> u8 {
   // Once the options have been read, the exit code is 0 just when the run succeeded.
   claim if cli.read<Options> returned _ { (result == 0) == (run returned _) }
-  claim if result != 0 and result != 1 {
+  claim if cli.read<Options> returned _ { (result == 4) == (run failed Failure.report_lost) }
+  claim if result != 0 and result != 1 and result != 4 {
     lms.Client.post_comment never called and lms.Client.post_grade never called
   }
 

@@ -1,4 +1,5 @@
 // Carries out a plan, and prints what happens for each student.
+import io
 import ./gradebook { Gradebook }
 import ./plan { Change, Entry }
 import ./report { Outcome }
@@ -6,8 +7,11 @@ import ./report { Outcome }
 // After this many students in a row, it's kinder to leave a failing learning system alone.
 const max_outages_in_a_row = 3
 
-// Returns the number of students who need the teacher's attention.
-pub fn run(entries: [Entry], is_dry_run: Bool) -> Int {
+// `needing_attention` is the number of students who need the teacher's attention.
+pub data Summary { needing_attention: Int, is_report_lost: Bool }
+
+// Carries on if a line can't be printed, since the students still need their grades.
+pub fn run(entries: [Entry], is_dry_run: Bool) -> Summary {
   proved require plan.has_each_student_once(entries)
 
   // No student is posted to twice.
@@ -17,17 +21,17 @@ pub fn run(entries: [Entry], is_dry_run: Bool) -> Int {
     Gradebook.post_comment never called and Gradebook.post_grade never called
   }
 
-  claim result >= 0
-  claim if result == 0 {
+  claim result.needing_attention >= 0
+  claim if result.needing_attention == 0 {
     every entry in entries { is_done(entry, is_dry_run) }
   }
 
   // Nobody needs attention without a cause.
-  claim if result > 0 {
+  claim if result.needing_attention > 0 {
     entries.any(entry => entry.verdict is :no_submission) or gradebook.publish failed _
   }
 
-  var needing_attention = 0, outages_in_a_row = 0
+  var needing_attention = 0, outages_in_a_row = 0, is_report_lost = false
   for entry in entries {
     invariant if outages_in_a_row != 0 { gradebook.publish failed _ }
 
@@ -44,11 +48,16 @@ pub fn run(entries: [Entry], is_dry_run: Bool) -> Int {
       }
     }
 
-    Console.print(report.line(entry.student, outcome))
     if outcome.needs_attention() { needing_attention += 1 }
+    if not is_report_lost {
+      io.write_stdout("{report.line(entry.student, outcome)}\n") catch e {
+        Log.line("can't print the report, so the run goes on without it: {e}")
+        is_report_lost = true
+      }
+    }
   }
 
-  needing_attention
+  Summary { needing_attention, is_report_lost }
 }
 
 // All that the entry calls for has been accepted, or in a dry run could be posted.

@@ -1,6 +1,7 @@
 // These tests run a sync over simulated sockets, against a learning system that follows a script.
 import client
 import fake_net
+import system
 import test_peers { Step, with_peers }
 import web
 import ./lms
@@ -8,6 +9,7 @@ import ./pacing { Pace }
 import ./samples { essay, handed_in, usual_policy }
 
 with fake_net,
+  Stdout = system.FakeStdout.new(),
   Http = client.new_pool(),
   Pace = pacing.limiter(5),
   Gradebook = lms.Client {
@@ -60,7 +62,7 @@ fn sync_with(script: [Answer], students: [Text] = ["ann", "bo"]) -> Transcript {
       transcript.times_ms.push(event.at_ms)
       answer.steps()
     },
-    () => run(entries, is_dry_run: false),
+    () => run(entries, is_dry_run: false).needing_attention,
   )
 
   expect before Gradebook.post_grade(student, _) {
