@@ -7,6 +7,7 @@ import web
 import ./lms
 import ./pacing { Pace }
 import ./samples { essay, handed_in, usual_policy }
+import ./settling { Settling }
 
 with fake_net,
   Stdout = system.FakeStdout.new(),
@@ -18,7 +19,13 @@ with fake_net,
     assignment: "essay",
   }
 
-type Answer = status(Int) | wait(status: Int, retry_after: Text) | wait_cut_off | hang_up | silence
+type Answer =
+  | status(Int)
+  | wait(status: Int, retry_after: Text)
+  | wait_cut_off
+  | success_cut_off
+  | hang_up
+  | silence
 
 fn Answer.steps(self) -> List<Step> {
   match self {
@@ -29,6 +36,10 @@ fn Answer.steps(self) -> List<Step> {
     }
     :wait_cut_off => {
       start = "HTTP/1.1 429 Wait\r\nretry-after: 30\r\ncontent-length: 100\r\n\r\nSlow d"
+      [test_peers.send(0, start), Step { action: :close }]
+    }
+    :success_cut_off => {
+      start = "HTTP/1.1 201 Created\r\ncontent-length: 100\r\n\r\nSav"
       [test_peers.send(0, start), Step { action: :close }]
     }
     :hang_up => [Step { action: :reset }]
@@ -104,6 +115,18 @@ test "a grade that may have been saved is sent again" {
     sync_with([:status(201), each(Answer.hang_up, :silence, :status(each(302, 303, 500)))])
   expect transcript.calls == ["ann/comments", "ann/grade", "ann/grade", "bo/comments", "bo/grade"]
   expect transcript.needing_attention == 0
+}
+
+test "a grade that may have been saved is still in doubt when its retry is refused" {
+  script: List<Answer> = [:status(201), each(Answer.hang_up, :silence, :status(500))]
+  _ = sync_with(script + List.filled(5, Answer.status(each(401, 409, 429))), ["ann"])
+  expect Gradebook.post_grade.calls[0].result is some(:failed(problem)) and problem.is_in_doubt
+}
+
+test "a comment whose reply breaks off is in doubt, so the run has to stay for it" {
+  expect sync_with([:success_cut_off], ["ann"]).calls == ["ann/comments"]
+  expect Gradebook.post_comment.calls[0].result is some(:failed(problem)) and problem.is_in_doubt
+  expect Settling.hold_for(30s) called
 }
 
 test "a call is tried again once the wait that was asked for is over" {
