@@ -20,6 +20,7 @@ data NewGrade is Json { score: Points }
 pub Client is Gradebook {
   fn post_comment(self, student: Str, text: Str) -> Gradebook.post_comment {
     claim if result is :accepted { was_accepted() }
+    claim if result is :failed(problem) { tells_of_any_doubt(problem) }
 
     // It's one POST, which pacing.send never repeats if it may have been saved.
     claim pacing.send.calls.size <= 1
@@ -32,6 +33,7 @@ pub Client is Gradebook {
 
   fn post_grade(self, student: Str, score: Points) -> Gradebook.post_grade {
     claim if result is :accepted { was_accepted() }
+    claim if result is :failed(problem) { tells_of_any_doubt(problem) }
     claim pacing.send.calls.size <= 1
 
     body = json.encode(NewGrade { score })
@@ -42,6 +44,11 @@ pub Client is Gradebook {
 
 spec fn was_accepted() -> Bool {
   last web.Client.send returned :response(response) and 200 <= response.status <= 299
+}
+
+// The teacher is told that a post wasn't accepted just when none of its tries can have been saved.
+spec fn tells_of_any_doubt(problem: Problem) -> Bool {
+  problem.is_in_doubt == (any web.Client.send returned sent { not sent.shows_not_done() })
 }
 
 pub fn Client.fetch(self) -> Coursework {
@@ -94,6 +101,7 @@ fn Client.get(self, path: Url) -> web.Response {
 // page.
 fn Client.write(self, method: Str, path: Url, body: Str) -> Problem? {
   claim if result is none { was_accepted() }
+  claim if result is some(problem) { tells_of_any_doubt(problem) }
 
   request = web.Request { method, body: :json(body), truncate_body: true }
   sent = pacing.send(@api, path, request)

@@ -39,6 +39,14 @@ pub fn send(api: web.Client, path: Url, request: web.Request) -> web.SendResult 
 
   claim web.Client.send.calls.size <= 6
 
+  // The run stays for every try at a write, unless its reply settles whether it was saved.
+  claim after web.Client.send returned sent {
+    not request.is_write()
+      or (sent is :response(response) and 200 <= response.status <= 299)
+      or sent.shows_not_done()
+      or Settling.hold_for(30s) called
+  }
+
   var attempts = 0
   loop {
     invariant attempts == web.Client.send.calls.size and attempts < max_attempts
