@@ -53,7 +53,9 @@ SPEC.md leaves these open. Each has the answer that the program takes for now.
   clock.
 - A run doesn't end until the last wait that it was asked for is over, so the next run keeps it too.
   A run knows nothing of the waits of one that overlaps it, or of one that was killed.
-- A comment that may have been saved, as after a timeout or a 500, isn't sent again in that run, and
-  its grade waits for the next. Runs that overlap may each post the same comment.
+- A comment that may have been saved, as after a timeout, a 500 or a reply that broke off, isn't
+  sent again in that run, and its grade waits for the next. Runs that overlap may each post the same
+  comment.
+- A post "wasn't confirmed" if any of its tries may have been saved, even if the last was refused.
 - After three students in a row fail by an outage, a slow-down that doesn't end or a refused token,
   the rest aren't tried. A rejected comment or grade only affects its own student.

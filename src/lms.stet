@@ -94,21 +94,21 @@ fn Client.list<T: Json + Owned>(self, first_page: Url) -> List<T> {
 
 fn Client.get(self, path: Url) -> web.Response {
   request = web.Request { truncate_body: true }
-  pacing.send(@api, path, request).require_success(request)
+  pacing.send(@api, path, request).latest.require_success(request)
 }
 
-// Returns none if the write was accepted. Only a 2xx counts, since a redirect may be to a sign-in
-// page.
+// Returns none if the write was accepted.
 fn Client.write(self, method: Str, path: Url, body: Str) -> Problem? {
   claim if result is none { was_accepted() }
   claim if result is some(problem) { tells_of_any_doubt(problem) }
 
   request = web.Request { method, body: :json(body), truncate_body: true }
-  sent = pacing.send(@api, path, request)
-  if sent is :response(response) and 200 <= response.status <= 299 { return none }
+  attempts = pacing.send(@api, path, request)
+  sent = attempts.latest
+  if pacing.is_accepted(sent) { return none }
   Problem {
     reason: sent.describe(),
-    is_in_doubt: not sent.shows_not_done(),
+    is_in_doubt: attempts.may_be_done,
     is_outage: sent.status() == 401 or pacing.is_temporary_failure(request, sent),
   }
 }

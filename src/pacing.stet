@@ -19,9 +19,12 @@ pub fn limiter(rate: CallsPerSecond) -> rate_limit.Limiter {
   rate_limit.Limiter.new(rate_limit.WindowLimit { n: rate, per: 1s })
 }
 
-// Returns the result of the last attempt. A wait is kept by the limiter and not by this call, so it
-// also holds back the next call if this one isn't tried again.
-pub fn send(api: web.Client, path: Url, request: web.Request) -> web.SendResult {
+// `may_be_done` covers every attempt, since a retry can be refused after an earlier try was saved.
+pub data Attempts { latest: web.SendResult, may_be_done: Bool }
+
+// A wait is kept by the limiter and not by this call, so it also holds back the next call if this
+// one isn't tried again.
+pub fn send(api: web.Client, path: Url, request: web.Request) -> Attempts {
   // Each attempt has a turn of its own from the limiter.
   claim before web.Client.send(_, _, _) {
     last rate_limit.wait_for_turn returned _
@@ -47,11 +50,15 @@ pub fn send(api: web.Client, path: Url, request: web.Request) -> web.SendResult 
       or Settling.hold_for(30s) called
   }
 
-  var attempts = 0
+  var attempts = 0, may_be_done = false
   loop {
     invariant attempts == web.Client.send.calls.size and attempts < max_attempts
+    invariant may_be_done == (any web.Client.send returned sent { not sent.shows_not_done() })
 
-    rate_limit.wait_for_turn(Pace) catch reason { return :not_sent(:no_turn(reason)) }
+    rate_limit.wait_for_turn(Pace) catch reason {
+      return Attempts { latest: :not_sent(:no_turn(reason)), may_be_done }
+    }
+
     sent = api.send(path, request)
     attempts += 1
     if requested_wait(sent, Clock.now()) is some(wait) {
@@ -60,10 +67,15 @@ pub fn send(api: web.Client, path: Url, request: web.Request) -> web.SendResult 
       Settling.hold_for(wait)
     }
 
-    if is_unconfirmed_write(request, sent) { Settling.hold_for(longest_write_delay) }
-    if not is_temporary_failure(request, sent) { return sent }
+    if not sent.shows_not_done() {
+      may_be_done = true
+      if request.is_write() and not is_accepted(sent) { Settling.hold_for(longest_write_delay) }
+    }
+
+    so_far = Attempts { latest: sent, may_be_done }
+    if not is_temporary_failure(request, sent) { return so_far }
     Pace.pause(backoff.delay_after(attempts, first: 1s, longest: 30s))
-    if attempts == max_attempts or not is_safe_to_repeat(request, sent) { return sent }
+    if attempts == max_attempts or not is_safe_to_repeat(request, sent) { return so_far }
   }
 }
 
@@ -91,8 +103,9 @@ pub fn is_temporary_failure(request: web.Request, sent: web.SendResult) -> Bool 
   }
 }
 
-fn is_unconfirmed_write(request: web.Request, sent: web.SendResult) -> Bool {
-  request.is_write() and web.verdict(request, sent) is not :done(_) and not sent.shows_not_done()
+// Only a whole 2xx reply confirms a write, since a redirect may be to a sign-in page.
+pub fn is_accepted(sent: web.SendResult) -> Bool {
+  sent is :response(response) and 200 <= response.status <= 299
 }
 
 // A POST that may have been saved isn't sent again, or the student could get a comment twice.
