@@ -199,6 +199,34 @@ test "a student can't stand in for the comment by posting a copy of it" {
   })
 }
 
+test "a classmate's copy of the comment doesn't let the grade through" {
+  with_school(() => {
+    write_scores("bo,90")
+    text = run_command("{arguments} --dry-run").stdout.lines()[1].trim()
+    Peers.work.submissions["bo"].comments.push(Comment { author: "ann", text })
+    Peers.closed_to_comments = "bo"
+
+    expect run_command(arguments).exit_code == 1
+    expect grades() == [none, none, none]
+  })
+}
+
+test "a classmate can't keep a wrong comment from being corrected" {
+  with_school(() => {
+    write_scores("bo,90")
+    expect run_command(arguments).exit_code == 0
+    Peers.closed_to_grades = "bo"
+    write_scores("bo,50")
+    expect run_command(arguments).exit_code == 1
+
+    text = "Grade after the late policy: 70 out of 100."
+    Peers.work.submissions["bo"].comments.push(Comment { author: "ann", text })
+    write_scores("bo,90")
+    expect run_command(arguments).exit_code == 0
+    expect announced_grade(Peers.work.submissions["bo"]) == 70.0
+  })
+}
+
 test "a dry run prints each grade and comment, and posts nothing" {
   with_school(() => {
     write_scores("cy,87.5\nann,")
