@@ -39,7 +39,7 @@ claim before lms.Client.post_grade(school, student, score) {
     and rules.earned(late_policy, work, raw_scores, student) is some(mark)
     and score == mark.score
     and not rules.holds_grade(work.submissions[student], score)
-    and (rules.was_told(work.submissions[student], mark.comment)
+    and (rules.was_told(work, work.submissions[student], mark.comment)
       or lms.Client.post_comment(_, student, mark.comment) returned :accepted)
 }
 
@@ -52,9 +52,9 @@ claim before lms.Client.post_comment(school, student, text) {
     and rules.earned(late_policy, work, raw_scores, student) is some(mark)
     and text == mark.comment
     and if rules.holds_grade(work.submissions[student], mark.score) {
-      rules.was_misled(work.submissions[student], mark.score)
+      rules.was_misled(work, work.submissions[student], mark.score)
     } else {
-      not rules.was_told(work.submissions[student], text)
+      not rules.was_told(work, work.submissions[student], text)
     }
 }
 
@@ -151,7 +151,7 @@ spec fn is_in_place(
 ) -> Bool {
   rules.earned(late_policy, work, raw_scores, student) is some(mark)
     and if rules.holds_grade(work.submissions[student], mark.score) {
-      not rules.was_misled(work.submissions[student], mark.score)
+      not rules.was_misled(work, work.submissions[student], mark.score)
         or lms.Client.post_comment(_, student, mark.comment) returned :accepted
     } else {
       lms.Client.post_grade(_, student, mark.score) returned :accepted

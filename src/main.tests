@@ -392,7 +392,7 @@ type Event =
   | resubmit(Student, Timing)
   | extend_by_a_day(Student)
   | grade_by_hand(Student, Raw)
-  | quote_the_comments(Student)
+  | quote_the_comments(Student, author: Student)
 
 type Ending = usual | dry_run | comment_refused(Student) | grade_refused(Student)
 
@@ -450,9 +450,9 @@ fn happen(event: Event, edit records: [Record]) {
       records[Int(student)].grade = raw.points
       Peers.work.submissions[student.id].grade = F64(raw.points)
     }
-    :quote_the_comments(student) => {
+    :quote_the_comments(student, author) => {
       quotes = Peers.work.submissions[student.id].comments.reversed()
-        .map(comment => Comment { author: student.id, text: comment.text })
+        .map(comment => Comment { author: author.id, text: comment.text })
       Peers.work.submissions[student.id].comments.append(quotes)
     }
   }

@@ -48,11 +48,11 @@ pub spec fn is_right(entry: Entry, policy: Policy, work: Coursework, scores: Raw
   is_graded = rules.holds_grade(submission, mark.score)
   match entry.verdict {
     :not_scored | :no_submission => false
-    :unchanged => is_graded and not rules.was_misled(submission, mark.score)
+    :unchanged => is_graded and not rules.was_misled(work, submission, mark.score)
     :change(change) => change.mark == mark and match change.posts {
-      :comment_and_grade => not is_graded and not rules.was_told(submission, mark.comment)
-      :grade_only => not is_graded and rules.was_told(submission, mark.comment)
-      :comment_only => is_graded and rules.was_misled(submission, mark.score)
+      :comment_and_grade => not is_graded and not rules.was_told(work, submission, mark.comment)
+      :grade_only => not is_graded and rules.was_told(work, submission, mark.comment)
+      :comment_only => is_graded and rules.was_misled(work, submission, mark.score)
     }
   }
 }
@@ -61,21 +61,23 @@ fn decide(policy: Policy, work: Coursework, student: Str, raw: Points) -> Verdic
   submission = work.submissions.get(student) else return :no_submission
   submitted_at = submission.submitted_at else return :no_submission
   mark = feedback.mark(policy, work, student, submitted_at, raw)
-  posts = posts_for(submission, mark) else return :unchanged
+  posts = posts_for(work, submission, mark) else return :unchanged
   :change(Change { previous_grade: submission.grade, mark, posts })
 }
 
-fn posts_for(submission: Submission, mark: Mark) -> Posts? {
+fn posts_for(work: Coursework, submission: Submission, mark: Mark) -> Posts? {
   // A grade is posted just when it differs. It goes without a comment just when that very comment
   // is the last that the student was told.
   claim (result == :comment_and_grade or result == :grade_only)
     == not rules.holds_grade(submission, mark.score)
   claim (result == :grade_only)
-    == (not rules.holds_grade(submission, mark.score) and rules.was_told(submission, mark.comment))
+    == (not rules.holds_grade(submission, mark.score)
+      and rules.was_told(work, submission, mark.comment))
 
   // A comment goes alone just when the grade is right, and the student was last told another.
   claim (result == :comment_only)
-    == (rules.holds_grade(submission, mark.score) and rules.was_misled(submission, mark.score))
+    == (rules.holds_grade(submission, mark.score)
+      and rules.was_misled(work, submission, mark.score))
 
   latest = latest_feedback(submission)
   if not submission.has_grade(mark.score) {

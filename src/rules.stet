@@ -18,27 +18,28 @@ pub spec fn holds_grade(submission: Submission, score: Points) -> Bool {
 }
 
 // The syncer's latest comment on this submission has exactly this text.
-pub spec fn was_told(submission: Submission, text: Str) -> Bool {
+pub spec fn was_told(work: Coursework, submission: Submission, text: Str) -> Bool {
   any at, comment in submission.comments {
-    is_latest_feedback(submission, at) and comment.text == text
+    is_latest_feedback(work, submission, at) and comment.text == text
   }
 }
 
 // The syncer's latest comment on this submission announces some other score.
-pub spec fn was_misled(submission: Submission, score: Points) -> Bool {
+pub spec fn was_misled(work: Coursework, submission: Submission, score: Points) -> Bool {
   any at, comment in submission.comments {
-    is_latest_feedback(submission, at) and not feedback.announces(comment.text, score)
+    is_latest_feedback(work, submission, at) and not feedback.announces(comment.text, score)
   }
 }
 
-spec fn is_latest_feedback(submission: Submission, at: Int) -> Bool {
-  is_feedback(submission, at)
-    and every later in at + 1..submission.comments.size { not is_feedback(submission, later) }
+spec fn is_latest_feedback(work: Coursework, submission: Submission, at: Int) -> Bool {
+  is_feedback(work, submission, at)
+    and every later in at + 1..submission.comments.size { not is_feedback(work, submission, later) }
 }
 
-// What the student wrote never counts, however it's worded.
-spec fn is_feedback(submission: Submission, at: Int) -> Bool {
+// What any student in the class wrote never counts, however it's worded.
+spec fn is_feedback(work: Coursework, submission: Submission, at: Int) -> Bool {
   submission.comments.get(at) is some(comment)
     and comment.author != submission.student
+    and not work.submissions.has(comment.author)
     and feedback.is_from_syncer(comment.text)
 }
