@@ -20,6 +20,10 @@ SPEC.md leaves these open. Each has the answer that the program takes for now.
    doesn't end until 30 s after such a write. One that's saved later still, or after its run was
    killed, can undo the next run's post until a further run mends it. Ruling that out would take a
    conditional write in the API.
+8. **Whose comments are the syncer's?** Any in its words whose author isn't listed in the
+   submissions. So a copy by another teacher or an observer counts, and lets the grade through. If
+   the token's owner is listed as a student, none of theirs count: a comment may then be repeated,
+   and a wrong one isn't corrected. To be exact, the API would have to say whose the token is.
 
 ## Rules that must always hold
 1. A penalized score is never below zero, or above the raw score.
@@ -44,7 +48,7 @@ SPEC.md leaves these open. Each has the answer that the program takes for now.
 - The scores file wins: a grade that was changed by hand in the learning system is overwritten. To
   keep it, leave that student's score blank.
 - A comment isn't posted again if it's the syncer's latest one on that submission. The syncer knows
-  its comments by their opening words, and ignores any that the student wrote.
+  its comments by their opening words, and ignores any that a student in the class wrote.
 - If the grade is unchanged, but the syncer's latest comment announces another, only a corrected
   comment is posted.
 - A call is tried up to six times, with waits that double from 1 s, or as long as Retry-After asks if

@@ -79,7 +79,7 @@ fn posts_for(work: Coursework, submission: Submission, mark: Mark) -> Posts? {
     == (rules.holds_grade(submission, mark.score)
       and rules.was_misled(work, submission, mark.score))
 
-  latest = latest_feedback(submission)
+  latest = latest_feedback(work, submission)
   if not submission.has_grade(mark.score) {
     return if latest == mark.comment { :grade_only } else { :comment_and_grade }
   }
@@ -91,10 +91,11 @@ fn posts_for(work: Coursework, submission: Submission, mark: Mark) -> Posts? {
   }
 }
 
-// Returns the syncer's latest comment. A student who quotes it doesn't count.
-fn latest_feedback(submission: Submission) -> Str? {
+// Returns the syncer's latest comment. A student or a classmate who quotes it doesn't count.
+fn latest_feedback(work: Coursework, submission: Submission) -> Str? {
   comment = try submission.comments.last_where(comment => {
-    comment.author != submission.student and feedback.is_from_syncer(comment.text)
+    is_by_student = comment.author == submission.student or work.submissions.has(comment.author)
+    not is_by_student and feedback.is_from_syncer(comment.text)
   })
 
   comment.text
