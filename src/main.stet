@@ -26,6 +26,10 @@ claim never uses network except [pacing.send]
 claim never uses network except [web.Client.send]
 claim never uses pacing.send except [lms.Client.fetch, lms.Client.write]
 
+// A redirect that was followed would be a call without a turn, and a sign-in page's 200 would then
+// pass for a post's.
+claim before web.Client.send(_, _, request) { request.max_redirects == 0 }
+
 // Any other way to print ends the program if the pipe is closed, with the posts unfinished.
 claim never uses Stdout except [io.write_stdout, cli.read, cli.report]
 

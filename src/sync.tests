@@ -24,6 +24,7 @@ type Answer =
   | wait(status: Int, retry_after: Text)
   | wait_cut_off
   | success_cut_off
+  | redirect(Int)
   | hang_up
   | silence
 
@@ -41,6 +42,10 @@ fn Answer.steps(self) -> List<Step> {
     :success_cut_off => {
       start = "HTTP/1.1 201 Created\r\ncontent-length: 100\r\n\r\nSav"
       [test_peers.send(0, start), Step { action: :close }]
+    }
+    :redirect(status) => {
+      headers = "location: /submissions/sign-in\r\ncontent-length: 0\r\nconnection: close"
+      [test_peers.send(0, "HTTP/1.1 {status} Moved\r\n{headers}\r\n\r\n"), Step { action: :close }]
     }
     :hang_up => [Step { action: :reset }]
     :silence => []
@@ -95,6 +100,11 @@ test "a comment that's rejected or redirected gets no grade" {
   transcript = sync_with([:status(each(302, 303, 400, 403, 404, 409, 422))])
   expect transcript.calls == ["ann/comments", "bo/comments", "bo/grade"]
   expect transcript.needing_attention == 1
+}
+
+test "a redirect to a sign-in page isn't followed" {
+  transcript = sync_with([:redirect(each(301, 302, 303, 307, 308))], ["ann"])
+  expect transcript.calls == ["ann/comments"] and transcript.needing_attention == 1
 }
 
 test "a grade that's rejected needs attention" {
