@@ -33,6 +33,9 @@ claim before web.Client.send(_, _, request) { request.max_redirects == 0 }
 // Any other way to print ends the program if the pipe is closed, with the posts unfinished.
 claim never uses Stdout except [io.write_stdout, cli.read, cli.report]
 
+// No student is posted to twice in the whole run.
+claim before gradebook.publish(student, _) { gradebook.publish(student, _) never called }
+
 // A student is only ever given the grade that they earned, only if they don't have it already, and
 // only once its comment is the last that they were told.
 claim before lms.Client.post_grade(school, student, score) {
@@ -183,6 +186,9 @@ fn main() -> u8 {
   claim if result != 0 and result != 1 and result != 4 {
     lms.Client.post_comment never called and lms.Client.post_grade never called
   }
+
+  // However the run ends, it stays for its waits.
+  claim after run_and_report returned _ { settling.wait returned _ }
 
   claim before run(given) {
     last cli.read<Options> returned options and identical(options, given)
