@@ -30,6 +30,9 @@ claim never uses pacing.send except [lms.Client.fetch, lms.Client.write]
 // pass for a post's.
 claim before web.Client.send(_, _, request) { request.max_redirects == 0 }
 
+// The library's own retries would get no turn, and go beyond the six tries.
+claim before web.Client.send(api, _, _) { api.retry is none }
+
 // Any other way to print ends the program if the pipe is closed, with the posts unfinished.
 claim never uses Stdout except [io.write_stdout, cli.read, cli.report]
 

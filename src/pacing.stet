@@ -25,7 +25,9 @@ pub data Attempts { latest: web.SendResult, may_be_done: Bool }
 // A wait is kept by the limiter and not by this call, so it also holds back the next call if this
 // one isn't tried again.
 pub fn send(api: web.Client, path: Url, request: web.Request) -> Attempts {
-  claim before web.Client.send(_, _, attempt) { identical(attempt, request) }
+  claim before web.Client.send(client, _, attempt) {
+    identical(client, api) and identical(attempt, request)
+  }
 
   // Each attempt has a turn of its own from the limiter.
   claim before web.Client.send(_, _, _) {
