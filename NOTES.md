@@ -8,7 +8,8 @@ SPEC.md leaves these open. Each has the answer that the program takes for now.
 2. **Where do raw scores come from?** From the teacher's CSV file. They're never read back from the
    learning system, where a second run would take a penalized grade for a raw one.
 3. **A percentage of what?** The daily penalty and the cap are percentages of the assignment's
-   possible points, and not of the student's score.
+   possible points, and not of the student's score. So an assignment that's worth 0 points has no
+   penalty before the cutoff.
 4. **Does the grace window move the deadline?** No. Once it's missed, late days count from the
    deadline itself.
 5. **Does an extension move the final cutoff?** Yes. The cutoff is a number of days after the
@@ -24,6 +25,22 @@ SPEC.md leaves these open. Each has the answer that the program takes for now.
    submissions. So a copy by another teacher or an observer counts, and lets the grade through. If
    the token's owner is listed as a student, none of theirs count: a comment may then be repeated,
    and a wrong one isn't corrected. To be exact, the API would have to say whose the token is.
+9. **May two runs overlap?** Nothing stops them, and they don't share their waits, which breaks rule
+   7. If their scores differ, both can exit with 0 and leave one's grade under the other's comment,
+   until a further run mends it. A lock file would stop that on one computer, but the syncer would
+   then need to write files. Across computers it would take a conditional write.
+10. **What if work is handed in again after it was scored?** The raw score is judged by the new
+    time, so an on-time 90 becomes 0 if the student resubmits after the cutoff. The syncer could
+    instead leave that student for the teacher, if the scores file said which submission was scored.
+11. **Is every 2xx an acceptance?** Yes, even a 202 for a comment that's only queued, or a 200 that
+    holds a sign-in page. Reading the comment back before the grade would be surer, at the cost of
+    another call for each student.
+12. **What if the same students always get a 500?** Three in a row look like an outage, so every run
+    stops at them until their scores are left blank. Trying everyone would get past them, but would
+    keep calling a learning system that's down.
+13. **What if something changes during a run?** A run goes by what it fetched at the start. It misses
+    an extension that's granted meanwhile, and the next run corrects that grade. Fetching each
+    student again before their posts would shorten that time, but the API has no call for it.
 
 ## Rules that must always hold
 1. A penalized score is never below zero, or above the raw score.
@@ -45,6 +62,8 @@ SPEC.md leaves these open. Each has the answer that the program takes for now.
   never given a zero.
 - A student who's listed twice, in the scores or in the submissions, stops the run before any post.
   So does an assignment with no deadline.
+- A scores file with two columns of the same name is refused, even if they'd be ignored.
+- A page with no `next` is the last, as if it were null.
 - The scores file wins: a grade that was changed by hand in the learning system is overwritten. To
   keep it, leave that student's score blank.
 - A comment isn't posted again if it's the syncer's latest one on that submission. The syncer knows

@@ -60,7 +60,7 @@ pub fn run(entries: [Entry], is_dry_run: Bool) -> Summary {
   Summary { needing_attention, is_report_lost }
 }
 
-// All that the entry calls for has been accepted, or in a dry run could be posted.
+// All that the entry calls for has been accepted, or in a dry run has been worked out.
 spec fn is_done(entry: Entry, is_dry_run: Bool) -> Bool {
   match entry.verdict {
     :unchanged | :not_scored => true
