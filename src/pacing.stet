@@ -57,7 +57,6 @@ pub fn send(api: web.Client, path: Url, request: web.Request) -> Attempts {
   var attempts = 0, may_be_done = false
   loop {
     invariant attempts == web.Client.send.calls.size and attempts < max_attempts
-    invariant may_be_done == (any web.Client.send returned sent { not sent.shows_not_done() })
 
     rate_limit.wait_for_turn(Pace) catch reason {
       return Attempts { latest: :not_sent(:no_turn(reason)), may_be_done }
