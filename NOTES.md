@@ -38,9 +38,9 @@ SPEC.md leaves these open. Each has the answer that the program takes for now.
 12. **What if the same students always get a 500?** Three in a row look like an outage, so every run
     stops at them until their scores are left blank. Trying everyone would get past them, but would
     keep calling a learning system that's down.
-13. **What if something changes during a run?** A run goes by what it fetched at the start. It misses
-    an extension that's granted meanwhile, and the next run corrects that grade. Fetching each
-    student again before their posts would shorten that time, but the API has no call for it.
+13. **What if something changes during a run?** A run goes by what it fetched at the start. It
+    misses an extension that's granted meanwhile, and the next run corrects that grade. Fetching
+    each student again before their posts would shorten that time, but the API has no call for it.
 
 ## Rules that must always hold
 1. A penalized score is never below zero, or above the raw score.
