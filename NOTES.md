@@ -3,32 +3,6 @@
 ## Open questions
 SPEC.md leaves these open. Each has the answer that the program takes for now.
 
-1. **Which learning system?** None is named, so the syncer speaks a small JSON API that README.md
-   describes. It hasn't been tried against a real product, which would need its own src/lms.stet.
-2. **Where do raw scores come from?** From the teacher's CSV file. They're never read back from the
-   learning system, where a second run would take a penalized grade for a raw one.
-3. **A percentage of what?** The daily penalty and the cap are percentages of the assignment's
-   possible points, and not of the student's score. So an assignment that's worth 0 points has no
-   penalty before the cutoff.
-4. **Does the grace window move the deadline?** No. Once it's missed, late days count from the
-   deadline itself.
-5. **Does an extension move the final cutoff?** Yes. The cutoff is a number of days after the
-   student's own deadline, so work that meets an extension is never given a zero.
-6. **What if an "extension" is earlier than the original deadline?** It still counts, since SPEC.md
-   says never to count from the original. Of several extensions for one student, the latest date
-   counts.
-7. **How late can the learning system save a write that it didn't confirm?** Up to 30 s, so a run
-   doesn't end until 30 s after such a write. One that's saved later still, or after its run was
-   killed, can undo the next run's post until a further run mends it. Ruling that out would take a
-   conditional write in the API.
-8. **Whose comments are the syncer's?** Any in its words whose author isn't listed in the
-   submissions. So a copy by another teacher or an observer counts, and lets the grade through. If
-   the token's owner is listed as a student, none of theirs count: a comment may then be repeated,
-   and a wrong one isn't corrected. To be exact, the API would have to say whose the token is.
-9. **May two runs overlap?** Nothing stops them, and they don't share their waits, which breaks rule
-   7. If their scores differ, both can exit with 0 and leave one's grade under the other's comment,
-   until a further run mends it. A lock file would stop that on one computer, but the syncer would
-   then need to write files. Across computers it would take a conditional write.
 10. **What if work is handed in again after it was scored?** The raw score is judged by the new
     time, so an on-time 90 becomes 0 if the student resubmits after the cutoff. The syncer could
     instead leave that student for the teacher, if the scores file said which submission was scored.
@@ -38,9 +12,6 @@ SPEC.md leaves these open. Each has the answer that the program takes for now.
 12. **What if the same students always get a 500?** Three in a row look like an outage, so every run
     stops at them until their scores are left blank. Trying everyone would get past them, but would
     keep calling a learning system that's down.
-13. **What if something changes during a run?** A run goes by what it fetched at the start. It
-    misses an extension that's granted meanwhile, and the next run corrects that grade. Fetching
-    each student again before their posts would shorten that time, but the API has no call for it.
 
 ## Rules that must always hold
 1. A penalized score is never below zero, or above the raw score.
@@ -49,9 +20,18 @@ SPEC.md leaves these open. Each has the answer that the program takes for now.
 4. Nobody loses more than the course's cap, except after the final cutoff, where the score is zero.
 5. No grade is posted until the comment that explains it has been accepted.
 6. A dry run changes nothing, and a real run doesn't post a grade that's already there.
-7. When the learning system asks for a wait, it gets no call until the wait is over.
+7. When the learning system asks for a wait, it gets no call until the wait is over. This need only
+   hold for runs that don't overlap and aren't killed.
 
 ## Other rules
+- Raw scores only come from the teacher's file. They're never read back from the learning system,
+  where a second run would take a penalized grade for a raw one.
+- The daily penalty and the cap are percentages of the possible points, so an assignment that's worth
+  0 points has no penalty before the cutoff.
+- The grace window doesn't move the deadline. Once it's missed, late days count from the deadline.
+- An extension moves the final cutoff, so work that meets an extension is never given a zero.
+- An extension counts even if it's earlier than the original deadline. Of several for one student,
+  the latest date counts.
 - A late day is 24 hours, whatever the local clocks do, and comments give their times in UTC.
 - Work that comes exactly at the end of the grace window, a late day or the cutoff is still inside it.
 - A policy whose grace window ends after its cutoff is refused, since rules 2 and 4 would conflict.
@@ -66,8 +46,10 @@ SPEC.md leaves these open. Each has the answer that the program takes for now.
 - A page with no `next` is the last, as if it were null.
 - The scores file wins: a grade that was changed by hand in the learning system is overwritten. To
   keep it, leave that student's score blank.
-- A comment isn't posted again if it's the syncer's latest one on that submission. The syncer knows
-  its comments by their opening words, and ignores any that a student in the class wrote.
+- A comment isn't posted again if it's the syncer's latest one on that submission.
+- The syncer's comments are those in its opening words whose author isn't listed in the submissions.
+  So a copy by another teacher or an observer counts. If the token's owner is listed as a student,
+  none of theirs count: a comment may then be repeated, and a wrong one isn't corrected.
 - If the grade is unchanged, but the syncer's latest comment announces another, only a corrected
   comment is posted.
 - A call is tried up to six times, with waits that double from 1 s, or as long as Retry-After asks if
@@ -75,10 +57,14 @@ SPEC.md leaves these open. Each has the answer that the program takes for now.
 - A date in Retry-After is measured from the reply's Date header, or without one, from the teacher's
   clock.
 - A run doesn't end until the last wait that it was asked for is over, so the next run keeps it too.
-  A run knows nothing of the waits of one that overlaps it, or of one that was killed.
+- The learning system is taken to save a write that it didn't confirm within 30 s, or never. One
+  that's saved later, or after its run was killed, can undo the next run's post until a further run.
+- Overlapping runs aren't supported, and nothing stops them. They may each post the same comment, or
+  both exit with 0 and leave one's grade under the other's comment until a further run.
+- A run goes by what it fetched at the start. It misses an extension that's granted meanwhile, and
+  the next run corrects that grade.
 - A comment that may have been saved, as after a timeout, a 500 or a reply that broke off, isn't
-  sent again in that run, and its grade waits for the next. Runs that overlap may each post the same
-  comment.
+  sent again in that run, and its grade waits for the next.
 - A post "wasn't confirmed" if any of its tries may have been saved, even if the last was refused.
 - After three students in a row fail by an outage, a slow-down that doesn't end or a refused token,
   the rest aren't tried. A rejected comment or grade only affects its own student.
