@@ -122,6 +122,18 @@ fn with_school(story: fn()) {
 
 fn write_scores(rows: Str) { write_file("scores.csv", "student,score\n{rows}\n") }
 
+fn write_timed_scores(rows: Str) {
+  write_file("scores.csv", "student,score,submitted_at\n{rows}\n")
+}
+
+fn moment(text: Str) -> Moment { time.parse(text) else panic("that's a timestamp") }
+
+// Replaces the class with these students and their times, for an essay that's due on 1 January.
+fn start_january_class(times: [(Str, Str)]) {
+  Peers.work = essay(times.map(((student, at)) => handed_in(student, moment(at) - due)))
+  Peers.work.assignment.due_at = moment("2027-01-01T12:00:00Z")
+}
+
 fn grades() -> List<F64?> {
   Peers.work.submissions.values().map(submission => submission.grade)
 }
@@ -251,6 +263,52 @@ test "a score with no submission needs attention, and its id can't control the t
     run = run_command(arguments)
     expect run.exit_code == 1
     expect run.stdout.starts_with("an\u{fffd}n: NOT POSTED: there's a raw score, but no submission")
+  })
+}
+
+test "a student who resubmits is left to the teacher, until the new work is scored" {
+  with_school(() => {
+    start_january_class([("ann", "2027-01-01T11:00:00Z"), ("bo", "2027-01-01T11:00:00Z")])
+    write_scores("ann,90\nbo,87.5")
+    expect run_command(arguments).exit_code == 0 and grades() == [90.0, 87.5]
+
+    Peers.work.submissions["ann"].submitted_at = moment("2027-01-10T09:00:00Z")
+    Peers.work.submissions["bo"].submitted_at = moment("2027-01-03T09:00:00.6Z")
+    for option in ["", "--dry-run"] {
+      run = run_command("{arguments} {option}")
+      expect grades() == [90.0, 87.5] and comment_counts() == [1, 1]
+      expect run.exit_code == 1
+      expect run.stdout
+        == "ann: NOT POSTED: scored the submission of 2027-01-01T11:00:00Z, "
+          + "but the latest is of 2027-01-10T09:00:00Z\n"
+          + "bo: NOT POSTED: scored the submission of 2027-01-01T11:00:00Z, "
+          + "but the latest is of 2027-01-03T09:00:00Z\n"
+    }
+
+    write_timed_scores("ann,,\nbo,95,2027-01-03T04:00:00-05:00")
+    expect run_command(arguments) == CommandResult {
+      stdout: "bo: posted a comment and the grade 75 (was 87.5)\n"
+        + "ann: skipped, since there's no raw score yet\n",
+    }
+
+    expect grades() == [90.0, 75.0]
+
+    write_timed_scores("ann,,\nbo,95,")
+    expect run_command(arguments).stdout.starts_with("bo: unchanged\n")
+  })
+}
+
+test "a score for other work is held back even if both are on time, but a new extension isn't" {
+  with_school(() => {
+    start_january_class([("ann", "2027-01-01T11:30:00Z"), ("bo", "2027-01-02T13:00:00Z")])
+    write_scores("bo,87.5")
+    expect run_command(arguments).exit_code == 0 and grades() == [none, 67.5]
+
+    Peers.work.extensions.push(Extension { student: "bo", due_at: moment("2027-01-03T12:00:00Z") })
+    write_timed_scores("ann,90,2027-01-01T11:00:00Z\nbo,87.5,")
+    run = run_command(arguments)
+    expect grades() == [none, 87.5] and comment_counts() == [0, 2]
+    expect run.exit_code == 1
   })
 }
 
