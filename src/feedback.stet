@@ -6,6 +6,9 @@ import ./policy { Assessment, Hundredths, Points, Policy }
 // Later runs find the syncer's comments by these words, so changing them makes it post again.
 const opening = "Grade after the late policy: "
 
+// Later runs read back the time that follows these words, to know which submission was scored.
+const timing_opening = "You submitted on "
+
 // A score, with the comment that explains it.
 pub data Mark { score: Points, comment: Text }
 
@@ -48,13 +51,20 @@ pub fn is_from_syncer(comment: Str) -> Bool { comment.starts_with(opening) }
 // Returns true if the comment tells the student that their grade is `score`.
 pub fn announces(comment: Str, score: Points) -> Bool { comment.starts_with(announcement(score)) }
 
+// Returns the submission time that one of the syncer's comments gives, to the millisecond.
+pub fn submission_time(comment: Str) -> Moment? {
+  (_, some(timing)) = comment.cut_text(timing_opening) else return none
+  (described, some(_)) = timing.cut_text(" UTC") else return none
+  time.parse("{described.replace(" at ", "T")}Z")
+}
+
 pub fn number(value: Hundredths) -> Text { value.text().without_trailing_zeros() }
 
 fn announcement(score: Points) -> Text { "{opening}{number(score)} out of " }
 
 fn describe_timing(submitted_at: Moment, deadline: Deadline) -> Text {
   name = if deadline.is_extended { "your extended deadline" } else { "the deadline" }
-  "You submitted on {describe_time(submitted_at)}, and {name} was {describe_time(deadline.at)}."
+  "{timing_opening}{describe_time(submitted_at)}, and {name} was {describe_time(deadline.at)}."
 }
 
 fn describe_time(moment: Moment) -> Text { "{time.date(moment)} at {time.time_of_day(moment)} UTC" }

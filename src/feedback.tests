@@ -44,3 +44,29 @@ test "a comment announces its own score and no other" (raw: Points, other: Point
 }
 
 expect not announces(comment_after(0s, raw: 87.5), 87)
+
+test "a comment gives back its submission's time" (
+  ms: Int,
+  micros: u16,
+  raw: Points,
+  is_extended: Bool,
+) {
+  whole_ms = Moment.from_ms(time.min_millis + ms.floor_mod(time.max_millis - time.min_millis + 1))
+  work = essay([], if is_extended { [Extension { student: "ann", due_at: due + 24h }] } else { [] })
+  comment = mark(usual_policy, work, "ann", whole_ms + 1us * (micros % 1000), raw).comment
+  expect submission_time(comment) == whole_ms
+}
+
+// These are in learning systems already, so they have to be read even if the wording changes.
+test "a comment that was posted before gives its submission's time" {
+  (clock, lateness) = each(("17:00:00", 0s), ("17:00:00.600", 600ms))
+  comment = "Grade after the late policy: 90 out of 100. "
+    + "You submitted on 2027-02-01 at {clock} UTC, "
+    + "and the deadline was 2027-02-03 at 12:00:00 UTC. That's on time, so nothing was deducted."
+  expect submission_time(comment) == due + lateness
+}
+
+test "a comment that was reworded gives no time" {
+  rest = each("", "You submitted on time.", "You submitted on Monday at 11:00:00 UTC.")
+  expect submission_time("Grade after the late policy: 90 out of 100. {rest}") is none
+}

@@ -73,7 +73,7 @@ data Options {
   course: Text,              // the course's id in the learning system
   assignment: Text,          // the assignment's id
   policy: cli.File,          // the course's late policy, as JSON
-  scores: cli.File,          // the raw scores, as CSV with the columns student and score
+  scores: cli.File,          // the raw scores, as CSV: student, score, and optionally submitted_at
   dry_run: Bool,             // print what would change, and post nothing
   rate: CallsPerSecond = 5,  // make at most N calls a second
 }

@@ -364,6 +364,22 @@ test "bad scores are refused before any call" {
   })
 }
 
+test "the scored times are checked before the settings are" {
+  (rows, complaint) = each(
+    ("ann,90,yesterday", "submitted_at"),
+    ("ann,90,2027-01-01T11:00:00Z\nbo,87.5,2027-01-01T11:00:00", "submitted_at"),
+    ("ann,90,\nbo,,2027-02-30T11:00:00Z", "submitted_at"),
+    ("ann,90,2027-01-01T11:00:00Z\nbo,87.5,2027-01-03T04:00:00.6-05:00\ncy,80,\ndi,,", "LMS_URL"),
+  )
+  option = each("", "--dry-run")
+  scenarios.run(main, autostart: false, () => {
+    write_file("policy.json", json.encode(usual_policy))
+    write_timed_scores(rows)
+    run = run_command("{arguments} {option}")
+    expect run.exit_code == 2 and run.stdout == "" and run.stderr.contains(complaint)
+  })
+}
+
 test "a bad option or setting is refused before any call" {
   with_school(() => {
     since = checkpoint()

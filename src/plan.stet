@@ -1,9 +1,9 @@
 // Decides what a run has to post for each student.
 import ./coursework { Coursework, StudentId, Submission }
 import ./feedback { Mark }
-import ./policy { Points, Policy }
+import ./policy { Policy }
 import ./rules
-import ./scores { RawScores }
+import ./scores { RawScore, RawScores }
 
 pub data Entry { student: StudentId, verdict: Verdict }
 
@@ -57,10 +57,10 @@ pub spec fn is_right(entry: Entry, policy: Policy, work: Coursework, scores: Raw
   }
 }
 
-fn decide(policy: Policy, work: Coursework, student: Str, raw: Points) -> Verdict {
+fn decide(policy: Policy, work: Coursework, student: Str, raw: RawScore) -> Verdict {
   submission = work.submissions.get(student) else return :no_submission
   submitted_at = submission.submitted_at else return :no_submission
-  mark = feedback.mark(policy, work, student, submitted_at, raw)
+  mark = feedback.mark(policy, work, student, submitted_at, raw.points)
   posts = posts_for(work, submission, mark) else return :unchanged
   :change(Change { previous_grade: submission.grade, mark, posts })
 }

@@ -1,6 +1,6 @@
 import json
 import ./coursework { Comment }
-import ./policy { Hundredths }
+import ./policy { Hundredths, Points }
 import ./samples { due, essay, handed_in, usual_policy }
 
 // Ann's work is an hour late in these tests, so it loses 10 points.
@@ -10,7 +10,7 @@ fn comment_for(raw: Points, author: Str = "teacher") -> Comment {
 
 fn posts_for_raw_90(grade: F64?, comments: [Comment]) -> Posts? {
   work = essay([Submission { ..handed_in("ann", 1h), grade, comments }])
-  match decide(usual_policy, work, "ann", 90) {
+  match decide(usual_policy, work, "ann", RawScore { points: 90 }) {
     :change(change) => change.posts
     :unchanged => none
     :not_scored | :no_submission => panic("Ann has a submission and a score")

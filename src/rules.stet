@@ -10,7 +10,7 @@ import ./scores { RawScores }
 pub spec fn earned(policy: Policy, work: Coursework, scores: RawScores, student: Str) -> Mark? {
   raw = try scores.get(student)
   submission = try work.submissions.get(student)
-  feedback.mark(policy, work, student, try submission.submitted_at, raw)
+  feedback.mark(policy, work, student, try submission.submitted_at, raw.points)
 }
 
 pub spec fn holds_grade(submission: Submission, score: Points) -> Bool {

@@ -1,11 +1,30 @@
 // Reads the teacher's raw scores from a spreadsheet that was saved as CSV.
 import csv
+import time
 import ./coursework { StudentId }
 import ./policy { Points }
 
-pub type RawScores = Map<StudentId, Points>
+pub type RawScores = Map<StudentId, RawScore>
 
-data Row is csv.Csv { student: StudentId, score: Points? }
+// `submitted_at` is the time of the submission that was scored, if the teacher gave it.
+pub data RawScore { points: Points, submitted_at: Moment? = none }
+
+data Row is csv.Csv { student: StudentId, score: Points?, submitted_at: TimeCell? }
+
+// An RFC 3339 time. A cell that's read as a Moment could also leave out the seconds.
+data TimeCell { moment: Moment }
+
+TimeCell is Shown, FromText {
+  misfit = "must be an RFC 3339 time, such as 2027-01-01T11:00:00Z"
+
+  fn text(self) -> Text { time.format(@moment) }
+
+  fn read(text: Str) -> TimeCell? {
+    // time.parse also takes the offsets +hh and +hhmm, which RFC 3339 doesn't have.
+    if text.last_bytes(5).has('+') or text.last_bytes(5).has('-') { return none }
+    TimeCell { moment: try time.parse(text) }
+  }
+}
 
 pub data ListedTwice { student: Text }
 
@@ -16,10 +35,13 @@ pub ListedTwice is Shown {
 // Leaves out a student whose score is blank, since they haven't been scored yet.
 pub fn parse(text: Str) -> RawScores {
   var scores = RawScores(), seen = Set<Text>()
-  for row in csv.decode<Row>(text, ',', csv.RecordOptions { trim_cells: true }) {
+  options = csv.RecordOptions { allow_missing: ["submitted_at"], trim_cells: true }
+  for row in csv.decode<Row>(text, ',', options) {
     if seen.has(row.student) { fail ListedTwice { student: row.student } }
     seen.add(row.student)
-    if row.score is some(score) { scores[row.student] = score }
+    if row.score is some(points) {
+      scores[row.student] = RawScore { points, submitted_at: row.submitted_at?.moment }
+    }
   }
 
   scores

@@ -7,6 +7,7 @@ import web
 import ./lms
 import ./pacing { Pace }
 import ./samples { essay, handed_in, usual_policy }
+import ./scores { RawScore, RawScores }
 import ./settling { Settling }
 
 with fake_net,
@@ -63,7 +64,8 @@ fn Transcript.gap_before(self, call: Int) -> Duration {
 // script runs out, every call is accepted.
 fn sync_with(script: [Answer], students: [Text] = ["ann", "bo"]) -> Transcript {
   work = essay(students.map(student => handed_in(student, 1h)))
-  entries = plan.make(usual_policy, work, Map.of(students, student => (student, 90)))
+  raw_scores: RawScores = Map.of(students, student => (student, RawScore { points: 90 }))
+  entries = plan.make(usual_policy, work, raw_scores)
   var transcript = Transcript {}
   outcome = with_peers(
     72h,
