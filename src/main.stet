@@ -40,13 +40,14 @@ claim never uses Stdout except [io.write_stdout, cli.read, cli.report]
 claim before gradebook.publish(student, _) { gradebook.publish(student, _) never called }
 
 // A student is only ever given the grade that they earned, only if they don't have it already, and
-// only once its comment is the last that they were told.
+// only once its comment is the last that they were told. A score for other work is never used.
 claim before lms.Client.post_grade(school, student, score) {
   last read_policy returned late_policy
     and last read_scores returned raw_scores
     and last lms.Client.fetch(source) returned work
     and identical(source, school)
     and rules.earned(late_policy, work, raw_scores, student) is some(mark)
+    and not rules.scored_other_work(work, raw_scores, student)
     and score == mark.score
     and not rules.holds_grade(work.submissions[student], score)
     and (rules.was_told(work, work.submissions[student], mark.comment)
@@ -60,6 +61,7 @@ claim before lms.Client.post_comment(school, student, text) {
     and last lms.Client.fetch(source) returned work
     and identical(source, school)
     and rules.earned(late_policy, work, raw_scores, student) is some(mark)
+    and not rules.scored_other_work(work, raw_scores, student)
     and text == mark.comment
     and if rules.holds_grade(work.submissions[student], mark.score) {
       rules.was_misled(work, work.submissions[student], mark.score)
@@ -110,6 +112,13 @@ fn run(options: Options) {
       and last read_scores returned raw_scores
       and last lms.Client.fetch returned work
       and every student, _ in raw_scores { is_in_place(late_policy, work, raw_scores, student) }
+  }
+
+  // A score for other work is never passed over, even in a dry run or if its grade is in place.
+  claim if succeeds or fails Failure.report_lost {
+    last read_scores returned raw_scores
+      and last lms.Client.fetch returned work
+      and every student, _ in raw_scores { not rules.scored_other_work(work, raw_scores, student) }
   }
 
   // Students only need attention if a post failed, or a raw score has no submission.

@@ -464,6 +464,8 @@ type Event =
   | nothing
   | rescore(Student, Raw)
   | resubmit(Student, Timing)
+  | resubmit_and_score(Student, Timing)
+  | set_scored_time(Student, Timing?)
   | extend_by_a_day(Student)
   | grade_by_hand(Student, Raw)
   | quote_the_comments(Student, author: Student)
@@ -476,7 +478,19 @@ type Rounds = List<(Event, Ending)> where it.size <= 8
 // All that a comment tells the student.
 data Facts { raw: Int = 90, minutes: Int = 16, extra_days: Int = 0 }
 
-data Record { facts: Facts = Facts {}, told: Facts? = none, grade: Int? = none, comments: Int = 0 }
+// `scored_minutes` is what the scores file gives as the time of the work that was scored.
+data Record {
+  facts: Facts = Facts {},
+  scored_minutes: Int? = none,
+  told: Facts? = none,
+  grade: Int? = none,
+  comments: Int = 0,
+}
+
+fn Record.row(self, student: Student) -> Text {
+  scored_at = @scored_minutes.map(minutes => time.format(due + 1m * minutes)) else ""
+  "{student.id},{@facts.raw},{scored_at}"
+}
 
 fn Facts.score(self) -> Int {
   late = @minutes - @extra_days * 1440
@@ -487,6 +501,12 @@ fn Facts.score(self) -> Int {
 
 // Returns false if the student needs attention.
 fn Record.sync(edit self, student: Student, ending: Ending) -> Bool {
+  if (@scored_minutes else @told?.minutes) is some(scored) and scored != @facts.minutes {
+    return false
+  }
+
+  if ending is :dry_run { return true }
+
   score = @facts.score()
   needs_comment = if @grade == score {
     @told is some(told) and told.score() != score
@@ -514,6 +534,11 @@ fn happen(event: Event, edit records: [Record]) {
       records[Int(student)].facts.minutes = timing.minutes
       Peers.work.submissions[student.id].submitted_at = due + 1m * timing.minutes
     }
+    :resubmit_and_score(student, timing) => {
+      happen(:resubmit(student, timing), edit records)
+      happen(:set_scored_time(student, timing), edit records)
+    }
+    :set_scored_time(student, timing) => records[Int(student)].scored_minutes = timing?.minutes
     :extend_by_a_day(student) => {
       edit facts = records[Int(student)].facts
       facts.extra_days += 1
@@ -538,7 +563,7 @@ test "any series of runs agrees with a plain model" (rounds: Rounds) {
     var records = [Record {}, Record {}]
     for (event, ending) in rounds {
       happen(event, edit records)
-      write_scores("ann,{records[0].facts.raw}\nbo,{records[1].facts.raw}")
+      write_timed_scores("{records[0].row(:ann)}\n{records[1].row(:bo)}")
       Peers.closed_to_comments = if ending is :comment_refused(student) { student.id } else { none }
       Peers.closed_to_grades = if ending is :grade_refused(student) { student.id } else { none }
       since = checkpoint()
@@ -548,7 +573,7 @@ test "any series of runs agrees with a plain model" (rounds: Rounds) {
       for student in Student.all {
         edit record = records[Int(student)]
         was_graded = record.grade == record.facts.score()
-        if ending is not :dry_run and not record.sync(student, ending) { is_complete = false }
+        if not record.sync(student, ending) { is_complete = false }
 
         submission = Peers.work.submissions[student.id]
         expect submission.grade == record.grade.map(grade => F64(grade))

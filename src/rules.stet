@@ -13,6 +13,19 @@ pub spec fn earned(policy: Policy, work: Coursework, scores: RawScores, student:
   feedback.mark(policy, work, student, try submission.submitted_at, raw.points)
 }
 
+// The student's raw score is known to be for work that's from another second than their submission.
+pub spec fn scored_other_work(work: Coursework, scores: RawScores, student: Str) -> Bool {
+  raw = scores.get(student) else return false
+  submission = work.submissions.get(student) else return false
+  latest = submission.submitted_at else return false
+  if raw.submitted_at is some(scored) { return scored.seconds() != latest.seconds() }
+  any at, comment in submission.comments {
+    is_latest_feedback(work, submission, at)
+      and feedback.submission_time(comment.text) is some(told)
+      and told.seconds() != latest.seconds()
+  }
+}
+
 pub spec fn holds_grade(submission: Submission, score: Points) -> Bool {
   submission.grade is some(grade) and grade == F64(score)
 }
