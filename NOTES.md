@@ -3,9 +3,6 @@
 ## Open questions
 SPEC.md leaves these open. Each has the answer that the program takes for now.
 
-10. **What if work is handed in again after it was scored?** The raw score is judged by the new
-    time, so an on-time 90 becomes 0 if the student resubmits after the cutoff. The syncer could
-    instead leave that student for the teacher, if the scores file said which submission was scored.
 11. **Is every 2xx an acceptance?** Yes, even a 202 for a comment that's only queued, or a 200 that
     holds a sign-in page. Reading the comment back before the grade would be surer, at the cost of
     another call for each student.
@@ -22,6 +19,7 @@ SPEC.md leaves these open. Each has the answer that the program takes for now.
 6. A dry run changes nothing, and a real run doesn't post a grade that's already there.
 7. When the learning system asks for a wait, it gets no call until the wait is over. This need only
    hold for runs that don't overlap and aren't killed.
+8. When it's known which submission the teacher scored, that score is never applied to another.
 
 ## Other rules
 - Raw scores only come from the teacher's file. They're never read back from the learning system,
@@ -40,6 +38,10 @@ SPEC.md leaves these open. Each has the answer that the program takes for now.
 - On-time work gets a comment too, which says that nothing was deducted.
 - A student with a raw score but no submission gets no grade, and needs attention. Missing work is
   never given a zero.
+- Scoring a resubmission posts nothing if its grade is already there. The latest comment then still
+  gives the earlier time, so the student needs attention again if their `submitted_at` is cleared.
+- A `submitted_at` cell is checked even beside a blank score. It needs its seconds, and an offset
+  such as `Z` or `-05:00`.
 - A student who's listed twice, in the scores or in the submissions, stops the run before any post.
   So does an assignment with no deadline.
 - A scores file with two columns of the same name is refused, even if they'd be ignored.
@@ -49,7 +51,8 @@ SPEC.md leaves these open. Each has the answer that the program takes for now.
 - A comment isn't posted again if it's the syncer's latest one on that submission.
 - The syncer's comments are those in its opening words whose author isn't listed in the submissions.
   So a copy by another teacher or an observer counts. If the token's owner is listed as a student,
-  none of theirs count: a comment may then be repeated, and a wrong one isn't corrected.
+  none of theirs count: a comment may then be repeated, a wrong one isn't corrected, and only the
+  scores file can say which submission was scored.
 - If the grade is unchanged, but the syncer's latest comment announces another, only a corrected
   comment is posted.
 - A call is tried up to six times, with waits that double from 1 s, or as long as Retry-After asks if

@@ -121,7 +121,8 @@ fn run(options: Options) {
       and every student, _ in raw_scores { not rules.scored_other_work(work, raw_scores, student) }
   }
 
-  // Students only need attention if a post failed, or a raw score has no submission.
+  // Students only need attention if a post failed, or a raw score has no submission or is for
+  // another.
   claim if fails Failure.needs_attention(_) {
     gradebook.publish failed _
       or (last read_policy returned late_policy
@@ -129,6 +130,7 @@ fn run(options: Options) {
         and last lms.Client.fetch returned work
         and any student, _ in raw_scores {
           rules.earned(late_policy, work, raw_scores, student) is none
+            or rules.scored_other_work(work, raw_scores, student)
         })
   }
 
@@ -148,14 +150,21 @@ fn run(options: Options) {
   }
 
   // The plan is right for each student, and all of it was accepted.
-  prove every entry in entries { entry.verdict is not :no_submission }
+  prove every entry in entries { entry.verdict is not :no_submission | :other_work(_) }
   prove every entry in entries { plan.is_right(entry, late_policy, work, raw_scores) }
   prove every entry in entries {
-    if not options.dry_run and entry.verdict is :change(change) {
-      (change.posts is :grade_only
-          or lms.Client.post_comment(_, entry.student, change.mark.comment) returned :accepted)
-        and (change.posts is :comment_only
-          or lms.Client.post_grade(_, entry.student, change.mark.score) returned :accepted)
+    if not options.dry_run
+        and entry.verdict is :change(change)
+        and change.posts is not :grade_only {
+      lms.Client.post_comment(_, entry.student, change.mark.comment) returned :accepted
+    }
+  }
+
+  prove every entry in entries {
+    if not options.dry_run
+        and entry.verdict is :change(change)
+        and change.posts is not :comment_only {
+      lms.Client.post_grade(_, entry.student, change.mark.score) returned :accepted
     }
   }
 

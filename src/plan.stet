@@ -7,7 +7,10 @@ import ./scores { RawScore, RawScores }
 
 pub data Entry { student: StudentId, verdict: Verdict }
 
-pub type Verdict = change(Change) | unchanged | not_scored | no_submission
+pub type Verdict = change(Change) | unchanged | not_scored | no_submission | other_work(Mismatch)
+
+// The times of the submission that the teacher scored, and of the one in the learning system.
+pub data Mismatch { scored: Moment, latest: Moment }
 
 pub data Change { previous_grade: F64?, mark: Mark, posts: Posts }
 
@@ -44,10 +47,11 @@ pub spec fn is_right(entry: Entry, policy: Policy, work: Coursework, scores: Raw
   if not scores.has(entry.student) { return entry.verdict is :not_scored }
   mark =
     rules.earned(policy, work, scores, entry.student) else return entry.verdict is :no_submission
+  if rules.scored_other_work(work, scores, entry.student) { return entry.verdict is :other_work(_) }
   submission = work.submissions[entry.student]
   is_graded = rules.holds_grade(submission, mark.score)
   match entry.verdict {
-    :not_scored | :no_submission => false
+    :not_scored | :no_submission | :other_work(_) => false
     :unchanged => is_graded and not rules.was_misled(work, submission, mark.score)
     :change(change) => change.mark == mark and match change.posts {
       :comment_and_grade => not is_graded and not rules.was_told(work, submission, mark.comment)
@@ -60,9 +64,19 @@ pub spec fn is_right(entry: Entry, policy: Policy, work: Coursework, scores: Raw
 fn decide(policy: Policy, work: Coursework, student: Str, raw: RawScore) -> Verdict {
   submission = work.submissions.get(student) else return :no_submission
   submitted_at = submission.submitted_at else return :no_submission
+  if scored_time(work, submission, raw) is some(scored)
+      and scored.seconds() != submitted_at.seconds() {
+    return :other_work(Mismatch { scored, latest: submitted_at })
+  }
+
   mark = feedback.mark(policy, work, student, submitted_at, raw.points)
   posts = posts_for(work, submission, mark) else return :unchanged
   :change(Change { previous_grade: submission.grade, mark, posts })
+}
+
+// Returns the time of the submission that the raw score is for, if that's known.
+fn scored_time(work: Coursework, submission: Submission, raw: RawScore) -> Moment? {
+  raw.submitted_at else feedback.submission_time(try latest_feedback(work, submission))
 }
 
 fn posts_for(work: Coursework, submission: Submission, mark: Mark) -> Posts? {

@@ -13,7 +13,7 @@ fn posts_for_raw_90(grade: F64?, comments: [Comment]) -> Posts? {
   match decide(usual_policy, work, "ann", RawScore { points: 90 }) {
     :change(change) => change.posts
     :unchanged => none
-    :not_scored | :no_submission => panic("Ann has a submission and a score")
+    :not_scored | :no_submission | :other_work(_) => panic("Ann has a score for her submission")
   }
 }
 
@@ -62,4 +62,51 @@ test "nothing is posted for a student who lacks a score or a submission" {
     Entry { student: "typo", verdict: :no_submission },
     Entry { student: "ann", verdict: :not_scored },
   ]
+}
+
+// Returns the time that Ann's raw 90 is taken to be for, if that isn't her submission's.
+fn other_time(submission: Submission, given: Moment? = none) -> Moment? {
+  work = essay([submission, handed_in("bo", 0s)])
+  raw = RawScore { points: 90, submitted_at: given }
+  :other_work(times) = decide(usual_policy, work, "ann", raw) else return none
+  expect times.latest == submission.submitted_at
+  times.scored
+}
+
+test "two times are of one submission just when they're in the same second" {
+  submission = handed_in("ann", 1h + each(0s, 999_999us))
+  expect other_time(submission, due + 1h + each(0s, 999_999us)) is none
+
+  outside = due + 1h + each(-1us, 1s)
+  expect other_time(submission, outside) == outside
+}
+
+test "a resubmission is held back even if its grade wouldn't change, or was never posted" {
+  grade = each(none, some(80.0))
+  submission = Submission { ..handed_in("ann", 2h), grade, comments: [comment_for(90)] }
+  expect other_time(submission) == due + 1h
+}
+
+test "the time in the scores outranks the one in a comment" {
+  comments = [comment_for(90)]
+  expect other_time(Submission { ..handed_in("ann", 2h), comments }, due + 2h) is none
+  expect other_time(Submission { ..handed_in("ann", 1h), comments }, due + 2h) == due + 2h
+}
+
+test "a student can't move the scored time by writing a comment" {
+  text = feedback.mark(usual_policy, essay([]), "ann", due + 2h, 90).comment
+  comments = [comment_for(90), Comment { author: each("ann", "bo"), text }]
+  expect other_time(Submission { ..handed_in("ann", 2h), comments }) == due + 1h
+}
+
+test "the scored time is unknown if the syncer's latest comment gives none" {
+  timeless = Comment { author: "teacher", text: "Grade after the late policy: 80 out of 100." }
+  comments = [comment_for(90), timeless]
+  expect other_time(Submission { ..handed_in("ann", 2h), comments }) is none
+}
+
+test "a submission that's gone is missing, whichever was scored" {
+  work = essay([Submission { ..handed_in("ann", 0s), submitted_at: none }])
+  raw = RawScore { points: 90, submitted_at: due }
+  expect decide(usual_policy, work, "ann", raw) == :no_submission
 }

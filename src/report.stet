@@ -1,21 +1,23 @@
 // What happened for each student, in the words that the teacher sees.
 import printf
+import time
 import ./feedback
 import ./gradebook { NotPosted, Problem }
-import ./plan { Change }
+import ./plan { Change, Mismatch }
 
 pub type Outcome =
   | unchanged
   | not_scored
   | no_submission
+  | other_work(Mismatch)
   | would_post(Change)
   | posted(Change)
   | failed(NotPosted)
   | not_tried
 
 pub table Outcome.needs_attention(self) -> Bool {
-  :unchanged or :not_scored or :would_post(_) or :posted(_) => false
-  :no_submission or :failed(_) or :not_tried                => true
+  :unchanged or :not_scored or :would_post(_) or :posted(_)    => false
+  :no_submission or :other_work(_) or :failed(_) or :not_tried => true
 }
 
 pub fn Outcome.is_outage(self) -> Bool {
@@ -32,6 +34,10 @@ fn describe(outcome: Outcome) -> Text {
     :unchanged => "unchanged"
     :not_scored => "skipped, since there's no raw score yet"
     :no_submission => "NOT POSTED: there's a raw score, but no submission"
+    :other_work(times) => {
+      scored = "scored the submission of {describe_time(times.scored)}"
+      "NOT POSTED: {scored}, but the latest is of {describe_time(times.latest)}"
+    }
     :would_post(change) if change.posts is :grade_only => "would post {describe_change(change)}"
     :would_post(change) => "would post {describe_change(change)}\n  {change.mark.comment}"
     :posted(change) => "posted {describe_change(change)}"
@@ -40,6 +46,9 @@ fn describe(outcome: Outcome) -> Text {
     :failed(:grade(problem)) => "COMMENT ONLY: the grade {describe_problem(problem)}"
   }
 }
+
+// The teacher can paste this into the scores file.
+fn describe_time(moment: Moment) -> Text { time.Timestamp.of(moment).format_fixed(0) }
 
 fn describe_problem(problem: Problem) -> Text {
   verdict = if problem.is_in_doubt { "wasn't confirmed" } else { "wasn't accepted" }

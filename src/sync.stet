@@ -28,7 +28,8 @@ pub fn run(entries: [Entry], is_dry_run: Bool) -> Summary {
 
   // Nobody needs attention without a cause.
   claim if result.needing_attention > 0 {
-    entries.any(entry => entry.verdict is :no_submission) or gradebook.publish failed _
+    entries.any(entry => entry.verdict is :no_submission | :other_work(_))
+      or gradebook.publish failed _
   }
 
   var needing_attention = 0, outages_in_a_row = 0, is_report_lost = false
@@ -39,6 +40,7 @@ pub fn run(entries: [Entry], is_dry_run: Bool) -> Summary {
       :unchanged => :unchanged
       :not_scored => :not_scored
       :no_submission => :no_submission
+      :other_work(times) => :other_work(times)
       :change(change) if is_dry_run => :would_post(change)
       :change(_) if outages_in_a_row == max_outages_in_a_row => :not_tried
       :change(change) => {
@@ -64,7 +66,7 @@ pub fn run(entries: [Entry], is_dry_run: Bool) -> Summary {
 spec fn is_done(entry: Entry, is_dry_run: Bool) -> Bool {
   match entry.verdict {
     :unchanged | :not_scored => true
-    :no_submission => false
+    :no_submission | :other_work(_) => false
     :change(_) if is_dry_run => true
     :change(change) => (change.posts is :grade_only
         or Gradebook.post_comment(entry.student, change.mark.comment) returned :accepted)
