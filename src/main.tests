@@ -16,6 +16,7 @@ shared type School {
   work: Coursework,
   closed_to_comments: Text? = none,
   closed_to_grades: Text? = none,
+  comment_receipt: FakeResponse = FakeResponse { status: 201 },
   slow_down: SlowDown? = none,
   calls: Int = 0,
   quiet_until: Moment = Moment.epoch(),
@@ -53,7 +54,7 @@ School is Peers {
         if @closed_to_comments == student { return FakeResponse { status: 422 } }
         comment = Comment { author: "teacher", text: request.text_at("text") }
         @work.submissions[student].comments.push(comment)
-        FakeResponse { status: 201 }
+        @comment_receipt
       }
       ("PUT", ["submissions", student, "grade"]) => {
         if @closed_to_grades == student { return FakeResponse { status: 422 } }
@@ -647,6 +648,43 @@ test "a run stays for 30 s after any post that wasn't confirmed" {
     since = checkpoint()
     expect run_command(arguments).stdout.contains("cy: NOT POSTED: the comment wasn't confirmed")
     expect 30_000 <= checkpoint().at - since.at < 35_000
+  })
+}
+
+const sign_in_page = "<html>Sign in</html>"
+
+test "a sign-in page doesn't accept a comment, but a 202 with JSON does" {
+  with_school(() => {
+    start_january_class([("ann", "2027-01-02T13:00:00Z"), ("bo", "2027-01-02T13:00:00Z")])
+    write_scores("ann,90\nbo,87.5")
+    Peers.comment_receipt = FakeResponse { status: 202, body: `{}` }
+    ann = "/courses/bio/assignments/essay/submissions/ann"
+    path = "{ann}/comments"
+    set_peer_behavior("lms", Behavior { path, response: :status(200), body: sign_in_page })
+    since = checkpoint()
+    run = run_command(arguments)
+    expect run.stdout.starts_with("ann: NOT POSTED: the comment wasn't confirmed")
+    expect since.outgoing_calls("POST {ann}").size == 1
+    expect since.outgoing_calls("PUT {ann}").is_empty() and grades() == [none, 67.5]
+    expect run.exit_code == 1 and 30_000 <= checkpoint().at - since.at < 35_000
+
+    set_peer_behavior("lms", Behavior { path })
+    expect run_command(arguments)
+      == CommandResult { stdout: "ann: posted a comment and the grade 70\nbo: unchanged\n" }
+    expect grades() == [70.0, 67.5] and comment_counts() == [1, 1]
+  })
+}
+
+test "a run whose every post gets a sign-in page stops after three students, with none posted" {
+  with_school(() => {
+    Peers.work = essay(["ann", "bo", "cy", "di"].map(student => handed_in(student, 0s)))
+    write_scores("ann,90\nbo,90\ncy,90\ndi,90")
+    path = "/courses/bio/assignments/essay/submissions/"
+    set_peer_behavior("lms", Behavior { path, response: :status(200), body: sign_in_page })
+    run = run_command(arguments)
+    expect run.exit_code == 1
+    expect run.stdout.count("NOT POSTED: the comment wasn't confirmed") == 3
+    expect run.stdout.contains("di: NOT POSTED: not tried")
   })
 }
 
