@@ -6,6 +6,7 @@ import ./coursework { Assignment, Coursework, Extension, StudentId, Submission }
 import ./gradebook { Gradebook, Problem }
 import ./pacing
 import ./policy { Points }
+import ./rules
 
 // A client for one assignment.
 pub data Client { api: web.Client, course: Text, assignment: Text }
@@ -19,7 +20,7 @@ data NewGrade is Json { score: Points }
 
 pub Client is Gradebook {
   fn post_comment(self, student: Str, text: Str) -> Gradebook.post_comment {
-    claim if result is :accepted { was_accepted() }
+    claim (result is :accepted) == was_accepted()
     claim if result is :failed(problem) { tells_of_any_doubt(problem) }
 
     // It's one POST, which pacing.send never repeats if it may have been saved.
@@ -32,7 +33,7 @@ pub Client is Gradebook {
   }
 
   fn post_grade(self, student: Str, score: Points) -> Gradebook.post_grade {
-    claim if result is :accepted { was_accepted() }
+    claim (result is :accepted) == was_accepted()
     claim if result is :failed(problem) { tells_of_any_doubt(problem) }
     claim pacing.send.calls.size <= 1
 
@@ -42,9 +43,7 @@ pub Client is Gradebook {
   }
 }
 
-spec fn was_accepted() -> Bool {
-  last web.Client.send returned :response(response) and 200 <= response.status <= 299
-}
+spec fn was_accepted() -> Bool { last web.Client.send returned sent and rules.accepts(sent) }
 
 // The teacher is told that a post wasn't accepted just when none of its tries can have been saved.
 spec fn tells_of_any_doubt(problem: Problem) -> Bool {
@@ -99,8 +98,13 @@ fn Client.get(self, path: Url) -> web.Response {
 
 // Returns none if the write was accepted.
 fn Client.write(self, method: Str, path: Url, body: Str) -> Problem? {
-  claim if result is none { was_accepted() }
+  claim (result is none) == was_accepted()
   claim if result is some(problem) { tells_of_any_doubt(problem) }
+
+  // A 2xx that accepts nothing leaves the write in doubt, and the next will probably get the same.
+  claim if result is some(problem) and last web.Client.send returned sent and rules.is_2xx(sent) {
+    problem.is_in_doubt and problem.is_outage
+  }
 
   request = web.Request { method, body: :json(body), truncate_body: true }
   attempts = pacing.send(@api, path, request)

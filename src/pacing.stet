@@ -3,6 +3,7 @@ import backoff
 import rate_limit
 import time
 import web
+import ./rules
 import ./settling { Settling }
 
 pub locked port Pace = rate_limit.Limiter
@@ -44,12 +45,17 @@ pub fn send(api: web.Client, path: Url, request: web.Request) -> Attempts {
     request.method != "POST" or every web.Client.send returned earlier { earlier.shows_not_done() }
   }
 
+  // No write is sent again after a 2xx, whatever that held.
+  claim before web.Client.send(_, _, _) {
+    not request.is_write() or every web.Client.send returned earlier { not rules.is_2xx(earlier) }
+  }
+
   claim web.Client.send.calls.size <= 6
 
   // The run stays for every try at a write, unless its reply settles whether it was saved.
   claim after web.Client.send returned sent {
     not request.is_write()
-      or (sent is :response(response) and 200 <= response.status <= 299)
+      or rules.accepts(sent)
       or sent.shows_not_done()
       or Settling.hold_for(30s) called
   }

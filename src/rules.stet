@@ -1,5 +1,7 @@
 // The terms in which the claims say what a run may post. None of this is built, and it's kept apart
 // from the code that it judges.
+import json
+import web
 import ./coursework { Coursework, Submission }
 import ./feedback { Mark }
 import ./policy { Points, Policy }
@@ -55,4 +57,15 @@ spec fn is_feedback(work: Coursework, submission: Submission, at: Int) -> Bool {
     and comment.author != submission.student
     and not work.submissions.has(comment.author)
     and feedback.is_from_syncer(comment.text)
+}
+
+pub spec fn is_2xx(sent: web.SendResult) -> Bool { sent.status() is some(200..=299) }
+
+// The reply to a post is a 2xx, and its whole body is empty or is JSON.
+pub spec fn accepts(sent: web.SendResult) -> Bool {
+  any_json = json.Options { allow_duplicates: true, keep_deeper_raw: true }
+  is_2xx(sent)
+    and sent is :response(response)
+    and not response.truncated
+    and (response.body.is_empty() or json.parse_with(response.body, any_json) succeeds)
 }
