@@ -3,9 +3,6 @@
 ## Open questions
 SPEC.md leaves these open. Each has the answer that the program takes for now.
 
-11. **Is every 2xx an acceptance?** Yes, even a 202 for a comment that's only queued, or a 200 that
-    holds a sign-in page. Reading the comment back before the grade would be surer, at the cost of
-    another call for each student.
 12. **What if the same students always get a 500?** Three in a row look like an outage, so every run
     stops at them until their scores are left blank. Trying everyone would get past them, but would
     keep calling a learning system that's down.
@@ -15,7 +12,8 @@ SPEC.md leaves these open. Each has the answer that the program takes for now.
 2. Work that's handed in within the grace window loses nothing.
 3. A student with an extension is judged by the extended deadline, and never by the original.
 4. Nobody loses more than the course's cap, except after the final cutoff, where the score is zero.
-5. No grade is posted until the comment that explains it has been accepted.
+5. No grade is posted until the comment that explains it has been accepted, and a sign-in page
+   accepts nothing.
 6. A dry run changes nothing, and a real run doesn't post a grade that's already there.
 7. When the learning system asks for a wait, it gets no call until the wait is over. This need only
    hold for runs that don't overlap and aren't killed.
@@ -68,6 +66,9 @@ SPEC.md leaves these open. Each has the answer that the program takes for now.
   the next run corrects that grade.
 - A comment that may have been saved, as after a timeout, a 500 or a reply that broke off, isn't
   sent again in that run, and its grade waits for the next.
+- After a 2xx whose body isn't empty or JSON, a comment or a grade "wasn't confirmed", and isn't sent
+  again in that run. That includes a body that's only spaces, breaks off or is over 16 MiB.
 - A post "wasn't confirmed" if any of its tries may have been saved, even if the last was refused.
-- After three students in a row fail by an outage, a slow-down that doesn't end or a refused token,
-  the rest aren't tried. A rejected comment or grade only affects its own student.
+- After three students in a row fail by an outage, a slow-down that doesn't end, a refused token or
+  a 2xx that accepts nothing, the rest aren't tried. A rejected comment or grade only affects its own
+  student.

@@ -98,6 +98,7 @@ fn Client.get(self, path: Url) -> web.Response {
 
 // Returns none if the write was accepted.
 fn Client.write(self, method: Str, path: Url, body: Str) -> Problem? {
+  proved require method == "POST" or method == "PUT"
   claim (result is none) == was_accepted()
   claim if result is some(problem) { tells_of_any_doubt(problem) }
 
@@ -110,6 +111,11 @@ fn Client.write(self, method: Str, path: Url, body: Str) -> Problem? {
   attempts = pacing.send(@api, path, request)
   sent = attempts.latest
   if pacing.is_accepted(sent) { return none }
+  if pacing.is_2xx(sent) {
+    detail = if sent is :response(_) { ", but not with JSON" } else { "" }
+    return Problem { reason: "{sent.describe()}{detail}", is_in_doubt: true, is_outage: true }
+  }
+
   Problem {
     reason: sent.describe(),
     is_in_doubt: attempts.may_be_done,

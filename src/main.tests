@@ -663,7 +663,8 @@ test "a sign-in page doesn't accept a comment, but a 202 with JSON does" {
     set_peer_behavior("lms", Behavior { path, response: :status(200), body: sign_in_page })
     since = checkpoint()
     run = run_command(arguments)
-    expect run.stdout.starts_with("ann: NOT POSTED: the comment wasn't confirmed")
+    expect run.stdout.lines()[0]
+      == "ann: NOT POSTED: the comment wasn't confirmed (answered 200, but not with JSON)"
     expect since.outgoing_calls("POST {ann}").size == 1
     expect since.outgoing_calls("PUT {ann}").is_empty() and grades() == [none, 67.5]
     expect run.exit_code == 1 and 30_000 <= checkpoint().at - since.at < 35_000

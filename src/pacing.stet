@@ -1,5 +1,6 @@
 // Sends calls no faster than the learning system wants them, and tries again where that's safe.
 import backoff
+import json
 import rate_limit
 import time
 import web
@@ -112,12 +113,24 @@ pub fn is_temporary_failure(request: web.Request, sent: web.SendResult) -> Bool 
   }
 }
 
-// Only a whole 2xx reply confirms a write, since a redirect may be to a sign-in page.
+// Only a whole 2xx reply that's empty or JSON confirms a write, since a sign-in page may come as a
+// 200, or behind a redirect.
 pub fn is_accepted(sent: web.SendResult) -> Bool {
-  sent is :response(response) and 200 <= response.status <= 299
+  :response(response) = sent else return false
+  is_2xx(sent) and not response.truncated and (response.body.is_empty() or is_json(response.body))
 }
 
-// A POST that may have been saved isn't sent again, or the student could get a comment twice.
+pub fn is_2xx(sent: web.SendResult) -> Bool { sent.status() is some(200..=299) }
+
+fn is_json(body: [u8]) -> Bool {
+  any_json = json.Options { allow_duplicates: true, keep_deeper_raw: true }
+  _ = json.parse_with(body, any_json) catch _ { return false }
+  true
+}
+
+// A POST that may have been saved isn't sent again, or the student could get a comment twice. Nor
+// is any write that got a 2xx.
 fn is_safe_to_repeat(request: web.Request, sent: web.SendResult) -> Bool {
+  if request.is_write() and is_2xx(sent) { return false }
   request.method != "POST" or sent.shows_not_done()
 }

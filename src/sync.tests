@@ -22,6 +22,7 @@ with fake_net,
 
 type Answer =
   | status(Int)
+  | reply(status: Int, content_type: Text, body: Text)
   | wait(status: Int, retry_after: Text)
   | wait_cut_off
   | success_cut_off
@@ -32,6 +33,13 @@ type Answer =
 fn Answer.steps(self) -> List<Step> {
   match self {
     :status(status) => test_peers.response_steps(0, status, "")
+    :reply(status, content_type, body) => {
+      headers = "content-type: {content_type}\r\ncontent-length: {body.size}\r\nconnection: close"
+      [
+        test_peers.send(0, "HTTP/1.1 {status} OK\r\n{headers}\r\n\r\n{body}"),
+        Step { action: :close },
+      ]
+    }
     :wait(status, retry_after) => {
       headers = "retry-after: {retry_after}\r\ncontent-length: 0\r\nconnection: close"
       [test_peers.send(0, "HTTP/1.1 {status} Wait\r\n{headers}\r\n\r\n"), Step { action: :close }]
@@ -109,6 +117,34 @@ test "a redirect to a sign-in page isn't followed" {
   expect transcript.calls == ["ann/comments"] and transcript.needing_attention == 1
 }
 
+test "a 2xx that's empty or holds any JSON accepts a post, whatever type it says it is" {
+  deep = "[".repeat(200) + "]".repeat(200)
+  body = each("", `{}`, "null", " 7\n", `{"id": 1, "id": 2}`, deep)
+  receipt = Answer.reply(each(200, 202), "text/html", body)
+  transcript = sync_with([receipt, receipt], ["ann"])
+  expect transcript.calls == ["ann/comments", "ann/grade"] and transcript.needing_attention == 0
+  expect Settling.hold_for never called
+}
+
+fn each_unreadable_2xx() -> Answer {
+  body = each("<html>Sign in</html>", "OK", " ", `{"id": 1`, `{} <html>`)
+  each(Answer.success_cut_off, :reply(200, "application/json", body))
+}
+
+test "after any other 2xx, a comment is in doubt, isn't sent again and gets no grade" {
+  transcript = sync_with([each_unreadable_2xx()])
+  expect transcript.calls == ["ann/comments", "bo/comments", "bo/grade"]
+  expect Gradebook.post_comment.calls[0].result is some(:failed(problem)) and problem.is_in_doubt
+  expect Settling.hold_for(30s) called and transcript.needing_attention == 1
+}
+
+test "after any other 2xx, a grade is in doubt and isn't sent again" {
+  transcript = sync_with([:status(201), each_unreadable_2xx()])
+  expect transcript.calls == ["ann/comments", "ann/grade", "bo/comments", "bo/grade"]
+  expect Gradebook.post_grade.calls[0].result is some(:failed(problem)) and problem.is_in_doubt
+  expect Settling.hold_for(30s) called and transcript.needing_attention == 1
+}
+
 test "a grade that's rejected needs attention" {
   transcript = sync_with([:status(201), :status(each(400, 403, 404, 409, 422))])
   expect transcript.calls == ["ann/comments", "ann/grade", "bo/comments", "bo/grade"]
@@ -179,6 +215,12 @@ test "a learning system that keeps failing is left alone after three students" {
   transcript = sync_with(List.filled(100, Answer.status(status)), five_students)
   expect transcript.calls.size == 3 * tries_each and transcript.calls.last() == "cy/comments"
   expect transcript.needing_attention == 5
+}
+
+test "a 2xx that accepts nothing counts toward the three failures, as a refused token does" {
+  unreadable = each_unreadable_2xx()
+  transcript = sync_with([unreadable, :status(401), unreadable], five_students)
+  expect transcript.calls.last() == "cy/comments" and transcript.needing_attention == 5
 }
 
 test "a success between failures keeps the run going" {
