@@ -17,6 +17,13 @@ shared type School {
   closed_to_comments: Text? = none,
   closed_to_grades: Text? = none,
   comment_receipt: FakeResponse = FakeResponse { status: 201 },
+  // Every post to these paths, such as "ann/grade", gets this reply, and isn't saved.
+  broken_posts: Map<Text, FakeResponse> = Map(),
+  posts: Int = 0,
+  // The GETs that came after the first post.
+  later_fetches: Int = 0,
+  // After this many of those, the rest get this reply.
+  broken_fetches: (Int, FakeResponse)? = none,
   slow_down: SlowDown? = none,
   calls: Int = 0,
   quiet_until: Moment = Moment.epoch(),
@@ -45,6 +52,14 @@ School is Peers {
 
     [method, "courses", "bio", "assignments", "essay", ..] = request.route
       else return FakeResponse { status: 404 }
+
+    if method != "GET" {
+      @posts += 1
+      if @broken_posts.get(request.route[6..].join("/")) is some(reply) { return reply }
+    } else if @posts > 0 {
+      @later_fetches += 1
+      if @broken_fetches is some((working, reply)) and @later_fetches > working { return reply }
+    }
 
     match (method, request.route[5..]) {
       ("GET", []) => FakeResponse { body: json.encode(@work.assignment) }
@@ -686,6 +701,41 @@ test "a run whose every post gets a sign-in page stops after three students, wit
     expect run.exit_code == 1
     expect run.stdout.count("NOT POSTED: the comment wasn't confirmed") == 3
     expect run.stdout.contains("di: NOT POSTED: not tried")
+  })
+}
+
+// Five students are two days late, and the first three's comments always get this status.
+fn start_class_with_three_failing(status: Int) {
+  students: [Str] = ["ann", "bo", "cy", "di", "ed"]
+  start_january_class(students.map(student => (student, "2027-01-02T13:00:00Z")))
+  write_scores(students.map(student => "{student},90").join("\n"))
+  for student in students[..3] {
+    Peers.broken_posts["{student}/comments"] = FakeResponse { status }
+  }
+}
+
+test "three students who always get a 500 don't keep the others from their grades" {
+  with_school(() => {
+    start_class_with_three_failing(500)
+    expect run_command(arguments).exit_code == 1
+    expect grades() == [none, none, none, 70.0, 70.0] and comment_counts() == [0, 0, 0, 1, 1]
+    expect Peers.later_fetches == 1
+  })
+}
+
+test "the rest aren't tried if the assignment can't be fetched again, or after a refused token" {
+  with_school(() => {
+    (status, fetch_reply, fetches) = each(
+      (500, FakeResponse { status: 500 }, 6),
+      (500, FakeResponse { body: sign_in_page }, 1),
+      (401, FakeResponse { status: 500 }, 0),
+    )
+    start_class_with_three_failing(status)
+    Peers.broken_fetches = (0, fetch_reply)
+    run = run_command(arguments)
+    expect run.exit_code == 1 and Peers.posts == 3 and Peers.later_fetches == fetches
+    expect run.stdout.contains("di: NOT POSTED: not tried")
+    expect run.stdout.contains("ed: NOT POSTED: not tried")
   })
 }
 
