@@ -739,6 +739,79 @@ test "the rest aren't tried if the assignment can't be fetched again, or after a
   })
 }
 
+// What a reply says of the learning system, in README.md's and NOTES.md's terms.
+type Sign = working | failing | unclear
+
+table Trouble           | status: Int | asks_for_wait: Bool | sign: Sign {
+  rejected              | 422         | false               | :working
+  error                 | 500         | false               | :unclear
+  error_with_wait       | 500         | true                | :unclear
+  bad_gateway           | 502         | false               | :unclear
+  unavailable           | 503         | false               | :unclear
+  full_with_wait        | 507         | true                | :unclear
+  unavailable_with_wait | 503         | true                | :failing
+  too_many_calls        | 429         | false               | :failing
+  refused_token         | 401         | false               | :failing
+  sign_in               | 200         | false               | :failing
+  no_reply              | 0           | false               | :failing
+}
+
+fn Trouble.reply(self) -> FakeResponse {
+  headers: List<(Text, Text)> = if @asks_for_wait { [("retry-after", "2")] } else { [] }
+  FakeResponse { status: @status, headers, body: sign_in_page }
+}
+
+type Fate = accepted | already_graded | comment_gets(Trouble) | grade_gets(Trouble)
+type Fates = List<Fate> where it.size <= 10
+type WorkingFetches = Int where 0 <= it <= 3
+
+test "a run goes on past any three failures that a fetch shows aren't an outage, and no others" (
+  fates: Fates,
+  working_fetches: WorkingFetches,
+) {
+  with_school(() => {
+    students = List.filled_by(fates.size, number => "s{number}")
+    Peers.work = essay(students.map(student => handed_in(student, 0s)))
+    write_scores(students.map(student => "{student},90").join("\n"))
+    Peers.broken_fetches = (working_fetches, FakeResponse { status: 404 })
+    for number, fate in fates {
+      student = students[number]
+      match fate {
+        :accepted => {}
+        :already_graded => Peers.work.submissions[student].grade = 90.0
+        :comment_gets(trouble) => Peers.broken_posts["{student}/comments"] = trouble.reply()
+        :grade_gets(trouble) => Peers.broken_posts["{student}/grade"] = trouble.reply()
+      }
+    }
+
+    run = run_command(arguments)
+
+    var signs = List<Sign>(), fetches = 0, is_stopped = false
+    for number, fate in fates {
+      if fate is :already_graded { continue }
+      expect run.stdout.lines()[number].contains("not tried") == is_stopped
+      expect (grades()[number] == 90.0) == (fate is :accepted and not is_stopped)
+      if is_stopped { continue }
+
+      if fate is :comment_gets(trouble) | :grade_gets(trouble) and trouble.sign != :working {
+        signs.push(trouble.sign)
+      } else {
+        signs.clear()
+      }
+
+      if signs.size == 3 {
+        if signs.has(:unclear) { fetches += 1 }
+        is_stopped = not signs.has(:unclear) or fetches > working_fetches
+        signs.clear()
+      }
+    }
+
+    expect Peers.later_fetches == fetches
+    expect run.exit_code
+      == if fates.all(fate => fate is :accepted | :already_graded) { 0 } else { 1 }
+  })
+}
+
 // As after `| head`, or when the teacher quits a pager.
 test "a run whose output is closed still posts every grade, and says that its report was lost" {
   with_school(() => {
