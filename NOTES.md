@@ -1,11 +1,9 @@
 # Notes
 
 ## Open questions
-SPEC.md leaves these open. Each has the answer that the program takes for now.
-
-12. **What if the same students always get a 500?** Three in a row look like an outage, so every run
-    stops at them until their scores are left blank. Trying everyone would get past them, but would
-    keep calling a learning system that's down.
+1. **How much is fetched after three server errors?** Only the assignment itself, in one call, and not
+   its extensions or submissions, since the grades go by the first fetch. Fetching those too would be
+   a stricter test of the learning system, at the cost of every page for each three students.
 
 ## Rules that must always hold
 1. A penalized score is never below zero, or above the raw score.
@@ -18,6 +16,7 @@ SPEC.md leaves these open. Each has the answer that the program takes for now.
 7. When the learning system asks for a wait, it gets no call until the wait is over. This need only
    hold for runs that don't overlap and aren't killed.
 8. When it's known which submission the teacher scored, that score is never applied to another.
+9. While the learning system is up, some students' 500s never keep the others from their grades.
 
 ## Other rules
 - Raw scores only come from the teacher's file. They're never read back from the learning system,
@@ -72,3 +71,6 @@ SPEC.md leaves these open. Each has the answer that the program takes for now.
 - After three students in a row fail by an outage, a slow-down that doesn't end, a refused token or
   a 2xx that accepts nothing, the rest aren't tried. A rejected comment or grade only affects its own
   student.
+- But if the last try for any of those three got a 5xx that isn't a slow-down, the run fetches the
+  assignment again, even if nobody is left. If that succeeds, it goes on and counts afresh. A
+  sign-in page isn't a success.

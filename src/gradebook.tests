@@ -6,6 +6,7 @@ data Agreeable {}
 Agreeable is Gradebook {
   fn post_comment(self, _student: Str, _text: Str) -> Gradebook.post_comment { :accepted }
   fn post_grade(self, _student: Str, _score: Points) -> Gradebook.post_grade { :accepted }
+  fn check_health(self) -> Gradebook.check_health { :up }
 }
 
 with Gradebook = Agreeable {}

@@ -1,6 +1,7 @@
 // The learning system's HTTP API, which README.md describes.
 import error
 import json { Json }
+import rate_limit
 import web
 import ./coursework { Assignment, Coursework, Extension, StudentId, Submission }
 import ./gradebook { Gradebook, Problem }
@@ -41,6 +42,17 @@ pub Client is Gradebook {
     problem = @write("PUT", "{@root()}/submissions/{student}/grade", body) else return :accepted
     :failed(problem)
   }
+
+  fn check_health(self) -> Gradebook.check_health {
+    claim before web.Client.send(_, _, request) { request.method == "GET" }
+
+    _ = @fetch_assignment() catch e {
+      Log.line("can't fetch the assignment again: {e}")
+      return :down
+    }
+
+    :up
+  }
 }
 
 spec fn was_accepted() -> Bool { last web.Client.send returned sent and rules.accepts(sent) }
@@ -58,7 +70,7 @@ pub fn Client.fetch(self) -> Coursework {
     every student, submission in result.submissions { submission.student == student }
   }
 
-  assignment = @get(@root()).parse_json<Assignment>()
+  assignment = @fetch_assignment()
   extensions = @list<Extension>("{@root()}/extensions")
 
   var submissions = Map<StudentId, Submission>()
@@ -72,6 +84,8 @@ pub fn Client.fetch(self) -> Coursework {
 
   Coursework { assignment, extensions, submissions }
 }
+
+fn Client.fetch_assignment(self) -> Assignment { @get(@root()).parse_json<Assignment>() }
 
 fn Client.root(self) -> Url { "/courses/{@course}/assignments/{@assignment}" }
 
@@ -107,6 +121,15 @@ fn Client.write(self, method: Str, path: Url, body: Str) -> Problem? {
     problem.is_in_doubt and problem.is_outage
   }
 
+  // A 500 is never taken as proof that the learning system is down. A turn is only refused to a
+  // task that's canceled or out of time, which can make no further call.
+  claim if result is some(problem)
+      and last web.Client.send returned sent
+      and sent.status() == 500
+      and rate_limit.wait_for_turn never failed {
+    problem.is_server_error
+  }
+
   request = web.Request { method, body: :json(body), truncate_body: true }
   attempts = pacing.send(@api, path, request)
   sent = attempts.latest
@@ -120,5 +143,14 @@ fn Client.write(self, method: Str, path: Url, body: Str) -> Problem? {
     reason: sent.describe(),
     is_in_doubt: attempts.may_be_done,
     is_outage: sent.status() == 401 or pacing.is_temporary_failure(request, sent),
+    is_server_error: is_server_error(sent),
   }
+}
+
+// A 503 with Retry-After is a slow-down, and not an error.
+fn is_server_error(sent: web.SendResult) -> Bool {
+  is_slow_down = sent is :response(response)
+    and response.status == 503
+    and response.header("retry-after") is not none
+  sent.status() is some(500..=599) and not is_slow_down
 }

@@ -18,13 +18,13 @@ import ./settling
 import ./sync
 
 // Every grade goes through the function that posts its comment first, and every call is paced.
-claim never uses Gradebook except [gradebook.publish]
-claim never uses lms.Client.write except [Gradebook]
+claim never uses Gradebook except [gradebook.publish, Gradebook.check_health]
+claim never uses lms.Client.write except [Gradebook.post_comment, Gradebook.post_grade]
 claim never uses network except [pacing.send]
 
 // These leave no way to the learning system that the claims below and in src/pacing.stet don't see.
 claim never uses network except [web.Client.send]
-claim never uses pacing.send except [lms.Client.fetch, lms.Client.write]
+claim never uses pacing.send except [lms.Client.fetch, lms.Client.check_health, lms.Client.write]
 
 // A redirect that was followed would be a call without a turn, and a sign-in page's 200 would then
 // pass for a post's.

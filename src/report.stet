@@ -20,10 +20,6 @@ pub table Outcome.needs_attention(self) -> Bool {
   :no_submission or :other_work(_) or :failed(_) or :not_tried => true
 }
 
-pub fn Outcome.is_outage(self) -> Bool {
-  self is :failed(:comment(problem) | :grade(problem)) and problem.is_outage
-}
-
 // The student's id comes from outside, so it's made safe to show in a terminal.
 pub fn line(student: Str, outcome: Outcome) -> Text {
   "{printf.replace_control_chars(student)}: {describe(outcome)}"

@@ -1,6 +1,6 @@
 // Carries out a plan, and prints what happens for each student.
 import io
-import ./gradebook { Gradebook }
+import ./gradebook { Gradebook, Problem }
 import ./plan { Change, Entry }
 import ./report { Outcome }
 
@@ -32,9 +32,18 @@ pub fn run(entries: [Entry], is_dry_run: Bool) -> Summary {
       or gradebook.publish failed _
   }
 
-  var needing_attention = 0, outages_in_a_row = 0, is_report_lost = false
+  // While the learning system is up, server errors and rejections never keep a student from their
+  // turn.
+  claim is_dry_run or has_seemed_down() or every entry in entries {
+    entry.verdict is not :change(_) or gradebook.publish(entry.student, _) called
+  }
+
+  var needing_attention = 0, is_report_lost = false
+  var outages_in_a_row = List<Problem>(), has_given_up = false
   for entry in entries {
-    invariant if outages_in_a_row != 0 { gradebook.publish failed _ }
+    invariant if has_given_up or not outages_in_a_row.is_empty() { gradebook.publish failed _ }
+    invariant has_seemed_down()
+      or (not has_given_up and every outage in outages_in_a_row { outage.is_server_error })
 
     outcome: Outcome = match entry.verdict {
       :unchanged => :unchanged
@@ -42,10 +51,15 @@ pub fn run(entries: [Entry], is_dry_run: Bool) -> Summary {
       :no_submission => :no_submission
       :other_work(times) => :other_work(times)
       :change(change) if is_dry_run => :would_post(change)
-      :change(_) if outages_in_a_row == max_outages_in_a_row => :not_tried
+      :change(_) if has_given_up => :not_tried
       :change(change) => {
         posted = post(entry.student, change)
-        outages_in_a_row = if posted.is_outage() { outages_in_a_row + 1 } else { 0 }
+        if posted is :failed(failure) and failure.problem().is_outage {
+          outages_in_a_row.push(failure.problem())
+        } else {
+          outages_in_a_row.clear()
+        }
+
         posted
       }
     }
@@ -56,6 +70,11 @@ pub fn run(entries: [Entry], is_dry_run: Bool) -> Summary {
         Log.line("can't print the report, so the run goes on without it: {e}")
         is_report_lost = true
       }
+    }
+
+    if outages_in_a_row.size == max_outages_in_a_row {
+      has_given_up = not can_go_on_after(outages_in_a_row)
+      outages_in_a_row.clear()
     }
   }
 
@@ -73,6 +92,18 @@ spec fn is_done(entry: Entry, is_dry_run: Bool) -> Bool {
       and (change.posts is :comment_only
         or Gradebook.post_grade(entry.student, change.mark.score) returned :accepted)
   }
+}
+
+spec fn has_seemed_down() -> Bool {
+  any Gradebook.check_health returned health { health is not :up }
+    or any gradebook.publish failed failure {
+      failure.problem().is_outage and not failure.problem().is_server_error
+    }
+}
+
+// Server errors may be those students' own, so the learning system is asked whether it's still up.
+fn can_go_on_after(outages: [Problem]) -> Bool {
+  outages.any(outage => outage.is_server_error) and Gradebook.check_health() is :up
 }
 
 fn post(student: Str, change: Change) -> Outcome {

@@ -61,7 +61,7 @@ fn Answer.steps(self) -> List<Step> {
   }
 }
 
-// `calls` has the end of each call's path, as in "ann/comments".
+// `calls` has the end of each call's path, as in "ann/comments", or "essay" for the assignment.
 data Transcript { calls: List<Text> = [], times_ms: List<Int> = [], needing_attention: Int? = none }
 
 fn Transcript.gap_before(self, call: Int) -> Duration {
@@ -81,10 +81,9 @@ fn sync_with(script: [Answer], students: [Text] = ["ann", "bo"]) -> Transcript {
     [],
     (event, received) => {
       request = test_peers.read_http_message(edit received) else return []
-      (_, some(rest)) =
-        request.cut_text("/submissions/") else panic("every write is to a submission")
+      (_, some(rest)) = request.cut_text("/assignments/") else panic("every call is for the essay")
       answer = script.get(transcript.calls.size) else Answer.status(200)
-      transcript.calls.push(rest.cut(' ').0)
+      transcript.calls.push(rest.cut(' ').0.trim_prefix("essay/submissions/"))
       transcript.times_ms.push(event.at_ms)
       answer.steps()
     },
@@ -211,10 +210,29 @@ test "a slow-down that gives no usable time doubles the wait at each try" {
 const five_students: List<Text> = ["ann", "bo", "cy", "di", "ed"]
 
 test "a learning system that keeps failing is left alone after three students" {
-  (status, tries_each) = each((429, 6), (500, 1), (401, 1))
+  (status, tries_each, fetches) = each((429, 6, 0), (500, 1, 6), (401, 1, 0))
   transcript = sync_with(List.filled(100, Answer.status(status)), five_students)
-  expect transcript.calls.size == 3 * tries_each and transcript.calls.last() == "cy/comments"
+  expect transcript.calls[3 * tries_each - 1] == "cy/comments"
+  expect transcript.calls[3 * tries_each..] == List.filled(fetches, "essay")
   expect transcript.needing_attention == 5
+}
+
+const assignment = `{"due_at": "2030-01-01T00:00:00Z", "points_possible": 50}`
+
+test "the further fetch keeps every wait and is retried, and grades still go by the first" {
+  errors: List<Answer> = [:status(500), :status(500), :wait(500, "40")]
+  fetches: List<Answer> = [:wait(429, "50"), :reply(200, "application/json", assignment)]
+  transcript = sync_with(errors + fetches, five_students)
+  expect transcript.calls[3..7] == ["essay", "essay", "di/comments", "di/grade"]
+  expect transcript.gap_before(3) >= 40s and transcript.gap_before(4) >= 50s
+  expect Gradebook.post_grade("di", 80) called and transcript.needing_attention == 3
+}
+
+test "only a post's last try can call for the further fetch" {
+  (first, last) = each((500, 401), (429, 500))
+  anns: List<Answer> = [:status(201)] + List.filled(5, Answer.status(first)) + [:status(last)]
+  transcript = sync_with(anns + [:status(401), :status(401)], five_students)
+  expect transcript.calls[8] == "cy/comments" and transcript.calls.has("essay") == (last == 500)
 }
 
 test "a 2xx that accepts nothing counts toward the three failures, as a refused token does" {
