@@ -1,7 +1,7 @@
 #!/usr/bin/env python3
 # Runs the built program, $PROGRAM, over real sockets, for a class of 2,000 students. The learning
 # system asks it to slow down once, and rejects one student's comment. Then some scores change, and
-# change back.
+# change back. Last, some students resubmit, three get a 500 and one gets a sign-in page.
 import datetime
 import http.server
 import json
@@ -31,6 +31,7 @@ for number in range(CLASS_SIZE):
         extensions.append({"student": student, "due_at": (DUE + datetime.timedelta(days=extra_days)).isoformat()})
 
 closed_to_comments = {"student 7"}
+broken_comments = {}
 write_times = []
 graded_without_comment = []
 
@@ -61,6 +62,8 @@ class LearningSystem(http.server.BaseHTTPRequestHandler):
             return self.reply(429, {}, retry_after="2")
         if submission["student"] in closed_to_comments:
             return self.reply(422, {})
+        if submission["student"] in broken_comments:
+            return self.reply(broken_comments[submission["student"]], b"<html>Sign in</html>")
         submission["comments"].append({"author": "teacher", "text": body["text"]})
         self.reply(201, {})
 
@@ -77,7 +80,7 @@ class LearningSystem(http.server.BaseHTTPRequestHandler):
         return submissions[student], json.loads(self.rfile.read(int(self.headers["Content-Length"])))
 
     def reply(self, status, value, retry_after=None):
-        body = json.dumps(value).encode()
+        body = value if isinstance(value, bytes) else json.dumps(value).encode()
         self.send_response(status)
         self.send_header("Content-Length", str(len(body)))
         if retry_after:
@@ -137,3 +140,15 @@ write_scores(submissions, 87.5)
 assert sync(exit_code=0).count(": unchanged") == CLASS_SIZE - len(rescored)
 assert grades() == expected and not graded_without_comment
 assert all(len(submissions[student]["comments"]) == 3 for student in rescored)
+
+# Only the earlier comments say which work was scored, for the students who resubmit.
+resubmitted = list(submissions)[100:]
+for student in resubmitted:
+    submissions[student]["submitted_at"] = "2027-03-01T09:00:00.6+01:00"
+broken_comments.update(zip(rescored, [500, 500, 500, 200]))
+write_scores([*rescored, *resubmitted], 97.5)
+report = sync(exit_code=1)
+assert report.count(", but the latest is of 2027-03-01T08:00:00Z\n") == len(resubmitted)
+assert report.count("the comment wasn't confirmed") == len(broken_comments)
+regraded = {student: expected[student] + 10 for student in rescored if student not in broken_comments}
+assert grades() == {**expected, **regraded} and not graded_without_comment
