@@ -1,9 +1,10 @@
 # Notes
 
 ## Open questions
-1. **How much is fetched after three server errors?** Only the assignment itself, in one call, and not
-   its extensions or submissions, since the grades go by the first fetch. Fetching those too would be
-   a stricter test of the learning system, at the cost of every page for each three students.
+1. **How much is fetched after three server errors?** Only the assignment itself, in one call, and
+   not its extensions or submissions, since the grades go by the first fetch. Fetching those too
+   would be a stricter test of the learning system, at the cost of every page for each three
+   students.
 
 ## Rules that must always hold
 1. A penalized score is never below zero, or above the raw score.
@@ -21,8 +22,8 @@
 ## Other rules
 - Raw scores only come from the teacher's file. They're never read back from the learning system,
   where a second run would take a penalized grade for a raw one.
-- The daily penalty and the cap are percentages of the possible points, so an assignment that's worth
-  0 points has no penalty before the cutoff.
+- The daily penalty and the cap are percentages of the possible points, so an assignment that's
+  worth 0 points has no penalty before the cutoff.
 - The grace window doesn't move the deadline. Once it's missed, late days count from the deadline.
 - An extension moves the final cutoff, so work that meets an extension is never given a zero.
 - An extension counts even if it's earlier than the original deadline. Of several for one student,
@@ -52,8 +53,8 @@
   scores file can say which submission was scored.
 - If the grade is unchanged, but the syncer's latest comment announces another, only a corrected
   comment is posted.
-- A call is tried up to six times, with waits that double from 1 s, or as long as Retry-After asks if
-  that's longer.
+- A call is tried up to six times, with waits that double from 1 s, or as long as Retry-After asks
+  if that's longer.
 - A date in Retry-After is measured from the reply's Date header, or without one, from the teacher's
   clock.
 - A run doesn't end until the last wait that it was asked for is over, so the next run keeps it too.
@@ -62,15 +63,15 @@
 - Overlapping runs aren't supported, and nothing stops them. They may each post the same comment, or
   both exit with 0 and leave one's grade under the other's comment until a further run.
 - A run goes by what it fetched at the start. It misses an extension that's granted meanwhile, and
-  the next run corrects that grade.
+  the next run corrects that grade. A resubmission that comes meanwhile is noticed by the next run.
 - A comment that may have been saved, as after a timeout, a 500 or a reply that broke off, isn't
   sent again in that run, and its grade waits for the next.
-- After a 2xx whose body isn't empty or JSON, a comment or a grade "wasn't confirmed", and isn't sent
-  again in that run. That includes a body that's only spaces, breaks off or is over 16 MiB.
+- After a 2xx whose body isn't empty or JSON, a comment or a grade "wasn't confirmed", and isn't
+  sent again in that run. That includes a body that's only spaces, breaks off or is over 16 MiB.
 - A post "wasn't confirmed" if any of its tries may have been saved, even if the last was refused.
 - After three students in a row fail by an outage, a slow-down that doesn't end, a refused token or
-  a 2xx that accepts nothing, the rest aren't tried. A rejected comment or grade only affects its own
-  student.
+  a 2xx that accepts nothing, the rest aren't tried. A rejected comment or grade only affects its
+  own student.
 - But if the last try for any of those three got a 5xx that isn't a slow-down, the run fetches the
   assignment again, even if nobody is left. If that succeeds, it goes on and counts afresh. A
   sign-in page isn't a success.
