@@ -1,10 +1,11 @@
 # Notes
 
 ## Open questions
-1. **How much is fetched after three server errors?** Only the assignment itself, in one call, and
-   not its extensions or submissions, since the grades go by the first fetch. Fetching those too
-   would be a stricter test of the learning system, at the cost of every page for each three
-   students.
+1. **Should free late days be used when they save no points?** They're used whenever they lower the
+   percentage lost, as the ticket words it. So they're also spent on a raw score that ends up at
+   zero either way, and on an assignment that's worth 0 points.
+2. **Does a grade that was refused need a new comment if only "left" has changed since?** No. The
+   grade goes alone, so the student's latest comment can give an out-of-date "left".
 
 ## Rules that must always hold
 1. A penalized score is never below zero, or above the raw score.
@@ -18,6 +19,11 @@
    hold for runs that don't overlap and aren't killed.
 8. When it's known which submission the teacher scored, that score is never applied to another.
 9. While the learning system is up, some students' 500s never keep the others from their grades.
+10. Under one policy, a student's recorded free late days never total more than `per_student`,
+    whatever order the assignments are synced in and whatever fails. This need only hold for runs
+    that don't overlap and aren't killed.
+11. No grade is posted with a free day that an accepted comment doesn't record.
+12. Free days never lower a score.
 
 ## Other rules
 - Raw scores only come from the teacher's file. They're never read back from the learning system,
@@ -36,23 +42,32 @@
 - On-time work gets a comment too, which says that nothing was deducted.
 - A student with a raw score but no submission gets no grade, and needs attention. Missing work is
   never given a zero.
-- Scoring a resubmission posts nothing if its grade is already there. The latest comment then still
-  gives the earlier time, so the student needs attention again if their `submitted_at` is cleared.
+- Scoring a resubmission posts nothing if its grade is already there, and it uses the free days that
+  are recorded. The latest comment then still gives the earlier time, so the student needs attention
+  again if their `submitted_at` is cleared.
 - A `submitted_at` cell is checked even beside a blank score. It needs its seconds, and an offset
   such as `Z` or `-05:00`.
 - A student who's listed twice, in the scores or in the submissions, stops the run before any post.
-  So does an assignment with no deadline.
+  So does an assignment with no deadline. Of the other assignments that share its free days, only
+  the submissions are fetched, so they need no deadline, but can't list a student twice either.
 - A scores file with two columns of the same name is refused, even if they'd be ignored.
 - A page with no `next` is the last, as if it were null.
 - The scores file wins: a grade that was changed by hand in the learning system is overwritten. To
   keep it, leave that student's score blank.
-- A comment isn't posted again if it's the syncer's latest one on that submission.
-- The syncer's comments are those in its opening words whose author isn't listed in the submissions.
-  So a copy by another teacher or an observer counts. If the token's owner is listed as a student,
-  none of theirs count: a comment may then be repeated, a wrong one isn't corrected, and only the
-  scores file can say which submission was scored.
+- A comment isn't posted again if it's the syncer's latest one on that submission, or only differs
+  from that in the free days left.
+- The syncer's comments are those in its opening words whose author isn't listed in that
+  assignment's submissions. So a copy by another teacher or an observer counts. If the token's owner
+  is listed as a student, none of theirs count: a comment may then be repeated, a wrong one isn't
+  corrected, no free days are recorded, and only the scores file can say which submission was scored.
 - If the grade is unchanged, but the syncer's latest comment announces another, only a corrected
-  comment is posted.
+  comment is posted. So it is on a listed assignment if the free days used aren't those recorded.
+- A comment's "Free late days" sentence still counts if words were added after it. Of two such
+  sentences, the last counts.
+- Days that a comment gives back are available at once, even if its grade is then refused.
+- A `free_late_days` of null is the same as none, and its list of assignments may be empty. Ids are
+  compared exactly, so `--assignment Essay1` isn't listed by `essay1`.
+- `--dry-run` makes no difference to `--balances`.
 - A call is tried up to six times, with waits that double from 1 s, or as long as Retry-After asks
   if that's longer.
 - A date in Retry-After is measured from the reply's Date header, or without one, from the teacher's
@@ -73,5 +88,6 @@
   a 2xx that accepts nothing, the rest aren't tried. A rejected comment or grade only affects its
   own student.
 - But if the last try for any of those three got a 5xx that isn't a slow-down, the run fetches the
-  assignment again, even if nobody is left. If that succeeds, it goes on and counts afresh. A
-  sign-in page isn't a success.
+  assignment again, even if nobody is left. That's one fetch of the assignment alone, without its
+  extensions or submissions. If it succeeds, the run goes on and counts afresh. A sign-in page isn't
+  a success.
