@@ -863,3 +863,51 @@ test "two runs at once, against a flaky learning system, leave the right grades"
     expect grades() == [90.0, 70.0, 80.0] and comment_counts().all(count => 1 <= count <= 2)
   })
 }
+
+// ## Free late days
+
+const three_days =
+  `{"per_student": 3, "per_assignment": 2, "assignments": ["essay1", "essay2", "essay3"]}`
+
+fn write_policy_with(free_late_days: Str) {
+  usual = `"grace_minutes": 15, "percent_per_day": 10, "cap_percent": 25, "cutoff_days": 7`
+  write_file("policy.json", "\{{usual}, \"free_late_days\": {free_late_days}\}\n")
+}
+
+fn arguments_for(assignment: Str) -> Text { arguments.replace("essay", assignment) }
+
+// With no LMS_URL, a command whose options and files are good is refused for want of that.
+fn expect_refusal(command: Str, free_late_days: Str, complaint: Str) {
+  scenarios.run(main, autostart: false, () => {
+    write_policy_with(free_late_days)
+    write_scores("ann,90")
+    run = run_command(command)
+    expect run.exit_code == 2 and run.stdout == "" and run.stderr.contains(complaint)
+  })
+}
+
+test "bad free late days are refused by name, before the settings are checked" {
+  (good, bad) = each(
+    (`"essay3"`, `"essay1"`),
+    (`"essay3"`, `""`),
+    (`"essay3"`, `" \t\u00a0"`),
+    (`"essay3"`, "3"),
+    ("3,", "-1,"),
+    ("3,", "2.5,"),
+    ("2,", "-1,"),
+    ("2,", `"2",`),
+    ("2,", `2, "per_term": 1,`),
+    ("2,", `2, "per_student": 4,`),
+    (`"per_student": 3,`, ""),
+    (`"per_assignment": 2,`, ""),
+    (`, "assignments": ["essay1", "essay2", "essay3"]`, ""),
+    (`["essay1", "essay2", "essay3"]`, "null"),
+    (three_days, "3"),
+  )
+  expect_refusal(arguments_for("essay1"), three_days.replace(good, bad), "free_late_days")
+}
+
+test "a policy may give no free days, or allow more on one assignment than in all" {
+  days = each(three_days.replace("3,", "0,").replace("2,", "5,"), "null")
+  expect_refusal(arguments_for("essay1"), days, "LMS_URL")
+}

@@ -13,7 +13,14 @@ pub data Policy is Json {
   percent_per_day: Percent,
   cap_percent: Percent,
   cutoff_days: Count,
+  free_late_days: FreeLateDays? = none,
 } where 1m * grace_minutes <= 24h * cutoff_days, "the grace window can't end after the cutoff"
+
+// Each student has `per_student` days to share among the listed assignments.
+pub data FreeLateDays is Json { per_student: Count, per_assignment: Count, assignments: Listed }
+
+pub type Listed = List<AssignmentId> where Set.of(it).size == it.size, "can't repeat an id"
+pub type AssignmentId = Text where not it.is_blank(), "can't be blank"
 
 pub fn Policy.grace(self) -> Duration { 1m * @grace_minutes }
 
