@@ -28,9 +28,14 @@ pub fn Policy.cutoff(self) -> Duration { 24h * @cutoff_days }
 
 pub type Standing = on_time | within_grace | late(Penalty) | past_cutoff
 
-pub data Penalty { days: Int, percent: Percent, is_capped: Bool }
+// `days` counts every late day, including the `free_days` that aren't charged.
+pub data Penalty { days: Int, free_days: Count = 0, percent: Percent, is_capped: Bool }
 
 pub data Assessment { standing: Standing, score: Points }
+
+pub fn Assessment.free_days(self) -> Count {
+  if @standing is :late(penalty) { penalty.free_days } else { 0 }
+}
 
 // Returns the number of late days, where a part of a day counts as a whole one.
 fn late_days(lateness: Duration) -> Int {
@@ -48,7 +53,14 @@ fn share_of(possible: Points, percent: Percent) -> Points {
 }
 
 // Scores work that came `lateness` after the student's deadline, which is negative for early work.
-pub fn Policy.assess(self, raw: Points, possible: Points, lateness: Duration) -> Assessment {
+// It may use up to `max_free_days`.
+pub fn Policy.assess(
+  self,
+  raw: Points,
+  possible: Points,
+  lateness: Duration,
+  max_free_days: Count = 0,
+) -> Assessment {
   claim 0 <= result.score <= raw
   claim if lateness <= 1m * @grace_minutes { result.score == raw }
   claim if lateness > 24h * @cutoff_days {
@@ -59,8 +71,19 @@ pub fn Policy.assess(self, raw: Points, possible: Points, lateness: Duration) ->
 
   // Between the grace window and the cutoff, this is the exact score.
   claim if 1m * @grace_minutes < lateness <= 24h * @cutoff_days {
-    percent = min(late_days(lateness) * @percent_per_day.units, @cap_percent.units)
+    percent = percent_lost(self, late_days(lateness) - result.free_days())
     result.score.units == max(raw.units - possible.units * percent / 10_000, 0)
+  }
+
+  // Only such work uses free days. It uses all that it can, or none if they'd save nothing.
+  claim result.free_days() <= max_free_days
+  claim if 1m * @grace_minutes < lateness <= 24h * @cutoff_days {
+    late = late_days(lateness)
+    most = min(late, max_free_days)
+    result.free_days()
+      == if percent_lost(self, late - most) < percent_lost(self, late) { most } else { 0 }
+  } else {
+    result.free_days() == 0
   }
 
   if lateness <= 0s { return Assessment { standing: :on_time, score: raw } }
@@ -68,12 +91,40 @@ pub fn Policy.assess(self, raw: Points, possible: Points, lateness: Duration) ->
   if lateness > @cutoff() { return Assessment { standing: :past_cutoff, score: 0 } }
 
   days = late_days(lateness)
-  uncapped = @percent_per_day * days
-  percent: Percent = min(uncapped, @cap_percent)
+  in_full = @penalty(days, free_days: 0)
+  reduced = @penalty(days, free_days: min(days, max_free_days))
+  penalty = if reduced.percent < in_full.percent { reduced } else { in_full }
   Assessment {
-    standing: :late(Penalty { days, percent, is_capped: uncapped > @cap_percent }),
-    score: raw - min(share_of(possible, percent), raw),
+    standing: :late(penalty),
+    score: raw - min(share_of(possible, penalty.percent), raw),
   }
+}
+
+fn Policy.penalty(self, days: Int, free_days: Count) -> Penalty {
+  require free_days <= days
+
+  uncapped = @percent_per_day * (days - free_days)
+  percent: Percent = min(uncapped, @cap_percent)
+  Penalty { days, free_days, percent, is_capped: uncapped > @cap_percent }
+}
+
+// In hundredths of a percent.
+spec fn percent_lost(policy: Policy, charged_days: Int) -> Int {
+  min(charged_days * policy.percent_per_day.units, policy.cap_percent.units)
+}
+
+// No student would have done better with fewer free days, or with none.
+pub proof fn free_days_never_lower_a_score(
+  policy: Policy,
+  raw: Points,
+  possible: Points,
+  lateness: Duration,
+  fewer: Count,
+  more: Count,
+) {
+  require fewer <= more
+  claim policy.assess(raw, possible, lateness, fewer).score
+    <= policy.assess(raw, possible, lateness, more).score
 }
 
 // No student would have done better by handing the same work in later.
@@ -83,9 +134,11 @@ pub proof fn waiting_never_pays(
   possible: Points,
   sooner: Duration,
   later: Duration,
+  free_days: Count,
 ) {
   require sooner <= later
-  claim policy.assess(raw, possible, later).score <= policy.assess(raw, possible, sooner).score
+  claim policy.assess(raw, possible, later, free_days).score
+    <= policy.assess(raw, possible, sooner, free_days).score
 }
 
 // Of two students who were equally late, the one with the better work never ends up behind.
@@ -95,8 +148,9 @@ pub proof fn better_work_never_scores_less(
   better: Points,
   possible: Points,
   lateness: Duration,
+  free_days: Count,
 ) {
   require worse <= better
-  claim policy.assess(worse, possible, lateness).score
-    <= policy.assess(better, possible, lateness).score
+  claim policy.assess(worse, possible, lateness, free_days).score
+    <= policy.assess(better, possible, lateness, free_days).score
 }

@@ -63,3 +63,31 @@ test "the score matches charging one day at a time" (
   possible: Points = Hundredths.units(possible_cents)
   expect policy.assess(raw, possible, 1m * minutes_late).score.units == expected
 }
+
+// Returns the score for a raw 90, and the free days that it uses.
+fn with_two_free_days(lateness: Duration, policy: Policy = usual_policy) -> (Points, Int) {
+  assessment = policy.assess(90, 100, lateness, max_free_days: 2)
+  (assessment.score, assessment.free_days())
+}
+
+test "only the late days that aren't free are charged" {
+  expect with_two_free_days(each(15m + 1us, 24h)) == (90, 1)
+  expect with_two_free_days(48h) == (90, 2)
+  expect with_two_free_days(48h + 1us) == (80, 2)
+  expect with_two_free_days(96h) == (70, 2)
+}
+
+test "free days move neither the grace window nor the cutoff" {
+  expect with_two_free_days(each(-1h, 15m)) == (90, 0)
+  expect with_two_free_days(48h + 15m) == (80, 2)
+  expect with_two_free_days(24h + 1us, Policy { ..usual_policy, cutoff_days: 1 }) == (0, 0)
+}
+
+test "no free days are used if they wouldn't lower the percentage lost" {
+  expect with_two_free_days(96h + 1us) == (65, 0)
+  expect with_two_free_days(96h, Policy { ..usual_policy, cap_percent: 20 }) == (70, 0)
+  expect with_two_free_days(1h, Policy { ..usual_policy, cap_percent: 0 }) == (90, 0)
+  expect with_two_free_days(1h, Policy { ..usual_policy, percent_per_day: 0 }) == (90, 0)
+}
+
+expect usual_policy.assess(90, 100, 24h * 7, Int.max_value()).free_days() == 7
