@@ -1,7 +1,7 @@
 // Marks one submission, and words the comment that explains its score to the student.
 import time
 import ./coursework { Coursework, Deadline }
-import ./policy { Assessment, Hundredths, Points, Policy }
+import ./policy { Assessment, Count, Hundredths, Points, Policy }
 
 // Later runs find the syncer's comments by these words, so changing them makes it post again.
 const opening = "Grade after the late policy: "
@@ -9,8 +9,17 @@ const opening = "Grade after the late policy: "
 // Later runs read back the time that follows these words, to know which submission was scored.
 const timing_opening = "You submitted on "
 
-// A score, with the comment that explains it.
-pub data Mark { score: Points, comment: Text }
+// The sentence that begins with these words is the only record of the free days that were used.
+const record_opening = "Free late days: "
+
+// A score, with the comment that explains it. On an assignment that has free late days, the comment
+// ends with `record`.
+pub data Mark { score: Points, comment: Text, record: DayRecord? = none }
+
+pub data DayRecord { used: Count, left: Count }
+
+// A student's free late days for one assignment. `available` is what the others have left them.
+pub data Allowance { available: Count, per_assignment: Count }
 
 pub fn mark(
   policy: Policy,
@@ -18,13 +27,25 @@ pub fn mark(
   student: Str,
   submitted_at: Moment,
   raw: Points,
+  allowance: Allowance? = none,
 ) -> Mark {
-  claim result.score
-    == policy.assess(
-      raw,
-      work.assignment.points_possible,
-      submitted_at - work.deadline_for(student).at,
-    ).score
+  // The score and the record come from one assessment.
+  spec assessed = policy.assess(
+    raw,
+    work.assignment.points_possible,
+    submitted_at - work.deadline_for(student).at,
+    if allowance is some(days) { min(days.available, days.per_assignment) } else { 0 },
+  )
+
+  claim result.score == assessed.score
+  claim if allowance is some(days) {
+    result.record is some(record)
+      and record.used == assessed.free_days()
+      and record.left == days.available - record.used
+      and result.comment.ends_with(describe_record(record))
+  } else {
+    result.record is none
+  }
 
   // A student who meets any extension that they were given loses nothing.
   claim every extension in work.extensions {
@@ -36,13 +57,19 @@ pub fn mark(
 
   deadline = work.deadline_for(student)
   possible = work.assignment.points_possible
-  assessment = policy.assess(raw, possible, submitted_at - deadline.at)
+  max_free_days = allowance.map(days => min(days.available, days.per_assignment)) else 0
+  assessment = policy.assess(raw, possible, submitted_at - deadline.at, max_free_days)
   sentences = [
     "{announcement(assessment.score)}{number(possible)}.",
     describe_timing(submitted_at, deadline),
-    describe_penalty(policy, raw, assessment),
+    describe_penalty(policy, raw, assessment, has_free_days: allowance is not none),
   ]
-  Mark { score: assessment.score, comment: sentences.join(" ") }
+  explanation = sentences.join(" ")
+  days = allowance else return Mark { score: assessment.score, comment: explanation }
+
+  used = assessment.free_days()
+  record = DayRecord { used, left: days.available - used }
+  Mark { score: assessment.score, comment: "{explanation} {describe_record(record)}", record }
 }
 
 // Returns true if the comment is worded as the syncer's are.
@@ -58,6 +85,14 @@ pub fn submission_time(comment: Str) -> Moment? {
   time.parse("{described.replace(" at ", "T")}Z")
 }
 
+// Returns the free late days that one of the syncer's comments records, if it has that sentence.
+pub fn day_record(comment: Str) -> DayRecord? {
+  [_, .., sentence] = comment.split_text(record_opening) else return none
+  (used, some(rest)) = sentence.cut_text(" used here, ") else return none
+  (left, some(_)) = rest.cut_text(" left.") else return none
+  DayRecord { used: try used.parse_digits(10), left: try left.parse_digits(10) }
+}
+
 pub fn number(value: Hundredths) -> Text { value.text().without_trailing_zeros() }
 
 fn announcement(score: Points) -> Text { "{opening}{number(score)} out of " }
@@ -69,7 +104,16 @@ fn describe_timing(submitted_at: Moment, deadline: Deadline) -> Text {
 
 fn describe_time(moment: Moment) -> Text { "{time.date(moment)} at {time.time_of_day(moment)} UTC" }
 
-fn describe_penalty(policy: Policy, raw: Points, assessment: Assessment) -> Text {
+fn describe_record(record: DayRecord) -> Text {
+  "{record_opening}{record.used} used here, {record.left} left."
+}
+
+fn describe_penalty(
+  policy: Policy,
+  raw: Points,
+  assessment: Assessment,
+  has_free_days: Bool,
+) -> Text {
   match assessment.standing {
     :on_time => "That's on time, so nothing was deducted."
     :within_grace => {
@@ -77,7 +121,11 @@ fn describe_penalty(policy: Policy, raw: Points, assessment: Assessment) -> Text
       "That's within the grace window of {window}, so nothing was deducted."
     }
     :late(penalty) => {
-      days = penalty.days.with_noun("late day")
+      charged = penalty.days - penalty.free_days
+      split = if has_free_days { ": {penalty.free_days} free and {charged} charged" } else { "" }
+      days = "{penalty.days.with_noun("late day")}{split}"
+      if charged == 0 { return "That counts as {days}, so nothing was deducted." }
+
       rate = "{number(policy.percent_per_day)}% of the possible points a day"
       cap = if penalty.is_capped { ", capped at {number(penalty.percent)}%" } else { "" }
       loss = "your raw score of {number(raw)} was lowered by {number(raw - assessment.score)}"

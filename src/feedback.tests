@@ -70,3 +70,53 @@ test "a comment that was reworded gives no time" {
   rest = each("", "You submitted on time.", "You submitted on Monday at 11:00:00 UTC.")
   expect submission_time("Grade after the late policy: 90 out of 100. {rest}") is none
 }
+
+fn mark_with(available: Count, lateness: Duration, raw: Points = 90) -> Mark {
+  allowance = Allowance { available, per_assignment: 2 }
+  mark(usual_policy, essay([]), "ann", due + lateness, raw, allowance)
+}
+
+test "a student is told which late days were free, which were charged and how many are left" {
+  expect mark_with(3, 49h).comment
+    == "Grade after the late policy: 80 out of 100. "
+      + "You submitted on 2027-02-03 at 18:00:00 UTC, "
+      + "and the deadline was 2027-02-01 at 17:00:00 UTC. "
+      + "That counts as 3 late days: 2 free and 1 charged, at 10% of the possible points a day, "
+      + "so your raw score of 90 was lowered by 10. Free late days: 2 used here, 1 left."
+}
+
+test "each standing ends with the record" {
+  (available, lateness, ending) = each(
+    (3, 0s, "on time, so nothing was deducted. Free late days: 0 used here, 3 left."),
+    (3, 15m, "15 minutes, so nothing was deducted. Free late days: 0 used here, 3 left."),
+    (1, 1h, "1 free and 0 charged, so nothing was deducted. Free late days: 1 used here, 0 left."),
+    (0, 1h, "was lowered by 10. Free late days: 0 used here, 0 left."),
+    (3, 97h, "was lowered by 25. Free late days: 0 used here, 3 left."),
+    (3, 200h, "became 0. Free late days: 0 used here, 3 left."),
+  )
+  expect mark_with(available, lateness).comment.ends_with(ending)
+}
+
+test "a comment gives back its record, beside its score and its time" (
+  policy: Policy,
+  allowance: Allowance?,
+  hours: u8,
+  raw: Points,
+) {
+  given = mark(policy, essay([]), "ann", due + 1h * hours, raw, allowance)
+  expect day_record(given.comment) == given.record
+  expect announces(given.comment, given.score)
+  expect submission_time(given.comment) == due + 1h * hours
+}
+
+test "a record still counts after the teacher has added to it" {
+  comment = mark_with(3, 25h).comment
+  expect day_record("{comment}{each("\n", " Note: well done.")}") == DayRecord { used: 2, left: 1 }
+  expect day_record("{comment} Free late days: 1 used here, 2 left.")?.used == 1
+}
+
+test "a sentence that the syncer couldn't have written records nothing" {
+  used = each("", "two", "-1", "+1", "1.5", "99999999999999999999")
+  expect day_record("Free late days: {used} used here, 1 left.") is none
+  expect day_record(each("Free late days: 2", "2 used here, 1 left.")) is none
+}
