@@ -21,10 +21,12 @@ pub data Submission is Json {
 
 pub fn Submission.has_grade(self, score: Points) -> Bool { @grade == F64(score) }
 
+pub type Submissions = Map<StudentId, Submission>
+
 pub data Coursework {
   assignment: Assignment,
   extensions: List<Extension>,
-  submissions: Map<StudentId, Submission>,
+  submissions: Submissions,
 }
 
 pub data Deadline { at: Moment, is_extended: Bool }

@@ -1,6 +1,6 @@
 // Marks one submission, and words the comment that explains its score to the student.
 import time
-import ./coursework { Coursework, Deadline }
+import ./coursework { Coursework, Deadline, Submission, Submissions }
 import ./policy { Assessment, Count, Hundredths, Points, Policy }
 
 // Later runs find the syncer's comments by these words, so changing them makes it post again.
@@ -72,6 +72,16 @@ pub fn mark(
   Mark { score: assessment.score, comment: "{explanation} {describe_record(record)}", record }
 }
 
+// Returns the syncer's latest comment. A student or a classmate who quotes it doesn't count.
+pub fn latest(class: Submissions, submission: Submission) -> Str? {
+  comment = try submission.comments.last_where(comment => {
+    is_by_student = comment.author == submission.student or class.has(comment.author)
+    not is_by_student and is_from_syncer(comment.text)
+  })
+
+  comment.text
+}
+
 // Returns true if the comment is worded as the syncer's are.
 pub fn is_from_syncer(comment: Str) -> Bool { comment.starts_with(opening) }
 
@@ -92,6 +102,9 @@ pub fn day_record(comment: Str) -> DayRecord? {
   (left, some(_)) = rest.cut_text(" left.") else return none
   DayRecord { used: try used.parse_digits(10), left: try left.parse_digits(10) }
 }
+
+// Returns 0 if there's no comment, or it has no record.
+pub fn days_used(comment: Str?) -> Count { day_record(comment else return 0)?.used else 0 }
 
 pub fn number(value: Hundredths) -> Text { value.text().without_trailing_zeros() }
 

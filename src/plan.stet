@@ -76,7 +76,7 @@ fn decide(policy: Policy, work: Coursework, student: Str, raw: RawScore) -> Verd
 
 // Returns the time of the submission that the raw score is for, if that's known.
 fn scored_time(work: Coursework, submission: Submission, raw: RawScore) -> Moment? {
-  raw.submitted_at else feedback.submission_time(try latest_feedback(work, submission))
+  raw.submitted_at else feedback.submission_time(try feedback.latest(work.submissions, submission))
 }
 
 fn posts_for(work: Coursework, submission: Submission, mark: Mark) -> Posts? {
@@ -93,7 +93,7 @@ fn posts_for(work: Coursework, submission: Submission, mark: Mark) -> Posts? {
     == (rules.holds_grade(submission, mark.score)
       and rules.was_misled(work, submission, mark.score))
 
-  latest = latest_feedback(work, submission)
+  latest = feedback.latest(work.submissions, submission)
   if not submission.has_grade(mark.score) {
     return if latest == mark.comment { :grade_only } else { :comment_and_grade }
   }
@@ -103,14 +103,4 @@ fn posts_for(work: Coursework, submission: Submission, mark: Mark) -> Posts? {
   } else {
     none
   }
-}
-
-// Returns the syncer's latest comment. A student or a classmate who quotes it doesn't count.
-fn latest_feedback(work: Coursework, submission: Submission) -> Str? {
-  comment = try submission.comments.last_where(comment => {
-    is_by_student = comment.author == submission.student or work.submissions.has(comment.author)
-    not is_by_student and feedback.is_from_syncer(comment.text)
-  })
-
-  comment.text
 }

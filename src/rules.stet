@@ -2,8 +2,9 @@
 // from the code that it judges.
 import json
 import web
-import ./coursework { Coursework, Submission }
+import ./coursework { Coursework, Submission, Submissions }
 import ./feedback { Mark }
+import ./ledger { Ledger, Page }
 import ./policy { Points, Policy }
 import ./scores { RawScores }
 
@@ -22,7 +23,7 @@ pub spec fn scored_other_work(work: Coursework, scores: RawScores, student: Str)
   latest = submission.submitted_at else return false
   if raw.submitted_at is some(scored) { return scored.seconds() != latest.seconds() }
   any at, comment in submission.comments {
-    is_latest_feedback(work, submission, at)
+    is_latest_feedback(work.submissions, submission, at)
       and feedback.submission_time(comment.text) is some(told)
       and told.seconds() != latest.seconds()
   }
@@ -35,27 +36,46 @@ pub spec fn holds_grade(submission: Submission, score: Points) -> Bool {
 // The syncer's latest comment on this submission has exactly this text.
 pub spec fn was_told(work: Coursework, submission: Submission, text: Str) -> Bool {
   any at, comment in submission.comments {
-    is_latest_feedback(work, submission, at) and comment.text == text
+    is_latest_feedback(work.submissions, submission, at) and comment.text == text
   }
 }
 
 // The syncer's latest comment on this submission announces some other score.
 pub spec fn was_misled(work: Coursework, submission: Submission, score: Points) -> Bool {
   any at, comment in submission.comments {
-    is_latest_feedback(work, submission, at) and not feedback.announces(comment.text, score)
+    is_latest_feedback(work.submissions, submission, at)
+      and not feedback.announces(comment.text, score)
   }
 }
 
-spec fn is_latest_feedback(work: Coursework, submission: Submission, at: Int) -> Bool {
-  is_feedback(work, submission, at)
-    and every later in at + 1..submission.comments.size { not is_feedback(work, submission, later) }
+// The "used here" of the syncer's latest comment, or 0 if there's no such comment or sentence.
+pub spec fn days_recorded(class: Submissions, submission: Submission) -> Int {
+  positions = range_list(0, submission.comments.size)
+  at = positions.first_where(at => is_latest_feedback(class, submission, at)) else return 0
+  record = feedback.day_record(submission.comments[at].text) else return 0
+  record.used
+}
+
+pub spec fn days_on(page: Page, student: Str) -> Int {
+  submission = page.submissions.get(student) else return 0
+  days_recorded(page.submissions, submission)
+}
+
+pub spec fn days_in(ledger: Ledger, student: Str) -> Int {
+  ledger.pages.sum(page => days_on(page, student))
+}
+
+spec fn is_latest_feedback(class: Submissions, submission: Submission, at: Int) -> Bool {
+  is_feedback(class, submission, at) and every later in at + 1..submission.comments.size {
+    not is_feedback(class, submission, later)
+  }
 }
 
 // What any student in the class wrote never counts, however it's worded.
-spec fn is_feedback(work: Coursework, submission: Submission, at: Int) -> Bool {
+spec fn is_feedback(class: Submissions, submission: Submission, at: Int) -> Bool {
   submission.comments.get(at) is some(comment)
     and comment.author != submission.student
-    and not work.submissions.has(comment.author)
+    and not class.has(comment.author)
     and feedback.is_from_syncer(comment.text)
 }
 

@@ -1,0 +1,30 @@
+// Counts the free late days that the syncer's comments record on a course's assignments.
+import ./coursework { Submissions }
+import ./feedback { Allowance }
+import ./policy { Count, FreeLateDays }
+import ./rules
+
+// `pages` are in the policy's order. A run that syncs an assignment leaves out that one's, since it
+// works out those days afresh.
+pub data Ledger { terms: FreeLateDays, pages: List<Page> }
+
+pub data Page { assignment: Text, submissions: Submissions }
+
+pub fn Page.days_recorded(self, student: Str) -> Count {
+  claim result == rules.days_on(self, student)
+
+  submission = @submissions.get(student) else return 0
+  feedback.days_used(feedback.latest(@submissions, submission))
+}
+
+pub fn Ledger.days_left(self, student: Str) -> Count {
+  claim result == max(@terms.per_student - rules.days_in(self, student), 0)
+
+  var left: Count = @terms.per_student
+  for page in @pages { left -= min(page.days_recorded(student), left) }
+  left
+}
+
+pub fn Ledger.allowance(self, student: Str) -> Allowance {
+  Allowance { available: @days_left(student), per_assignment: @terms.per_assignment }
+}
