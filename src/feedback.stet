@@ -72,6 +72,14 @@ pub fn mark(
   Mark { score: assessment.score, comment: "{explanation} {describe_record(record)}", record }
 }
 
+// Returns true if `told` is this mark's comment, or only differs from it in the free days left.
+pub fn Mark.was_given_in(self, told: Str) -> Bool {
+  record = @record else return told == @comment
+  earlier = day_record(told) else return false
+  explanation = told.strip_suffix(describe_record(earlier)) else return false
+  earlier.used == record.used and @comment.strip_suffix(describe_record(record)) == explanation
+}
+
 // Returns the syncer's latest comment. A student or a classmate who quotes it doesn't count.
 pub fn latest(class: Submissions, submission: Submission) -> Str? {
   comment = try submission.comments.last_where(comment => {

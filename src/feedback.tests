@@ -120,3 +120,16 @@ test "a sentence that the syncer couldn't have written records nothing" {
   expect day_record("Free late days: {used} used here, 1 left.") is none
   expect day_record(each("Free late days: 2", "2 used here, 1 left.")) is none
 }
+
+test "only the days left may differ in a comment that stands for a mark" {
+  given = mark_with(3, 97h)
+  expect given.was_given_in(mark_with(each(3, 0, 10), 97h).comment)
+
+  (own, other) = each(
+    ("0 used", "1 used"),
+    ("UTC", "GMT"),
+    (", 3 left.", ""),
+    (" Free late days: 0 used here, 3 left.", ""),
+  )
+  expect not given.was_given_in(given.comment.replace(own, other))
+}

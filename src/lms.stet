@@ -3,7 +3,7 @@ import error
 import json { Json }
 import rate_limit
 import web
-import ./coursework { Assignment, Coursework, Extension, StudentId, Submission }
+import ./coursework { Assignment, Coursework, Extension, Submission, Submissions }
 import ./gradebook { Gradebook, Problem }
 import ./pacing
 import ./policy { Points }
@@ -72,8 +72,16 @@ pub fn Client.fetch(self) -> Coursework {
 
   assignment = @fetch_assignment()
   extensions = @list<Extension>("{@root()}/extensions")
+  Coursework { assignment, extensions, submissions: @fetch_submissions() }
+}
 
-  var submissions = Map<StudentId, Submission>()
+pub fn Client.fetch_submissions(self) -> Submissions {
+  claim before web.Client.send(_, _, request) { request.method == "GET" }
+  claim if succeeds {
+    every student, submission in result { submission.student == student }
+  }
+
+  var submissions = Submissions()
   for submission in @list<Submission>("{@root()}/submissions") {
     if submissions.has(submission.student) {
       fail error.other("the learning system lists {submission.student} twice")
@@ -82,7 +90,7 @@ pub fn Client.fetch(self) -> Coursework {
     submissions[submission.student] = submission
   }
 
-  Coursework { assignment, extensions, submissions }
+  submissions
 }
 
 fn Client.fetch_assignment(self) -> Assignment { @get(@root()).parse_json<Assignment>() }

@@ -8,10 +8,11 @@ import json
 import web
 import ./coursework { Coursework }
 import ./gradebook { Gradebook }
+import ./ledger { Ledger, Page }
 import ./lms
 import ./pacing { CallsPerSecond, Pace }
 import ./plan
-import ./policy { Policy }
+import ./policy { AssignmentId, Policy }
 import ./rules
 import ./scores { RawScores }
 import ./settling
@@ -24,7 +25,13 @@ claim never uses network except [pacing.send]
 
 // These leave no way to the learning system that the claims below and in src/pacing.stet don't see.
 claim never uses network except [web.Client.send]
-claim never uses pacing.send except [lms.Client.fetch, lms.Client.check_health, lms.Client.write]
+
+claim never uses pacing.send except [
+  lms.Client.fetch,
+  lms.Client.fetch_submissions,
+  lms.Client.check_health,
+  lms.Client.write,
+]
 
 // A redirect that was followed would be a call without a turn, and a sign-in page's 200 would then
 // pass for a post's.
@@ -46,11 +53,12 @@ claim before lms.Client.post_grade(school, student, score) {
     and last read_scores returned raw_scores
     and last lms.Client.fetch(source) returned work
     and identical(source, school)
-    and rules.earned(late_policy, work, raw_scores, student) is some(mark)
+    and last fetch_others returned others
+    and rules.earned(late_policy, work, raw_scores, others, student) is some(mark)
     and not rules.scored_other_work(work, raw_scores, student)
     and score == mark.score
     and not rules.holds_grade(work.submissions[student], score)
-    and (rules.was_told(work, work.submissions[student], mark.comment)
+    and (rules.was_told(work, work.submissions[student], mark)
       or lms.Client.post_comment(_, student, mark.comment) returned :accepted)
 }
 
@@ -60,13 +68,14 @@ claim before lms.Client.post_comment(school, student, text) {
     and last read_scores returned raw_scores
     and last lms.Client.fetch(source) returned work
     and identical(source, school)
-    and rules.earned(late_policy, work, raw_scores, student) is some(mark)
+    and last fetch_others returned others
+    and rules.earned(late_policy, work, raw_scores, others, student) is some(mark)
     and not rules.scored_other_work(work, raw_scores, student)
     and text == mark.comment
     and if rules.holds_grade(work.submissions[student], mark.score) {
-      rules.was_misled(work, work.submissions[student], mark.score)
+      rules.needs_correction(work, work.submissions[student], mark)
     } else {
-      not rules.was_told(work, work.submissions[student], text)
+      not rules.was_told(work, work.submissions[student], mark)
     }
 }
 
@@ -100,6 +109,31 @@ fn read_scores(file: cli.File) -> RawScores {
   }
 }
 
+// Returns the other assignments that this one shares free late days with, or none if it isn't
+// listed.
+fn fetch_others(school: lms.Client, late_policy: Policy) -> Ledger? {
+  terms = try late_policy.free_late_days
+  if not terms.assignments.has(school.assignment) { return none }
+  others = terms.assignments.filter(assignment => assignment != school.assignment)
+  Ledger { terms, pages: fetch_pages(school.api, school.course, others) }
+}
+
+fn fetch_pages(api: web.Client, course: Str, assignments: [AssignmentId]) -> List<Page> {
+  var pages = List<Page>()
+  for assignment in assignments {
+    source = lms.Client { api: copy api, course, assignment }
+    submissions = source.fetch_submissions() catch e {
+      fail Failure.cannot_fetch(
+        "can't fetch the submissions of {assignment}, so nothing was posted: {e}"
+      )
+    }
+
+    pages.push(Page { assignment, submissions })
+  }
+
+  pages
+}
+
 fn run(options: Options) {
   claim before web.Client.send(_, _, request) {
     if options.dry_run { request.method == "GET" }
@@ -111,7 +145,10 @@ fn run(options: Options) {
     last read_policy returned late_policy
       and last read_scores returned raw_scores
       and last lms.Client.fetch returned work
-      and every student, _ in raw_scores { is_in_place(late_policy, work, raw_scores, student) }
+      and last fetch_others returned others
+      and every student, _ in raw_scores {
+        is_in_place(late_policy, work, raw_scores, others, student)
+      }
   }
 
   // A score for other work is never passed over, even in a dry run or if its grade is in place.
@@ -128,8 +165,9 @@ fn run(options: Options) {
       or (last read_policy returned late_policy
         and last read_scores returned raw_scores
         and last lms.Client.fetch returned work
+        and last fetch_others returned others
         and any student, _ in raw_scores {
-          rules.earned(late_policy, work, raw_scores, student) is none
+          rules.earned(late_policy, work, raw_scores, others, student) is none
             or rules.scored_other_work(work, raw_scores, student)
         })
   }
@@ -143,7 +181,8 @@ fn run(options: Options) {
     fail Failure.cannot_fetch("can't fetch the assignment, so nothing was posted: {e}")
   }
 
-  entries = plan.make(late_policy, work, raw_scores)
+  others = fetch_others(school, late_policy)
+  entries = plan.make(late_policy, work, raw_scores, others)
   summary = with Gradebook = school { sync.run(entries, options.dry_run) }
   if summary.needing_attention > 0 {
     fail Failure.needs_attention("students who need attention: {summary.needing_attention}")
@@ -151,7 +190,7 @@ fn run(options: Options) {
 
   // The plan is right for each student, and all of it was accepted.
   prove every entry in entries { entry.verdict is not :no_submission | :other_work(_) }
-  prove every entry in entries { plan.is_right(entry, late_policy, work, raw_scores) }
+  prove every entry in entries { plan.is_right(entry, late_policy, work, raw_scores, others) }
   prove every entry in entries {
     if not options.dry_run
         and entry.verdict is :change(change)
@@ -175,11 +214,12 @@ spec fn is_in_place(
   late_policy: Policy,
   work: Coursework,
   raw_scores: RawScores,
+  others: Ledger?,
   student: Str,
 ) -> Bool {
-  rules.earned(late_policy, work, raw_scores, student) is some(mark)
+  rules.earned(late_policy, work, raw_scores, others, student) is some(mark)
     and if rules.holds_grade(work.submissions[student], mark.score) {
-      not rules.was_misled(work, work.submissions[student], mark.score)
+      not rules.needs_correction(work, work.submissions[student], mark)
         or lms.Client.post_comment(_, student, mark.comment) returned :accepted
     } else {
       lms.Client.post_grade(_, student, mark.score) returned :accepted

@@ -13,7 +13,9 @@ with scenarios
 // ## The fake learning system
 
 shared type School {
+  // This is the assignment "essay", and `term` has the course's others by their ids.
   work: Coursework,
+  term: Map<Text, Coursework> = Map(),
   closed_to_comments: Text? = none,
   closed_to_grades: Text? = none,
   comment_receipt: FakeResponse = FakeResponse { status: 201 },
@@ -50,8 +52,10 @@ School is Peers {
       return FakeResponse { status: 401 }
     }
 
-    [method, "courses", "bio", "assignments", "essay", ..] = request.route
+    [method, "courses", "bio", "assignments", id, ..] = request.route
       else return FakeResponse { status: 404 }
+
+    if id != "essay" and not @term.has(id) { return FakeResponse { status: 404 } }
 
     if method != "GET" {
       @posts += 1
@@ -61,19 +65,20 @@ School is Peers {
       if @broken_fetches is some((working, reply)) and @later_fetches > working { return reply }
     }
 
+    edit work = if id == "essay" { @work } else { @term[id] }
     match (method, request.route[5..]) {
-      ("GET", []) => FakeResponse { body: json.encode(@work.assignment) }
-      ("GET", ["extensions"]) => page_of(@work.extensions, request)
-      ("GET", ["submissions"]) => page_of(@work.submissions.values(), request)
+      ("GET", []) => FakeResponse { body: json.encode(work.assignment) }
+      ("GET", ["extensions"]) => page_of(work.extensions, request)
+      ("GET", ["submissions"]) => page_of(work.submissions.values(), request)
       ("POST", ["submissions", student, "comments"]) => {
         if @closed_to_comments == student { return FakeResponse { status: 422 } }
         comment = Comment { author: "teacher", text: request.text_at("text") }
-        @work.submissions[student].comments.push(comment)
+        work.submissions[student].comments.push(comment)
         @comment_receipt
       }
       ("PUT", ["submissions", student, "grade"]) => {
         if @closed_to_grades == student { return FakeResponse { status: 422 } }
-        edit submission = @work.submissions[student]
+        edit submission = work.submissions[student]
         score = json.parse(request.body).at("score").float() catch _ {
           return FakeResponse { status: 400 }
         }
@@ -910,4 +915,127 @@ test "bad free late days are refused by name, before the settings are checked" {
 test "a policy may give no free days, or allow more on one assignment than in all" {
   days = each(three_days.replace("3,", "0,").replace("2,", "5,"), "null")
   expect_refusal(arguments_for("essay1"), days, "LMS_URL")
+}
+
+const essays: List<Text> = ["essay1", "essay2", "essay3"]
+
+// The three essays are due on 1, 11 and 21 January. Ann's are 2 days, 3 days and 1 day late.
+fn with_term(story: fn()) {
+  with_school(() => {
+    write_policy_with(three_days)
+    write_scores("ann,90")
+    for number, lateness in [25h, 49h, 16m] {
+      due_at = moment("2027-01-01T12:00:00Z") + 240h * number
+      var work = essay([handed_in("ann", due_at + lateness - due)])
+      work.assignment.due_at = due_at
+      Peers.term[essays[number]] = work
+    }
+
+    story()
+  })
+}
+
+fn run_on(assignment: Str) -> CommandResult { run_command(arguments_for(assignment)) }
+
+fn expect_line(assignment: Str, line: Str) {
+  expect run_on(assignment) == CommandResult { stdout: "{line}\n" }
+}
+
+// Checks the student's grade, and how the last comment to them ends.
+fn expect_marked(assignment: Str, student: Str, grade: F64?, used: Int, left: Int) {
+  submission = Peers.term[assignment].submissions[student]
+  expect submission.grade == grade
+  expect submission.comments.last() is some(comment)
+    and comment.text.ends_with(" Free late days: {used} used here, {left} left.")
+}
+
+fn sync_in_order() {
+  for assignment in essays { expect run_on(assignment).exit_code == 0 }
+}
+
+test "free days are used until they run out" {
+  with_term(() => {
+    sync_in_order()
+    expect_marked("essay1", "ann", 90.0, used: 2, left: 1)
+    expect_marked("essay2", "ann", 70.0, used: 1, left: 0)
+    expect_marked("essay3", "ann", 80.0, used: 0, left: 0)
+
+    expect_line("essay1", "ann: unchanged")
+    expect Peers.posts == 6
+  })
+}
+
+test "free days go to the assignment that's synced first" {
+  with_term(() => {
+    expect run_on("essay2").exit_code == 0 and run_on("essay1").exit_code == 0
+    expect_marked("essay2", "ann", 80.0, used: 2, left: 1)
+    expect_marked("essay1", "ann", 80.0, used: 1, left: 0)
+  })
+}
+
+test "an extension gives days back once its assignment is synced again" {
+  with_term(() => {
+    sync_in_order()
+    extension = Extension { student: "ann", due_at: moment("2027-01-03T12:00:00Z") }
+    Peers.term["essay1"].extensions.push(extension)
+    expect_line("essay2", "ann: unchanged")
+
+    expect_line("essay1", "ann: posted a corrected comment for the unchanged grade 90")
+    expect_marked("essay1", "ann", 90.0, used: 0, left: 2)
+
+    expect_line("essay2", "ann: posted a comment and the grade 80 (was 70)")
+    expect_marked("essay2", "ann", 80.0, used: 2, left: 1)
+
+    expect run_on("essay3").exit_code == 0
+    expect_marked("essay3", "ann", 90.0, used: 1, left: 0)
+  })
+}
+
+test "days are only used where they help, and are recorded even if the grade is already there" {
+  with_term(() => {
+    class: [(Str, Str, F64, Int)] = [
+      ("bo", "2027-01-01T12:15:00Z", 90.0, 0),
+      ("cy", "2027-01-05T12:00:00Z", 70.0, 2),
+      ("di", "2027-01-05T12:00:01Z", 65.0, 0),
+      ("ed", "2027-01-08T12:00:01Z", 0.0, 0),
+      ("flo", "2027-01-02T12:00:00Z", 90.0, 1),
+    ]
+    start_january_class(class.map(row => (row.0, row.1)))
+    Peers.work.submissions["flo"].grade = 90.0
+    Peers.term["essay1"] = Peers.work
+    write_scores(class.map(row => "{row.0},90").join("\n"))
+
+    dry_run = run_command("{arguments_for("essay1")} --dry-run")
+    expect dry_run.exit_code == 0 and Peers.posts == 0
+
+    run = run_on("essay1")
+    expect run.exit_code == 0 and Peers.posts == 9
+    expect run.stdout.ends_with("flo: posted a corrected comment for the unchanged grade 90\n")
+    for number, (student, _, grade, used) in class {
+      expect_marked("essay1", student, grade, used, left: 3 - used)
+      comment = Peers.term["essay1"].submissions[student].comments[0]
+      expect dry_run.stdout.lines()[2 * number + 1] == "  {comment.text}"
+    }
+  })
+}
+
+test "a grade that was refused needs no second comment if only the days left have changed" {
+  with_term(() => {
+    Peers.closed_to_grades = "ann"
+    expect run_on("essay1").exit_code == 1
+    Peers.closed_to_grades = none
+    expect run_on("essay2").exit_code == 0
+
+    expect_line("essay1", "ann: posted the grade 90, whose comment was accepted earlier")
+    expect_marked("essay1", "ann", 90.0, used: 2, left: 1)
+  })
+}
+
+test "an assignment that isn't listed gets no free days, and no other is fetched" {
+  with_school(() => {
+    plain = run_command("{arguments} --dry-run")
+    calls = Peers.calls
+    write_policy_with(three_days)
+    expect run_command("{arguments} --dry-run") == plain and Peers.calls == 2 * calls
+  })
 }

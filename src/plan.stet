@@ -1,6 +1,7 @@
 // Decides what a run has to post for each student.
 import ./coursework { Coursework, StudentId, Submission }
 import ./feedback { Mark }
+import ./ledger { Ledger }
 import ./policy { Policy }
 import ./rules
 import ./scores { RawScore, RawScores }
@@ -15,21 +16,31 @@ pub data Mismatch { scored: Moment, latest: Moment }
 pub data Change { previous_grade: F64?, mark: Mark, posts: Posts }
 
 // `:grade_only` finishes for a run that stopped between the comment and the grade. `:comment_only`
-// corrects a comment whose grade was never posted, and is no longer wanted.
+// corrects a comment whose grade was never posted, and is no longer wanted, or a record of free
+// days that's wrong or missing.
 pub type Posts = comment_and_grade | grade_only | comment_only
 
 // Returns an entry for each student who has a raw score, in their order, and then for each one who
-// has submitted work that isn't scored yet.
-pub fn make(policy: Policy, work: Coursework, scores: RawScores) -> List<Entry> {
-  claim every entry in result { is_right(entry, policy, work, scores) }
+// has submitted work that isn't scored yet. `others` has the assignments that this one shares free
+// late days with, and is none if it gets no such days.
+pub fn make(
+  policy: Policy,
+  work: Coursework,
+  scores: RawScores,
+  others: Ledger? = none,
+) -> List<Entry> {
+  claim every entry in result { is_right(entry, policy, work, scores, others) }
   claim every student, _ in scores {
     any entry in result { entry.student == student }
   }
 
   claim has_each_student_once(result)
 
-  scored =
-    scores.map((student, raw) => Entry { student, verdict: decide(policy, work, student, raw) })
+  scored = scores.map((student, raw) => Entry {
+    student,
+    verdict: decide(policy, work, student, raw, others),
+  })
+
   waiting = work.submissions.keys().filter(
     student => work.submissions[student].submitted_at is not none and not scores.has(student)
   )
@@ -43,25 +54,37 @@ pub spec fn has_each_student_once(entries: [Entry]) -> Bool {
 }
 
 // The verdict follows from this student's own score and submission.
-pub spec fn is_right(entry: Entry, policy: Policy, work: Coursework, scores: RawScores) -> Bool {
+pub spec fn is_right(
+  entry: Entry,
+  policy: Policy,
+  work: Coursework,
+  scores: RawScores,
+  others: Ledger?,
+) -> Bool {
   if not scores.has(entry.student) { return entry.verdict is :not_scored }
-  mark =
-    rules.earned(policy, work, scores, entry.student) else return entry.verdict is :no_submission
+  mark = rules.earned(policy, work, scores, others, entry.student)
+    else return entry.verdict is :no_submission
   if rules.scored_other_work(work, scores, entry.student) { return entry.verdict is :other_work(_) }
   submission = work.submissions[entry.student]
   is_graded = rules.holds_grade(submission, mark.score)
   match entry.verdict {
     :not_scored | :no_submission | :other_work(_) => false
-    :unchanged => is_graded and not rules.was_misled(work, submission, mark.score)
+    :unchanged => is_graded and not rules.needs_correction(work, submission, mark)
     :change(change) => change.mark == mark and match change.posts {
-      :comment_and_grade => not is_graded and not rules.was_told(work, submission, mark.comment)
-      :grade_only => not is_graded and rules.was_told(work, submission, mark.comment)
-      :comment_only => is_graded and rules.was_misled(work, submission, mark.score)
+      :comment_and_grade => not is_graded and not rules.was_told(work, submission, mark)
+      :grade_only => not is_graded and rules.was_told(work, submission, mark)
+      :comment_only => is_graded and rules.needs_correction(work, submission, mark)
     }
   }
 }
 
-fn decide(policy: Policy, work: Coursework, student: Str, raw: RawScore) -> Verdict {
+fn decide(
+  policy: Policy,
+  work: Coursework,
+  student: Str,
+  raw: RawScore,
+  others: Ledger? = none,
+) -> Verdict {
   submission = work.submissions.get(student) else return :no_submission
   submitted_at = submission.submitted_at else return :no_submission
   if scored_time(work, submission, raw) is some(scored)
@@ -69,7 +92,8 @@ fn decide(policy: Policy, work: Coursework, student: Str, raw: RawScore) -> Verd
     return :other_work(Mismatch { scored, latest: submitted_at })
   }
 
-  mark = feedback.mark(policy, work, student, submitted_at, raw.points)
+  allowance = others.map(ledger => ledger.allowance(student))
+  mark = feedback.mark(policy, work, student, submitted_at, raw.points, allowance)
   posts = posts_for(work, submission, mark) else return :unchanged
   :change(Change { previous_grade: submission.grade, mark, posts })
 }
@@ -81,21 +105,26 @@ fn scored_time(work: Coursework, submission: Submission, raw: RawScore) -> Momen
 
 fn posts_for(work: Coursework, submission: Submission, mark: Mark) -> Posts? {
   // A grade is posted just when it differs. It goes without a comment just when that very comment
-  // is the last that the student was told.
+  // is the last that the student was told, apart from the free days left.
   claim (result == :comment_and_grade or result == :grade_only)
     == not rules.holds_grade(submission, mark.score)
   claim (result == :grade_only)
-    == (not rules.holds_grade(submission, mark.score)
-      and rules.was_told(work, submission, mark.comment))
+    == (not rules.holds_grade(submission, mark.score) and rules.was_told(work, submission, mark))
 
-  // A comment goes alone just when the grade is right, and the student was last told another.
+  // A comment goes alone just when the grade is right, and the student was last told another or
+  // has other free days recorded.
   claim (result == :comment_only)
     == (rules.holds_grade(submission, mark.score)
-      and rules.was_misled(work, submission, mark.score))
+      and rules.needs_correction(work, submission, mark))
 
   latest = feedback.latest(work.submissions, submission)
   if not submission.has_grade(mark.score) {
-    return if latest == mark.comment { :grade_only } else { :comment_and_grade }
+    was_told = latest is some(comment) and mark.was_given_in(comment)
+    return if was_told { :grade_only } else { :comment_and_grade }
+  }
+
+  if mark.record is some(record) and record.used != feedback.days_used(latest) {
+    return :comment_only
   }
 
   if latest is some(comment) and not feedback.announces(comment, mark.score) {

@@ -8,12 +8,23 @@ import ./ledger { Ledger, Page }
 import ./policy { Points, Policy }
 import ./scores { RawScores }
 
-// Returns the mark for this student's own raw score, submission time and deadline, if they have
-// both a score and a submission.
-pub spec fn earned(policy: Policy, work: Coursework, scores: RawScores, student: Str) -> Mark? {
+// Returns the mark for this student's own raw score, submission time, deadline and free days, if
+// they have both a score and a submission.
+pub spec fn earned(
+  policy: Policy,
+  work: Coursework,
+  scores: RawScores,
+  others: Ledger?,
+  student: Str,
+) -> Mark? {
   raw = try scores.get(student)
   submission = try work.submissions.get(student)
-  feedback.mark(policy, work, student, try submission.submitted_at, raw.points)
+  submitted_at = try submission.submitted_at
+  match others {
+    some(ledger) =>
+      feedback.mark(policy, work, student, submitted_at, raw.points, ledger.allowance(student))
+    none => feedback.mark(policy, work, student, submitted_at, raw.points)
+  }
 }
 
 // The student's raw score is known to be for work that's from another second than their submission.
@@ -33,15 +44,20 @@ pub spec fn holds_grade(submission: Submission, score: Points) -> Bool {
   submission.grade is some(grade) and grade == F64(score)
 }
 
-// The syncer's latest comment on this submission has exactly this text.
-pub spec fn was_told(work: Coursework, submission: Submission, text: Str) -> Bool {
+// The syncer's latest comment on this submission is this mark's, apart from the free days left.
+pub spec fn was_told(work: Coursework, submission: Submission, mark: Mark) -> Bool {
   any at, comment in submission.comments {
-    is_latest_feedback(work.submissions, submission, at) and comment.text == text
+    is_latest_feedback(work.submissions, submission, at) and mark.was_given_in(comment.text)
   }
 }
 
+pub spec fn needs_correction(work: Coursework, submission: Submission, mark: Mark) -> Bool {
+  was_misled(work, submission, mark.score)
+    or (mark.record is some(record) and record.used != days_recorded(work.submissions, submission))
+}
+
 // The syncer's latest comment on this submission announces some other score.
-pub spec fn was_misled(work: Coursework, submission: Submission, score: Points) -> Bool {
+spec fn was_misled(work: Coursework, submission: Submission, score: Points) -> Bool {
   any at, comment in submission.comments {
     is_latest_feedback(work.submissions, submission, at)
       and not feedback.announces(comment.text, score)
