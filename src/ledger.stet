@@ -1,5 +1,5 @@
 // Counts the free late days that the syncer's comments record on a course's assignments.
-import ./coursework { Submissions }
+import ./coursework { StudentId, Submissions }
 import ./feedback { Allowance }
 import ./policy { Count, FreeLateDays }
 import ./rules
@@ -27,4 +27,9 @@ pub fn Ledger.days_left(self, student: Str) -> Count {
 
 pub fn Ledger.allowance(self, student: Str) -> Allowance {
   Allowance { available: @days_left(student), per_assignment: @terms.per_assignment }
+}
+
+// Returns everyone who's listed on any page, in byte order.
+pub fn Ledger.students(self) -> List<StudentId> {
+  Set.of(@pages.flat_map(page => page.submissions.keys())).keys().sorted()
 }

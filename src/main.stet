@@ -1,7 +1,9 @@
 // late-sync --course ID --assignment ID --policy FILE --scores FILE [--dry-run] [--rate N]
+// late-sync --course ID --policy FILE --balances [--rate N]
 //
-// Applies a course's late policy to one assignment's raw scores, and posts the grades. LMS_URL says
-// where the learning system is, and LMS_TOKEN is the teacher's token for it.
+// Applies a course's late policy to one assignment's raw scores, and posts the grades, or prints
+// each student's free late days. LMS_URL says where the learning system is, and LMS_TOKEN is the
+// teacher's token for it.
 import cli
 import io
 import json
@@ -13,6 +15,7 @@ import ./lms
 import ./pacing { CallsPerSecond, Pace }
 import ./plan
 import ./policy { AssignmentId, Policy }
+import ./report
 import ./rules
 import ./scores { RawScores }
 import ./settling
@@ -82,12 +85,17 @@ claim before lms.Client.post_comment(school, student, text) {
 // Applies late penalties to raw scores, and posts the grades. Set LMS_URL and LMS_TOKEN first.
 data Options {
   course: Text,              // the course's id in the learning system
-  assignment: Text,          // the assignment's id
+  assignment: Text?,         // the assignment's id (required without --balances)
   policy: cli.File,          // the course's late policy, as JSON
-  scores: cli.File,          // the raw scores, as CSV: student, score, and optionally submitted_at
+  scores: cli.File?,         // the raw scores, as CSV: student, score, and optionally submitted_at
   dry_run: Bool,             // print what would change, and post nothing
+  balances: Bool,            // print each student's free late days, in place of a sync
   rate: CallsPerSecond = 5,  // make at most N calls a second
 }
+  where balances or assignment is not none, "--assignment is needed",
+    balances or scores is not none, "--scores is needed",
+    not balances or (assignment is none and scores is none),
+    "--balances can't go with --assignment or --scores"
 
 Options is cli.Cli { course as "--course ID", assignment as "--assignment ID" }
 
@@ -107,6 +115,12 @@ fn read_scores(file: cli.File) -> RawScores {
   scores.parse(io.read_text(file.path())) catch e {
     fail Failure.bad_input("can't read the scores: {e}")
   }
+}
+
+fn read_settings() -> web.Client {
+  claim if fails { fails Failure.bad_input(_) }
+
+  web.from_env(url: "LMS_URL", bearer: "LMS_TOKEN") catch e { fail Failure.bad_input("{e}") }
 }
 
 // Returns the other assignments that this one shares free late days with, or none if it isn't
@@ -134,7 +148,19 @@ fn fetch_pages(api: web.Client, course: Str, assignments: [AssignmentId]) -> Lis
   pages
 }
 
-fn run(options: Options) {
+fn print_balances(options: Options) {
+  claim before web.Client.send(_, _, request) { request.method == "GET" }
+
+  terms = read_policy(options.policy).free_late_days
+    else fail Failure.bad_input("--balances needs a policy that has free_late_days")
+  pages = fetch_pages(read_settings(), options.course, terms.assignments)
+  io.write_stdout(report.balances(Ledger { terms, pages })) catch e {
+    Log.line("can't print the balances: {e}")
+    fail Failure.report_lost
+  }
+}
+
+fn run(options: Options, assignment: Str, scores_file: cli.File) {
   claim before web.Client.send(_, _, request) {
     if options.dry_run { request.method == "GET" }
   }
@@ -173,9 +199,8 @@ fn run(options: Options) {
   }
 
   late_policy = read_policy(options.policy)
-  raw_scores = read_scores(options.scores)
-  api = web.from_env(url: "LMS_URL", bearer: "LMS_TOKEN") catch e { fail Failure.bad_input("{e}") }
-  school = lms.Client { api, course: options.course, assignment: options.assignment }
+  raw_scores = read_scores(scores_file)
+  school = lms.Client { api: read_settings(), course: options.course, assignment }
 
   work = school.fetch() catch e {
     fail Failure.cannot_fetch("can't fetch the assignment, so nothing was posted: {e}")
@@ -228,7 +253,12 @@ spec fn is_in_place(
 
 // Returns the exit code.
 fn run_and_report(options: Options) -> u8 {
-  run(options) catch failure {
+  {
+    match (options.assignment, options.scores) {
+      (some(assignment), some(scores_file)) => run(options, assignment, scores_file)
+      else => print_balances(options)
+    }
+  } catch failure {
     return match failure {
       :needs_attention(message) => io.report(1, "late-sync: {message}")
       :bad_input(message) => io.report(2, "late-sync: {message}")
@@ -242,8 +272,16 @@ fn run_and_report(options: Options) -> u8 {
 
 fn main() -> u8 {
   // Once the options have been read, the exit code is 0 just when the run succeeded.
-  claim if cli.read<Options> returned _ { (result == 0) == (run returned _) }
-  claim if cli.read<Options> returned _ { (result == 4) == (run failed Failure.report_lost) }
+  claim if last cli.read<Options> returned options {
+    if options.balances {
+      run never called
+        and (result == 0) == (print_balances returned _)
+        and (result == 4) == (print_balances failed Failure.report_lost)
+    } else {
+      (result == 0) == (run returned _) and (result == 4) == (run failed Failure.report_lost)
+    }
+  }
+
   claim if result != 0 and result != 1 and result != 4 {
     lms.Client.post_comment never called and lms.Client.post_grade never called
   }
@@ -251,8 +289,12 @@ fn main() -> u8 {
   // However the run ends, it stays for its waits.
   claim after run_and_report returned _ { settling.wait returned _ }
 
-  claim before run(given) {
-    last cli.read<Options> returned options and identical(options, given)
+  claim before run(given, assignment, scores_file) {
+    last cli.read<Options> returned options
+      and identical(options, given)
+      and options.assignment == assignment
+      and options.scores is some(file)
+      and identical(file, scores_file)
   }
 
   options = cli.read<Options>("late-sync") catch e { return cli.report(e) }

@@ -949,6 +949,14 @@ fn expect_marked(assignment: Str, student: Str, grade: F64?, used: Int, left: In
     and comment.text.ends_with(" Free late days: {used} used here, {left} left.")
 }
 
+const balances = "--course bio --policy policy.json --balances"
+
+fn expect_balances(lines: [Text]) {
+  posts = Peers.posts
+  expect run_command(balances) == CommandResult { stdout: "{lines.join("\n")}\n" }
+  expect Peers.posts == posts
+}
+
 fn sync_in_order() {
   for assignment in essays { expect run_on(assignment).exit_code == 0 }
 }
@@ -959,6 +967,7 @@ test "free days are used until they run out" {
     expect_marked("essay1", "ann", 90.0, used: 2, left: 1)
     expect_marked("essay2", "ann", 70.0, used: 1, left: 0)
     expect_marked("essay3", "ann", 80.0, used: 0, left: 0)
+    expect_balances(["ann: 0 left (essay1 2, essay2 1)"])
 
     expect_line("essay1", "ann: unchanged")
     expect Peers.posts == 6
@@ -988,6 +997,7 @@ test "an extension gives days back once its assignment is synced again" {
 
     expect run_on("essay3").exit_code == 0
     expect_marked("essay3", "ann", 90.0, used: 1, left: 0)
+    expect_balances(["ann: 0 left (essay2 2, essay3 1)"])
   })
 }
 
@@ -1007,6 +1017,7 @@ test "days are only used where they help, and are recorded even if the grade is 
 
     dry_run = run_command("{arguments_for("essay1")} --dry-run")
     expect dry_run.exit_code == 0 and Peers.posts == 0
+    expect_balances(["ann", "bo", "cy", "di", "ed", "flo"].map(student => "{student}: 3 left"))
 
     run = run_on("essay1")
     expect run.exit_code == 0 and Peers.posts == 9
@@ -1037,5 +1048,57 @@ test "an assignment that isn't listed gets no free days, and no other is fetched
     calls = Peers.calls
     write_policy_with(three_days)
     expect run_command("{arguments} --dry-run") == plain and Peers.calls == 2 * calls
+  })
+}
+
+test "balances cover everyone on any listed assignment, in byte order, and are never below 0" {
+  with_term(() => {
+    sync_in_order()
+    for student in ["émile", "bo", "Zed", "a\u{1b}"] {
+      Peers.term["essay3"].submissions[student] = handed_in(student, 0s)
+    }
+
+    write_policy_with(
+      `{"per_student": 2, "per_assignment": 1, "assignments": ["essay2", "essay3", "essay1"]}`
+    )
+    expect_balances([
+      "Zed: 2 left",
+      "a\u{fffd}: 2 left",
+      "ann: 0 left (essay2 1, essay1 2)",
+      "bo: 2 left",
+      "émile: 2 left",
+    ])
+  })
+}
+
+test "balances need free late days, and are checked before the settings are" {
+  (policy, complaint) = each(("null", "free_late_days"), (three_days, "LMS_URL"))
+  expect_refusal(balances, policy, complaint)
+}
+
+test "a policy without the field has no balances" {
+  with_school(() => {
+    run = run_command(balances)
+    expect run.exit_code == 2 and run.stdout == "" and run.stderr.contains("free_late_days")
+    expect Peers.calls == 0
+  })
+}
+
+test "an assignment and scores are needed for a sync, and refused for balances" {
+  (options, complaint) = each(
+    ("--scores scores.csv", "late-sync: --assignment is needed (see --help)\n"),
+    ("--assignment essay1", "late-sync: --scores is needed (see --help)\n"),
+    ("--balances --assignment essay1", "--balances can't go with"),
+    ("--balances --scores scores.csv", "--balances can't go with"),
+    ("--balances --assignment essay1 --scores scores.csv", "--balances can't go with"),
+  )
+  expect_refusal("--course bio --policy policy.json {options}", three_days, complaint)
+}
+
+test "balances that can't be printed end with 4" {
+  with_term(() => {
+    process = start_command(balances)
+    process.close_output()
+    expect process.wait_for_exit(1m) == 4
   })
 }

@@ -3,6 +3,7 @@ import printf
 import time
 import ./feedback
 import ./gradebook { NotPosted, Problem }
+import ./ledger { Ledger }
 import ./plan { Change, Mismatch }
 
 pub type Outcome =
@@ -23,6 +24,23 @@ pub table Outcome.needs_attention(self) -> Bool {
 // The student's id comes from outside, so it's made safe to show in a terminal.
 pub fn line(student: Str, outcome: Outcome) -> Text {
   "{printf.replace_control_chars(student)}: {describe(outcome)}"
+}
+
+// Returns a line for each student, with the free late days that are recorded for them.
+pub fn balances(ledger: Ledger) -> Text {
+  var lines = ""
+  for student in ledger.students() {
+    uses = ledger.pages.filter_map(page => {
+      days = page.days_recorded(student)
+      if days > 0 { some("{page.assignment} {days}") } else { none }
+    })
+
+    details = if uses.is_empty() { "" } else { " ({uses.join(", ")})" }
+    balance = "{student}: {ledger.days_left(student)} left{details}"
+    lines.add("{printf.replace_control_chars(balance)}\n")
+  }
+
+  lines
 }
 
 fn describe(outcome: Outcome) -> Text {
