@@ -1102,3 +1102,108 @@ test "balances that can't be printed end with 4" {
     expect process.wait_for_exit(1m) == 4
   })
 }
+
+test "days are recorded once their comment is accepted, and stay while the work waits" {
+  with_term(() => {
+    Peers.closed_to_comments = "ann"
+    expect run_on("essay1").exit_code == 1 and Peers.posts == 1
+    expect_balances(["ann: 3 left"])
+
+    Peers.closed_to_comments = none
+    Peers.closed_to_grades = "ann"
+    expect run_on("essay1").exit_code == 1 and Peers.posts == 3
+    expect_balances(["ann: 1 left (essay1 2)"])
+
+    Peers.closed_to_grades = none
+    told = Peers.term["essay1"].submissions["ann"].comments[0].text
+    text = told.replace("2 used here, 1 left.", "0 used here, 3 left.")
+    Peers.term["essay1"].submissions["ann"].comments.push(Comment { author: "ann", text })
+    Peers.term["essay1"].submissions["ann"].submitted_at = moment("2027-01-10T09:00:00Z")
+    expect run_on("essay1").exit_code == 1 and Peers.posts == 3
+
+    path = "/courses/bio/assignments/essay3/submissions"
+    set_peer_behavior("lms", Behavior { path, response: :status(404) })
+    run = run_on("essay2")
+    expect run.exit_code == 3 and run.stderr.contains("essay3") and Peers.posts == 3
+
+    set_peer_behavior("lms", Behavior { path })
+    expect run_on("essay2").exit_code == 0
+    expect_marked("essay2", "ann", 70.0, used: 1, left: 0)
+  })
+}
+
+test "submissions that can't be fetched or read are never taken to record nothing" {
+  with_term(() => {
+    command = each(arguments_for("essay1"), "{arguments_for("essay1")} --dry-run", balances)
+    ann = `{"student": "ann", "comments": []}`
+    (status, body, tries) = each(
+      (500, "", 6),
+      (200, sign_in_page, 1),
+      (200, `{"items": [{"student": "ann"}]}`, 1),
+      (200, "\{\"items\": [{ann}, {ann}]\}", 1),
+    )
+    path = "/courses/bio/assignments/essay3/submissions"
+    set_peer_behavior("lms", Behavior { path, response: :status(status), body })
+    since = checkpoint()
+    run = run_command(command)
+    expect run.exit_code == 3 and run.stdout == "" and run.stderr.contains("essay3")
+    expect since.outgoing_calls("GET {path}").size == tries and Peers.posts == 0
+  })
+}
+
+test "the other assignments' submissions are fetched at the rate, and a wait there is kept" {
+  with_term(() => {
+    (command, fetches) = each(("{arguments_for("essay1")} --dry-run", 5), (balances, 3))
+    Peers.slow_down = SlowDown { call: fetches - 1 }
+    since = checkpoint()
+    expect run_command("{command} --rate 1").exit_code == 0
+    calls = since.outgoing_calls("")
+    expect calls.size == fetches + 1
+    for i in 1..calls.size { expect calls[i].at - calls[i - 1].at >= 1000 }
+  })
+}
+
+// Reads the record without the syncer's own code.
+fn anns_days(assignment: Str) -> Int {
+  comments = Peers.term[assignment].submissions["ann"].comments
+  latest = comments.last_where(comment => comment.author == "teacher") else return 0
+  words = latest.text.words().list()
+  words[words.size - 5].to_int() else panic("each comment ends with the record")
+}
+
+// Ann's grade is one that her recorded days pay for, and she has no more than three in all.
+fn expect_days_to_add_up() {
+  expect essays.sum(assignment => anns_days(assignment)) <= 3
+  for number, late_days in [2, 3, 1] {
+    grade = Peers.term[essays[number]].submissions["ann"].grade else continue
+    expect grade == F64(90 - min(10 * (late_days - anns_days(essays[number])), 25))
+  }
+}
+
+test "whatever fails, no day is spent twice or without a record" {
+  with_term(() => {
+    for assignment in essays {
+      run = simulate(() => run_on(assignment))
+
+      // A run that's killed can't wait for its last write, and the rule leaves such runs out.
+      if run.exit_code == 128 + 9 { wait(30s) }
+      expect_days_to_add_up()
+    }
+
+    wait(1m)
+    expect_days_to_add_up()
+    sync_in_order()
+    expect_days_to_add_up()
+    expect essays.sum(assignment => anns_days(assignment)) == 3
+  })
+}
+
+test "days whose comment is saved late aren't spent again by the next run" {
+  with_term(() => {
+    path = "/courses/bio/assignments/essay1/submissions/ann/comments"
+    set_peer_behavior("lms", Behavior { path, response: :late(29s) })
+    expect run_on("essay1").exit_code == 1
+    expect run_on("essay2").exit_code == 0
+    expect_balances(["ann: 0 left (essay1 2, essay2 1)"])
+  })
+}
