@@ -2,6 +2,7 @@
 import time
 import ./coursework { Coursework, Deadline, Submission, Submissions }
 import ./policy { Assessment, Count, Hundredths, Points, Policy }
+import ./rules
 
 // Later runs find the syncer's comments by these words, so changing them makes it post again.
 const opening = "Grade after the late policy: "
@@ -42,7 +43,7 @@ pub fn mark(
     result.record is some(record)
       and record.used == assessed.free_days()
       and record.left == days.available - record.used
-      and result.comment.ends_with(describe_record(record))
+      and ends_with_record(result.comment, record)
   } else {
     result.record is none
   }
@@ -74,6 +75,15 @@ pub fn mark(
 
 // Returns true if `told` is this mark's comment, or only differs from it in the free days left.
 pub fn Mark.was_given_in(self, told: Str) -> Bool {
+  claim if @record is none { result == (told == @comment) }
+  claim if result and @record is some(record) {
+    day_record(told) is some(earlier)
+      and earlier.used == record.used
+      and ends_with_record(told, earlier)
+      and told.trim_suffix(describe_record(earlier))
+        == @comment.trim_suffix(describe_record(record))
+  }
+
   record = @record else return told == @comment
   earlier = day_record(told) else return false
   explanation = told.strip_suffix(describe_record(earlier)) else return false
@@ -96,6 +106,10 @@ pub fn is_from_syncer(comment: Str) -> Bool { comment.starts_with(opening) }
 // Returns true if the comment tells the student that their grade is `score`.
 pub fn announces(comment: Str, score: Points) -> Bool { comment.starts_with(announcement(score)) }
 
+pub spec fn ends_with_record(comment: Str, record: DayRecord) -> Bool {
+  comment.ends_with(describe_record(record))
+}
+
 // Returns the submission time that one of the syncer's comments gives, to the millisecond.
 pub fn submission_time(comment: Str) -> Moment? {
   (_, some(timing)) = comment.cut_text(timing_opening) else return none
@@ -111,8 +125,13 @@ pub fn day_record(comment: Str) -> DayRecord? {
   DayRecord { used: try used.parse_digits(10), left: try left.parse_digits(10) }
 }
 
-// Returns 0 if there's no comment, or it has no record.
-pub fn days_used(comment: Str?) -> Count { day_record(comment else return 0)?.used else 0 }
+// Returns the free days that the syncer's latest comment says were used, or 0 if none does.
+pub fn days_recorded(class: Submissions, submission: Submission) -> Count {
+  claim result == rules.days_recorded(class, submission)
+
+  comment = latest(class, submission) else return 0
+  day_record(comment)?.used else 0
+}
 
 pub fn number(value: Hundredths) -> Text { value.text().without_trailing_zeros() }
 

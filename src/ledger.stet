@@ -14,7 +14,7 @@ pub fn Page.days_recorded(self, student: Str) -> Count {
   claim result == rules.days_on(self, student)
 
   submission = @submissions.get(student) else return 0
-  feedback.days_used(feedback.latest(@submissions, submission))
+  feedback.days_recorded(@submissions, submission)
 }
 
 pub fn Ledger.days_left(self, student: Str) -> Count {
@@ -26,6 +26,9 @@ pub fn Ledger.days_left(self, student: Str) -> Count {
 }
 
 pub fn Ledger.allowance(self, student: Str) -> Allowance {
+  claim result.available == max(@terms.per_student - rules.days_in(self, student), 0)
+  claim result.per_assignment == @terms.per_assignment
+
   Allowance { available: @days_left(student), per_assignment: @terms.per_assignment }
 }
 

@@ -50,7 +50,8 @@ claim never uses Stdout except [io.write_stdout, cli.read, cli.report]
 claim before gradebook.publish(student, _) { gradebook.publish(student, _) never called }
 
 // A student is only ever given the grade that they earned, only if they don't have it already, and
-// only once its comment is the last that they were told. A score for other work is never used.
+// only once its comment is the last that they were told. A score for other work is never used. Any
+// free days behind the grade are on record first.
 claim before lms.Client.post_grade(school, student, score) {
   last read_policy returned late_policy
     and last read_scores returned raw_scores
@@ -63,9 +64,15 @@ claim before lms.Client.post_grade(school, student, score) {
     and not rules.holds_grade(work.submissions[student], score)
     and (rules.was_told(work, work.submissions[student], mark)
       or lms.Client.post_comment(_, student, mark.comment) returned :accepted)
+    and rules.records_days_in_hand(mark, others, student)
+    and if mark.record is some(record) {
+      rules.days_recorded(work.submissions, work.submissions[student]) == record.used
+        or lms.Client.post_comment(_, student, mark.comment) returned :accepted
+    }
 }
 
-// A student only ever gets the comment for the grade that they earned, and only if it's news.
+// A student only ever gets the comment for the grade that they earned, and only if it's news. It
+// never records a free day that they don't have.
 claim before lms.Client.post_comment(school, student, text) {
   last read_policy returned late_policy
     and last read_scores returned raw_scores
@@ -75,6 +82,7 @@ claim before lms.Client.post_comment(school, student, text) {
     and rules.earned(late_policy, work, raw_scores, others, student) is some(mark)
     and not rules.scored_other_work(work, raw_scores, student)
     and text == mark.comment
+    and rules.records_days_in_hand(mark, others, student)
     and if rules.holds_grade(work.submissions[student], mark.score) {
       rules.needs_correction(work, work.submissions[student], mark)
     } else {
@@ -118,7 +126,7 @@ fn read_scores(file: cli.File) -> RawScores {
 }
 
 fn read_settings() -> web.Client {
-  claim if fails { fails Failure.bad_input(_) }
+  claim if succeeds { result.retry is none } else { fails Failure.bad_input(_) }
 
   web.from_env(url: "LMS_URL", bearer: "LMS_TOKEN") catch e { fail Failure.bad_input("{e}") }
 }
@@ -126,13 +134,36 @@ fn read_settings() -> web.Client {
 // Returns the other assignments that this one shares free late days with, or none if it isn't
 // listed.
 fn fetch_others(school: lms.Client, late_policy: Policy) -> Ledger? {
+  claim if fails { fails Failure.cannot_fetch(_) }
+  claim if late_policy.free_late_days is some(terms)
+      and any assignment in terms.assignments { assignment == school.assignment } {
+    if succeeds {
+      result is some(ledger)
+        and ledger.terms == terms
+        and were_fetched(
+          ledger.pages,
+          school.course,
+          terms.assignments.filter(assignment => assignment != school.assignment),
+        )
+    }
+  } else {
+    succeeds and result is none and web.Client.send never called
+  }
+
   terms = try late_policy.free_late_days
-  if not terms.assignments.has(school.assignment) { return none }
+  if not terms.assignments.any(assignment => assignment == school.assignment) { return none }
   others = terms.assignments.filter(assignment => assignment != school.assignment)
   Ledger { terms, pages: fetch_pages(school.api, school.course, others) }
 }
 
 fn fetch_pages(api: web.Client, course: Str, assignments: [AssignmentId]) -> List<Page> {
+  claim before web.Client.send(_, _, request) { request.method == "GET" }
+  claim if succeeds {
+    were_fetched(result, course, assignments)
+  } else {
+    fails Failure.cannot_fetch(_)
+  }
+
   var pages = List<Page>()
   for assignment in assignments {
     source = lms.Client { api: copy api, course, assignment }
@@ -146,6 +177,18 @@ fn fetch_pages(api: web.Client, course: Str, assignments: [AssignmentId]) -> Lis
   }
 
   pages
+}
+
+// There's a page for each of the assignments, which holds that one's own submissions.
+spec fn were_fetched(pages: [Page], course: Str, assignments: [AssignmentId]) -> Bool {
+  pages.size == assignments.size and every at, page in pages {
+    page.assignment == assignments[at]
+      and any lms.Client.fetch_submissions(source) returned submissions {
+        source.course == course
+          and source.assignment == page.assignment
+          and identical(submissions, page.submissions)
+      }
+  }
 }
 
 fn print_balances(options: Options) {
@@ -163,6 +206,15 @@ fn print_balances(options: Options) {
 fn run(options: Options, assignment: Str, scores_file: cli.File) {
   claim before web.Client.send(_, _, request) {
     if options.dry_run { request.method == "GET" }
+  }
+
+  // A run posts only to its own assignment, with the free days that the policy gives that one.
+  claim before lms.Client.post_comment(school, _, _) { is_for(school, options.course, assignment) }
+  claim before lms.Client.post_grade(school, _, _) { is_for(school, options.course, assignment) }
+  claim before fetch_others(school, given) {
+    is_for(school, options.course, assignment)
+      and last read_policy returned late_policy
+      and given == late_policy
   }
 
   // A real run succeeds, or just loses its report, only if every raw score's grade is in place, and
@@ -233,6 +285,10 @@ fn run(options: Options, assignment: Str, scores_file: cli.File) {
   }
 
   if summary.is_report_lost { fail Failure.report_lost }
+}
+
+spec fn is_for(school: lms.Client, course: Str, assignment: Str) -> Bool {
+  school.course == course and school.assignment == assignment
 }
 
 spec fn is_in_place(

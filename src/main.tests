@@ -1042,6 +1042,13 @@ test "a grade that was refused needs no second comment if only the days left hav
   })
 }
 
+test "an assignment whose id is blank can't be listed, but can be synced" {
+  with_term(() => {
+    Peers.term["\u{a0}"] = Peers.term["essay1"]
+    expect_line("\u{a0}", "ann: posted a comment and the grade 70")
+  })
+}
+
 test "an assignment that isn't listed gets no free days, and no other is fetched" {
   with_school(() => {
     plain = run_command("{arguments} --dry-run")

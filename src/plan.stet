@@ -65,6 +65,7 @@ pub spec fn is_right(
   mark = rules.earned(policy, work, scores, others, entry.student)
     else return entry.verdict is :no_submission
   if rules.scored_other_work(work, scores, entry.student) { return entry.verdict is :other_work(_) }
+  if not rules.records_days_in_hand(mark, others, entry.student) { return false }
   submission = work.submissions[entry.student]
   is_graded = rules.holds_grade(submission, mark.score)
   match entry.verdict {
@@ -123,7 +124,8 @@ fn posts_for(work: Coursework, submission: Submission, mark: Mark) -> Posts? {
     return if was_told { :grade_only } else { :comment_and_grade }
   }
 
-  if mark.record is some(record) and record.used != feedback.days_used(latest) {
+  if mark.record is some(record)
+      and record.used != feedback.days_recorded(work.submissions, submission) {
     return :comment_only
   }
 

@@ -27,6 +27,16 @@ pub spec fn earned(
   }
 }
 
+// On a listed assignment, the comment ends with a record of the days used, and those never take the
+// student's total over `per_student`. On any other, there's no record.
+pub spec fn records_days_in_hand(mark: Mark, others: Ledger?, student: Str) -> Bool {
+  ledger = others else return mark.record is none
+  mark.record is some(record)
+    and feedback.ends_with_record(mark.comment, record)
+    and record.used <= ledger.terms.per_assignment
+    and (record.used == 0 or record.used + days_in(ledger, student) <= ledger.terms.per_student)
+}
+
 // The student's raw score is known to be for work that's from another second than their submission.
 pub spec fn scored_other_work(work: Coursework, scores: RawScores, student: Str) -> Bool {
   raw = scores.get(student) else return false
