@@ -34,5 +34,10 @@ pub fn Ledger.allowance(self, student: Str) -> Allowance {
 
 // Returns everyone who's listed on any page, in byte order.
 pub fn Ledger.students(self) -> List<StudentId> {
+  claim result.is_sorted()
+  claim every page in @pages {
+    every student, _ in page.submissions { result.has(student) }
+  }
+
   Set.of(@pages.flat_map(page => page.submissions.keys())).keys().sorted()
 }

@@ -267,7 +267,6 @@ fn run(options: Options, assignment: Str, scores_file: cli.File) {
 
   // The plan is right for each student, and all of it was accepted.
   prove every entry in entries { entry.verdict is not :no_submission | :other_work(_) }
-  prove every entry in entries { plan.is_right(entry, late_policy, work, raw_scores, others) }
   prove every entry in entries {
     if not options.dry_run
         and entry.verdict is :change(change)
@@ -283,6 +282,8 @@ fn run(options: Options, assignment: Str, scores_file: cli.File) {
       lms.Client.post_grade(_, entry.student, change.mark.score) returned :accepted
     }
   }
+
+  prove every entry in entries { plan.is_right(entry, late_policy, work, raw_scores, others) }
 
   if summary.is_report_lost { fail Failure.report_lost }
 }
