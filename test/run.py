@@ -1,7 +1,9 @@
 #!/usr/bin/env python3
 # Runs the built program, $PROGRAM, over real sockets, for a class of 2,000 students. The learning
 # system asks it to slow down once, and rejects one student's comment. Then some scores change, and
-# change back. Last, some students resubmit, three get a 500 and one gets a sign-in page.
+# change back. Some students resubmit, three get a 500 and one gets a sign-in page. Last, the class
+# shares its free late days between two more essays.
+import copy
 import datetime
 import http.server
 import json
@@ -15,7 +17,7 @@ import urllib.parse
 
 CLASS_SIZE = 2000
 PAGE_SIZE = 100
-ROOT = "/courses/bio101/assignments/essay1"
+ROOT = "/courses/bio101/assignments/"
 DUE = datetime.datetime(2027, 2, 1, 17, tzinfo=datetime.timezone.utc)
 
 # The hours after the original deadline, the days of extension, and the grade for a raw 87.5.
@@ -30,6 +32,7 @@ for number in range(CLASS_SIZE):
     if extra_days:
         extensions.append({"student": student, "due_at": (DUE + datetime.timedelta(days=extra_days)).isoformat()})
 
+course = {"essay1": submissions, "essay2": copy.deepcopy(submissions), "essay3": copy.deepcopy(submissions)}
 closed_to_comments = {"student 7"}
 broken_comments = {}
 write_times = []
@@ -49,9 +52,10 @@ class LearningSystem(http.server.BaseHTTPRequestHandler):
 
     def do_GET(self):
         path, _, cursor = self.path.partition("?cursor=")
-        if path == ROOT:
+        assignment, _, listing = path.removeprefix(ROOT).partition("/")
+        if not listing:
             return self.reply(200, {"due_at": DUE.isoformat(), "points_possible": 100})
-        items = {f"{ROOT}/extensions": extensions, f"{ROOT}/submissions": list(submissions.values())}[path]
+        items = {"extensions": extensions, "submissions": list(course[assignment].values())}[listing]
         start = int(cursor or 0)
         end = start + PAGE_SIZE
         self.reply(200, {"items": items[start:end], "next": str(end) if end < len(items) else None})
@@ -76,8 +80,8 @@ class LearningSystem(http.server.BaseHTTPRequestHandler):
 
     def read_write(self):
         write_times.append(time.monotonic())
-        student = urllib.parse.unquote(self.path.split("/")[-2])
-        return submissions[student], json.loads(self.rfile.read(int(self.headers["Content-Length"])))
+        assignment, _, student, _ = map(urllib.parse.unquote, self.path.removeprefix(ROOT).split("/"))
+        return course[assignment][student], json.loads(self.rfile.read(int(self.headers["Content-Length"])))
 
     def reply(self, status, value, retry_after=None):
         body = value if isinstance(value, bytes) else json.dumps(value).encode()
@@ -92,9 +96,12 @@ class LearningSystem(http.server.BaseHTTPRequestHandler):
         pass
 
 
-def sync(*options, exit_code):
-    command = [os.environ["PROGRAM"], "--course", "bio101", "--assignment", "essay1"]
-    command += ["--policy", "policy.json", "--scores", "scores.csv", "--rate", "1000", *options]
+def sync(*options, exit_code, assignment="essay1"):
+    return run_program("--assignment", assignment, "--scores", "scores.csv", *options, exit_code=exit_code)
+
+
+def run_program(*options, exit_code):
+    command = [os.environ["PROGRAM"], "--course", "bio101", "--policy", "policy.json", "--rate", "1000", *options]
     settings = {"LMS_URL": f"http://127.0.0.1:{server.server_port}", "LMS_TOKEN": "placeholder-token"}
     run = subprocess.run(command, env={**os.environ, **settings}, capture_output=True, text=True, timeout=120)
     assert run.returncode == exit_code, (run.returncode, run.stderr)
@@ -105,8 +112,8 @@ def write_scores(students, raw):
     pathlib.Path("scores.csv").write_text("student,score\n" + "".join(f"{student},{raw}\n" for student in students))
 
 
-def grades():
-    return {student: submission["grade"] for student, submission in submissions.items()}
+def grades(assignment="essay1"):
+    return {student: submission["grade"] for student, submission in course[assignment].items()}
 
 
 server = http.server.ThreadingHTTPServer(("127.0.0.1", int(os.environ["PORT"])), LearningSystem)
@@ -152,3 +159,27 @@ assert report.count(", but the latest is of 2027-03-01T08:00:00Z\n") == len(resu
 assert report.count("the comment wasn't confirmed") == len(broken_comments)
 regraded = {student: expected[student] + 10 for student in rescored if student not in broken_comments}
 assert grades() == {**expected, **regraded} and not graded_without_comment
+
+# For each of CASES, the grades for essay2 and essay3, and the balance after both.
+TERM = [
+    (87.5, 87.5, "3 left"),
+    (87.5, 87.5, "3 left"),
+    (87.5, 77.5, "0 left (essay2 2, essay3 1)"),
+    (62.5, 62.5, "3 left"),
+    (0, 0, "3 left"),
+    (87.5, 87.5, "1 left (essay2 1, essay3 1)"),
+]
+outcomes = {student: TERM[number % len(TERM)] for number, student in enumerate(submissions)}
+
+broken_comments.clear()
+policy["free_late_days"] = {"per_student": 3, "per_assignment": 2, "assignments": list(course)}
+pathlib.Path("policy.json").write_text(json.dumps(policy))
+write_scores(submissions, 87.5)
+for column, assignment in enumerate(["essay2", "essay3"]):
+    sync(assignment=assignment, exit_code=0)
+    assert grades(assignment) == {student: outcome[column] for student, outcome in outcomes.items()}
+
+assert sync(assignment="essay2", exit_code=0).count(": unchanged") == CLASS_SIZE
+balances = run_program("--balances", exit_code=0).splitlines()
+assert balances == [f"{student}: {outcomes[student][2]}" for student in sorted(outcomes)]
+assert not graded_without_comment
