@@ -91,9 +91,10 @@ claim before lms.Client.post_comment(school, student, text) {
 }
 
 // Applies late penalties to raw scores, and posts the grades. Set LMS_URL and LMS_TOKEN first.
+// Give --assignment and --scores, or else --balances.
 data Options {
   course: Text,              // the course's id in the learning system
-  assignment: Text?,         // the assignment's id (required without --balances)
+  assignment: Text?,         // the assignment's id
   policy: cli.File,          // the course's late policy, as JSON
   scores: cli.File?,         // the raw scores, as CSV: student, score, and optionally submitted_at
   dry_run: Bool,             // print what would change, and post nothing
