@@ -59,9 +59,11 @@
 - The syncer's comments are those in its opening words whose author isn't listed in that
   assignment's submissions. So a copy by another teacher or an observer counts. If the token's owner
   is listed as a student, none of theirs count: a comment may then be repeated, a wrong one isn't
-  corrected, no free days are recorded, and only the scores file can say which submission was scored.
+  corrected, no free days are recorded, and only the scores file can say which submission was
+  scored.
 - If the grade is unchanged, but the syncer's latest comment announces another, only a corrected
-  comment is posted. So it is on a listed assignment if the free days used aren't those recorded.
+  comment is posted. On a listed assignment, that also happens if the free days used aren't those
+  recorded.
 - A comment's "Free late days" sentence still counts if words were added after it. Of two such
   sentences, the last counts.
 - Days that a comment gives back are available at once, even if its grade is then refused.
