@@ -1,11 +1,10 @@
 # Notes
 
 ## Open questions
-1. **Should free late days be used when they save no points?** They're used whenever they lower the
-   percentage lost, as the ticket words it. So they're also spent on a raw score that ends up at
-   zero either way, and on an assignment that's worth 0 points.
-2. **Does a grade that was refused need a new comment if only "left" has changed since?** No. The
-   grade goes alone, so the student's latest comment can give an out-of-date "left".
+1. **May a comment have one more sentence in the hour that the clocks repeat?** There, a time and a
+   zone's name stand for two moments, so a resubmission an hour later could get the earlier work's
+   score, against rule 8. So work from the second of them is also told "The clocks showed that time
+   twice, and you submitted at the second." No other comment has it.
 
 ## Rules that must always hold
 1. A penalized score is never below zero, or above the raw score.
@@ -24,6 +23,9 @@
     that don't overlap and aren't killed.
 11. No grade is posted with a free day that an accepted comment doesn't record.
 12. Free days never lower a score.
+13. The time zone never changes a score, or the free days used.
+14. Each time in a comment is what the named zone's clocks showed at that moment, summer or winter,
+    wherever the syncer runs.
 
 ## Other rules
 - Raw scores only come from the teacher's file. They're never read back from the learning system,
@@ -34,7 +36,16 @@
 - An extension moves the final cutoff, so work that meets an extension is never given a zero.
 - An extension counts even if it's earlier than the original deadline. Of several for one student,
   the latest date counts.
-- A late day is 24 hours, whatever the local clocks do, and comments give their times in UTC.
+- A late day is 24 hours, whatever the local clocks do. Comments give their times in the policy's
+  `time_zone`, or in UTC without one.
+- A `time_zone` of null is the same as none. Names are compared exactly, so `america/new_york` is
+  refused, and an old name such as `US/Eastern` is accepted and counts as another zone.
+- Adding, changing or removing `time_zone` posts nothing for a student who's otherwise unchanged. A
+  grade that's still to be posted gets a new comment first if the latest one names another zone.
+- A comment's submission time is read back in the zone that the comment names. If a later build
+  has other rules for that zone at that time, the student needs attention until `submitted_at` is
+  given.
+- A time that would fall outside the years 0 to 9999 in the zone is given in UTC, and says so.
 - Work that comes exactly at the end of the grace window, a late day or the cutoff is still inside it.
 - A policy whose grace window ends after its cutoff is refused, since rules 2 and 4 would conflict.
 - A deduction is rounded down to a hundredth of a point, in the student's favor.
@@ -55,7 +66,7 @@
 - The scores file wins: a grade that was changed by hand in the learning system is overwritten. To
   keep it, leave that student's score blank.
 - A comment isn't posted again if it's the syncer's latest one on that submission, or only differs
-  from that in the free days left.
+  from that in the free days left. So a refused grade goes alone if only "left" has changed.
 - The syncer's comments are those in its opening words whose author isn't listed in that
   assignment's submissions. So a copy by another teacher or an observer counts. If the token's owner
   is listed as a student, none of theirs count: a comment may then be repeated, a wrong one isn't
@@ -66,6 +77,8 @@
   recorded.
 - A comment's "Free late days" sentence still counts if words were added after it. Of two such
   sentences, the last counts.
+- Free days depend on lateness alone, even if they save no points, as with a raw score of 0 or an
+  assignment that's worth 0 points.
 - Days that a comment gives back are available at once, even if its grade is then refused.
 - A `free_late_days` of null is the same as none, and its list of assignments may be empty. Ids are
   compared exactly, so `--assignment Essay1` isn't listed by `essay1`.
