@@ -874,17 +874,19 @@ test "two runs at once, against a flaky learning system, leave the right grades"
 const three_days =
   `{"per_student": 3, "per_assignment": 2, "assignments": ["essay1", "essay2", "essay3"]}`
 
-fn write_policy_with(free_late_days: Str) {
+// Both arguments are JSON.
+fn write_policy_with(free_late_days: Str, time_zone: Str? = none) {
   usual = `"grace_minutes": 15, "percent_per_day": 10, "cap_percent": 25, "cutoff_days": 7`
-  write_file("policy.json", "\{{usual}, \"free_late_days\": {free_late_days}\}\n")
+  zone = time_zone.map(value => ", \"time_zone\": {value}") else ""
+  write_file("policy.json", "\{{usual}, \"free_late_days\": {free_late_days}{zone}\}\n")
 }
 
 fn arguments_for(assignment: Str) -> Text { arguments.replace("essay", assignment) }
 
 // With no LMS_URL, a command whose options and files are good is refused for want of that.
-fn expect_refusal(command: Str, free_late_days: Str, complaint: Str) {
+fn expect_refusal(command: Str, free_late_days: Str, complaint: Str, time_zone: Str? = none) {
   scenarios.run(main, autostart: false, () => {
-    write_policy_with(free_late_days)
+    write_policy_with(free_late_days, time_zone)
     write_scores("ann,90")
     run = run_command(command)
     expect run.exit_code == 2 and run.stdout == "" and run.stderr.contains(complaint)
@@ -1373,4 +1375,30 @@ fn expect_as_modeled(assignment: Str, paper: Paper) {
     expect announced_grade(submission) == F64(told.score)
     expect_marked(assignment, "ann", submission.grade, told.used, told.left)
   }
+}
+
+// ## Time zones
+
+test "anything but a zone's name is refused by the field's name, before the settings are checked" {
+  time_zone = each(
+    `"America/Springfield"`,
+    `"-05:00"`,
+    `"america/new_york"`,
+    `"America/New_York "`,
+    `"America"`,
+    `"JST-9"`,
+    `"localtime"`,
+    `"../zoneinfo/UTC"`,
+    `""`,
+    "-5",
+    `["UTC"]`,
+  )
+  command = each(arguments, "{arguments} --dry-run", balances)
+  expect_refusal(command, "null", "time_zone", time_zone)
+}
+
+test "a zone's name is accepted, even an old one, and so is null" {
+  time_zone = each(`"America/New_York"`, `"Asia/Kolkata"`, `"US/Eastern"`, `"UTC"`, "null")
+  (command, free_late_days) = each((arguments, "null"), (balances, three_days))
+  expect_refusal(command, free_late_days, "LMS_URL", time_zone)
 }

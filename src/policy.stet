@@ -1,5 +1,6 @@
 // A course's late policy, and the score that it gives to one piece of work.
 import json { Json }
+import ./clocks { ZoneName }
 
 pub type Points = Hundredths where it >= 0
 pub type Percent = Hundredths where 0 <= it <= 100
@@ -7,13 +8,14 @@ pub type Hundredths = Decimal(2)
 pub type Count = Int where it >= 0, "can't be negative"
 
 // The percentages are of the assignment's possible points. Both times count from the student's own
-// deadline.
+// deadline. `time_zone` only affects how comments are worded.
 pub data Policy is Json {
   grace_minutes: Count,
   percent_per_day: Percent,
   cap_percent: Percent,
   cutoff_days: Count,
   free_late_days: FreeLateDays? = none,
+  time_zone: ZoneName? = none,
 } where 1m * grace_minutes <= 24h * cutoff_days, "the grace window can't end after the cutoff"
 
 // Each student has `per_student` days to share among the listed assignments.

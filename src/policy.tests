@@ -62,6 +62,9 @@ test "the score matches charging one day at a time" (
   raw: Points = Hundredths.units(raw_cents)
   possible: Points = Hundredths.units(possible_cents)
   expect policy.assess(raw, possible, 1m * minutes_late).score.units == expected
+
+  zoned = Policy { ..policy, time_zone: "America/New_York" }
+  expect zoned.assess(raw, possible, 1m * minutes_late).score.units == expected
 }
 
 // Returns the score for a raw 90, and the free days that it uses.
