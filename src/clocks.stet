@@ -1,6 +1,36 @@
 // What a time zone's clocks showed at a moment. The zones' rules are built into the program, so the
 // machine's own zone and files play no part.
+import time { Date, TimeOfDay }
 import tzdata
+import zone { LocalTime }
 
 pub type ZoneName = Text
   where tzdata.load(it) is not none, "must be an IANA time zone name, such as America/New_York"
+
+// What the clocks of the zone with this name showed, to the millisecond.
+pub data Reading { date: Date, time: TimeOfDay, zone_name: Text }
+
+const utc = "UTC"
+
+// Reads UTC's clocks if no zone is given, or if the zone's year wouldn't have four digits.
+pub fn read(moment: Moment, time_zone: ZoneName?) -> Reading {
+  name = time_zone else return reading_of(moment, utc)
+  rules = tzdata.load(name) else panic("a ZoneName is in the database")
+  shown = moment + 1s * rules.offset_at(moment).seconds
+  if not (time.min_millis <= shown.ms() <= time.max_millis) { return reading_of(moment, utc) }
+  reading_of(shown, name)
+}
+
+fn reading_of(shown: Moment, zone_name: Str) -> Reading {
+  Reading { date: time.date(shown), time: time.time_of_day(shown), zone_name }
+}
+
+// Returns none if there's no such zone, or if its clocks skipped that time.
+pub fn Reading.moment(self) -> Moment? {
+  if @zone_name == utc { return @date.at(@time) }
+  rules = try tzdata.load(@zone_name)
+  match rules.to_moment(LocalTime { date: @date, time: @time }) {
+    :unique(moment) | :ambiguous(moment, _) => moment
+    :skipped(_, _) => none
+  }
+}

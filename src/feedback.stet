@@ -1,5 +1,6 @@
 // Marks one submission, and words the comment that explains its score to the student.
 import time
+import ./clocks { Reading, ZoneName }
 import ./coursework { Coursework, Deadline, Submission, Submissions }
 import ./policy { Assessment, Count, Hundredths, Points, Policy }
 import ./rules
@@ -9,6 +10,9 @@ const opening = "Grade after the late policy: "
 
 // Later runs read back the time that follows these words, to know which submission was scored.
 const timing_opening = "You submitted on "
+
+const zone_name_chars =
+  ascii_set_where(c => c is 'A'..='Z' | 'a'..='z' | '0'..='9' | '/' | '_' | '+' | '-')
 
 // The sentence that begins with these words is the only record of the free days that were used.
 const record_opening = "Free late days: "
@@ -62,7 +66,7 @@ pub fn mark(
   assessment = policy.assess(raw, possible, submitted_at - deadline.at, max_free_days)
   sentences = [
     "{announcement(assessment.score)}{number(possible)}.",
-    describe_timing(submitted_at, deadline),
+    describe_timing(submitted_at, deadline, policy.time_zone),
     describe_penalty(policy, raw, assessment, has_free_days: allowance is not none),
   ]
   explanation = sentences.join(" ")
@@ -110,11 +114,19 @@ pub spec fn ends_with_record(comment: Str, record: DayRecord) -> Bool {
   comment.ends_with(describe_record(record))
 }
 
-// Returns the submission time that one of the syncer's comments gives, to the millisecond.
+// Returns the submission time that one of the syncer's comments gives, to the millisecond. It
+// goes by the zone that the comment names, since the policy's may have changed.
 pub fn submission_time(comment: Str) -> Moment? {
   (_, some(timing)) = comment.cut_text(timing_opening) else return none
-  (described, some(_)) = timing.cut_text(" UTC") else return none
-  time.parse("{described.replace(" at ", "T")}Z")
+  (date, some(clock_and_zone)) = timing.cut_text(" at ") else return none
+  (clock, some(rest)) = clock_and_zone.cut(' ') else return none
+  reading = Reading {
+    date: try time.Date.parse(date),
+    time: try time.TimeOfDay.parse(clock),
+    zone_name: rest[..rest.bytes.skip(0, zone_name_chars)],
+  }
+
+  reading.moment()
 }
 
 // Returns the free late days that one of the syncer's comments records, if it has that sentence.
@@ -137,12 +149,16 @@ pub fn number(value: Hundredths) -> Text { value.text().without_trailing_zeros()
 
 fn announcement(score: Points) -> Text { "{opening}{number(score)} out of " }
 
-fn describe_timing(submitted_at: Moment, deadline: Deadline) -> Text {
+fn describe_timing(submitted_at: Moment, deadline: Deadline, time_zone: ZoneName?) -> Text {
+  submitted = clocks.read(submitted_at, time_zone)
+  due = clocks.read(deadline.at, time_zone)
   name = if deadline.is_extended { "your extended deadline" } else { "the deadline" }
-  "{timing_opening}{describe_time(submitted_at)}, and {name} was {describe_time(deadline.at)}."
+  "{timing_opening}{describe_time(submitted)}, and {name} was {describe_time(due)}."
 }
 
-fn describe_time(moment: Moment) -> Text { "{time.date(moment)} at {time.time_of_day(moment)} UTC" }
+fn describe_time(reading: Reading) -> Text {
+  "{reading.date} at {reading.time} {reading.zone_name}"
+}
 
 fn describe_record(record: DayRecord) -> Text {
   "{record_opening}{record.used} used here, {record.left} left."

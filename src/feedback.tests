@@ -1,3 +1,4 @@
+import tzdata
 import ./coursework { Extension }
 import ./samples { due, essay, usual_policy }
 
@@ -103,7 +104,8 @@ test "a comment gives back its record, beside its score and its time" (
   hours: u8,
   raw: Points,
 ) {
-  given = mark(policy, essay([]), "ann", due + 1h * hours, raw, allowance)
+  time_zone: ZoneName? = each(none, some("America/New_York"))
+  given = mark(Policy { ..policy, time_zone }, essay([]), "ann", due + 1h * hours, raw, allowance)
   expect day_record(given.comment) == given.record
   expect announces(given.comment, given.score)
   expect submission_time(given.comment) == due + 1h * hours
@@ -133,3 +135,53 @@ test "only the days left may differ in a comment that stands for a mark" {
   )
   expect not given.was_given_in(given.comment.replace(own, other))
 }
+
+fn moment(text: Str) -> Moment { time.parse(text) else panic("that's a timestamp") }
+
+fn comment_in(time_zone: ZoneName, submitted_at: Moment) -> Text {
+  mark(Policy { ..usual_policy, time_zone }, essay([]), "ann", submitted_at, 90).comment
+}
+
+test "a comment gives what the zone's clocks showed, and gives the moment back" {
+  (at, shown) = each(
+    ("2027-03-14T06:59:59.999Z", "2027-03-14 at 01:59:59.999 America/New_York"),
+    ("2027-03-14T07:00:00Z", "2027-03-14 at 03:00:00 America/New_York"),
+    ("2127-07-01T12:00:00Z", "2127-07-01 at 08:00:00 America/New_York"),
+    ("1800-01-01T12:00:00Z", "1800-01-01 at 07:03:58 America/New_York"),
+    ("2027-01-15T12:00:00Z", "2027-01-16 at 01:45:00 Pacific/Chatham"),
+    ("2027-07-15T12:00:00Z", "2027-07-16 at 00:45:00 Pacific/Chatham"),
+    ("2027-01-01T00:00:00Z", "2026-12-31 at 19:00:00 Etc/GMT+5"),
+    ("2027-01-01T00:00:00Z", "2027-01-01 at 00:00:00 Etc/UTC"),
+  )
+  comment = comment_in(shown.words().list()[3], moment(at))
+  expect comment.contains("You submitted on {shown}, and")
+  expect submission_time(comment) == moment(at)
+}
+
+test "a comment in any zone gives back its submission's time" {
+  for name in tzdata.names() {
+    for submitted_at in [due + 600ms, due + 24h * 150] {
+      expect submission_time(comment_in(name, submitted_at)) == submitted_at
+    }
+  }
+}
+
+// Some systems say "no deadline" with the last second of 9999.
+test "a time that a zone would take outside the years 0 to 9999 is given in UTC" {
+  (time_zone, at, shown) = each(
+    ("America/New_York", "0000-01-01T04:59:59Z", "0000-01-01 at 00:03:57 America/New_York"),
+    ("America/New_York", "0000-01-01T00:00:00Z", "0000-01-01 at 00:00:00 UTC"),
+    ("Asia/Kolkata", "9999-12-31T18:29:59Z", "9999-12-31 at 23:59:59 Asia/Kolkata"),
+    ("Asia/Kolkata", "9999-12-31T23:59:59Z", "9999-12-31 at 23:59:59 UTC"),
+  )
+  comment = comment_in(time_zone, moment(at))
+  expect comment.contains("You submitted on {shown}, and")
+  expect submission_time(comment) == moment(at)
+}
+
+test "a time that no zone's clocks showed isn't read back" {
+  shown = each("12:00:00 America/Springfield", "02:30:00 America/New_York", "12:00:00")
+  expect submission_time("You submitted on 2027-03-14 at {shown}, and") is none
+}
+
+expect submission_time("You submitted on 2027-02-01 at 17:00:00 UTC. See me.") == due
