@@ -3,8 +3,8 @@
 ## Open questions
 1. **May a comment have one more sentence in the hour that the clocks repeat?** There, a time and a
    zone's name stand for two moments, so a resubmission an hour later could get the earlier work's
-   score, against rule 8. So work from the second of them is also told "The clocks showed that time
-   twice, and you submitted at the second." No other comment has it.
+   score, against rule 8. So work from the second of them is also told "You submitted after the
+   clocks went back." No other comment has it.
 
 ## Rules that must always hold
 1. A penalized score is never below zero, or above the raw score.

@@ -7,8 +7,9 @@ import zone { LocalTime }
 pub type ZoneName = Text
   where tzdata.load(it) is not none, "must be an IANA time zone name, such as America/New_York"
 
-// What the clocks of the zone with this name showed, to the millisecond.
-pub data Reading { date: Date, time: TimeOfDay, zone_name: Text }
+// What the clocks of the zone with this name showed, to the millisecond. `is_repeat` means that
+// they had gone back, and were showing that time for the second time.
+pub data Reading { date: Date, time: TimeOfDay, zone_name: Text, is_repeat: Bool = false }
 
 const utc = "UTC"
 
@@ -18,19 +19,25 @@ pub fn read(moment: Moment, time_zone: ZoneName?) -> Reading {
   rules = tzdata.load(name) else panic("a ZoneName is in the database")
   shown = moment + 1s * rules.offset_at(moment).seconds
   if not (time.min_millis <= shown.ms() <= time.max_millis) { return reading_of(moment, utc) }
-  reading_of(shown, name)
+
+  reading = reading_of(shown, name)
+  is_repeat = rules.to_moment(reading.local_time()) is :ambiguous(_, second) and moment >= second
+  Reading { ..reading, is_repeat }
 }
 
 fn reading_of(shown: Moment, zone_name: Str) -> Reading {
   Reading { date: time.date(shown), time: time.time_of_day(shown), zone_name }
 }
 
+fn Reading.local_time(self) -> LocalTime { LocalTime { date: @date, time: @time } }
+
 // Returns none if there's no such zone, or if its clocks skipped that time.
 pub fn Reading.moment(self) -> Moment? {
   if @zone_name == utc { return @date.at(@time) }
   rules = try tzdata.load(@zone_name)
-  match rules.to_moment(LocalTime { date: @date, time: @time }) {
-    :unique(moment) | :ambiguous(moment, _) => moment
+  match rules.to_moment(@local_time()) {
+    :unique(moment) => moment
+    :ambiguous(first, second) => if @is_repeat { second } else { first }
     :skipped(_, _) => none
   }
 }

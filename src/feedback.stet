@@ -11,6 +11,9 @@ const opening = "Grade after the late policy: "
 // Later runs read back the time that follows these words, to know which submission was scored.
 const timing_opening = "You submitted on "
 
+// A time that the clocks showed twice is read back as the first, unless the comment says this.
+const repeat_note = "You submitted after the clocks went back."
+
 const zone_name_chars =
   ascii_set_where(c => c is 'A'..='Z' | 'a'..='z' | '0'..='9' | '/' | '_' | '+' | '-')
 
@@ -124,6 +127,7 @@ pub fn submission_time(comment: Str) -> Moment? {
     date: try time.Date.parse(date),
     time: try time.TimeOfDay.parse(clock),
     zone_name: rest[..rest.bytes.skip(0, zone_name_chars)],
+    is_repeat: rest.contains(repeat_note),
   }
 
   reading.moment()
@@ -153,7 +157,8 @@ fn describe_timing(submitted_at: Moment, deadline: Deadline, time_zone: ZoneName
   submitted = clocks.read(submitted_at, time_zone)
   due = clocks.read(deadline.at, time_zone)
   name = if deadline.is_extended { "your extended deadline" } else { "the deadline" }
-  "{timing_opening}{describe_time(submitted)}, and {name} was {describe_time(due)}."
+  note = if submitted.is_repeat { " {repeat_note}" } else { "" }
+  "{timing_opening}{describe_time(submitted)}, and {name} was {describe_time(due)}.{note}"
 }
 
 fn describe_time(reading: Reading) -> Text {

@@ -166,6 +166,27 @@ test "a comment in any zone gives back its submission's time" {
   }
 }
 
+test "a comment gives back its submission's time around each change of any zone's clocks" {
+  for name in tzdata.names() {
+    rules = tzdata.load(name) else panic("that's a zone's name")
+    var change = moment("2010-01-01T00:00:00Z")
+    while rules.next_change(change) is some(next) and next < moment("2030-01-01T00:00:00Z") {
+      change = next
+      for gap in [-1h, -1ms, 0s, 1h - 1ms, 1h] {
+        expect submission_time(comment_in(name, change + gap + 999us)) == change + gap
+      }
+    }
+  }
+}
+
+test "only work from the second time that the clocks showed its time is told so" {
+  (at, is_told) =
+    each(("05:59:59.999", false), ("06:00:00", true), ("06:59:59.999", true), ("07:00:00", false))
+  comment = comment_in("America/New_York", moment("2027-11-07T{at}Z"))
+  note = if is_told { " You submitted after the clocks went back." } else { "" }
+  expect comment.contains("was 2027-02-01 at 12:00:00 America/New_York.{note} That's past")
+}
+
 // Some systems say "no deadline" with the last second of 9999.
 test "a time that a zone would take outside the years 0 to 9999 is given in UTC" {
   (time_zone, at, shown) = each(

@@ -1517,3 +1517,27 @@ test "a resubmission is noticed whichever zone the policy has now, and is report
         + "but the latest is of 2027-01-02T00:20:00Z\nbo: unchanged\n"
   })
 }
+
+test "the two moments that the clocks show alike are never taken for one submission" {
+  with_school(() => {
+    (first, second) = ("2027-11-07T05:30:00Z", "2027-11-07T06:30:00Z")
+    start_january_class([("ann", first), ("bo", second)])
+    Peers.work.assignment.due_at = moment("2027-11-07T05:45:00Z")
+    write_scores("ann,90\nbo,90")
+    write_zone(new_york)
+    expect run_command(arguments).exit_code == 0 and grades() == [90.0, 80.0]
+    for student in ["ann", "bo"] {
+      expect latest_comment(student).contains("on 2027-11-07 at 01:30:00 America/New_York, and")
+    }
+
+    expect run_command(arguments) == CommandResult { stdout: "ann: unchanged\nbo: unchanged\n" }
+
+    Peers.work.submissions["ann"].submitted_at = moment(second)
+    Peers.work.submissions["bo"].submitted_at = moment(first)
+    run = run_command(arguments)
+    expect run.exit_code == 1 and Peers.posts == 4
+    expect run.stdout
+      == "ann: NOT POSTED: scored the submission of {first}, but the latest is of {second}\n"
+        + "bo: NOT POSTED: scored the submission of {second}, but the latest is of {first}\n"
+  })
+}
