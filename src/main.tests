@@ -481,6 +481,17 @@ table Timing  | minutes: Int {
   past_cutoff | 10_081
 }
 
+// `hours` is how far ahead of UTC the clocks are in January and February.
+table Place | zone: Str          | hours: Int {
+  nowhere   | "UTC"              | 0
+  new_york  | "America/New_York" | -5
+  tokyo     | "Asia/Tokyo"       | 9
+}
+
+fn Place.time_zone(self) -> Text? {
+  if self is :nowhere { none } else { json.quote(@zone) }
+}
+
 type Event =
   | nothing
   | rescore(Student, Raw)
@@ -490,6 +501,7 @@ type Event =
   | extend_by_a_day(Student)
   | grade_by_hand(Student, Raw)
   | quote_the_comments(Student, author: Student)
+  | set_zone(Place)
 
 type Ending = usual | dry_run | comment_refused(Student) | grade_refused(Student)
 
@@ -497,7 +509,16 @@ type Ending = usual | dry_run | comment_refused(Student) | grade_refused(Student
 type Rounds = List<(Event, Ending)> where it.size <= 8
 
 // All that a comment tells the student.
-data Facts { raw: Int = 90, minutes: Int = 16, extra_days: Int = 0 }
+data Facts { raw: Int = 90, minutes: Int = 16, extra_days: Int = 0, place: Place = :nowhere }
+
+fn Facts.expect_times_in(self, comment: Comment, due_at: Moment) {
+  shown = [due_at + 1m * @minutes, due_at + 24h * @extra_days].map(at => {
+    clock = time.Timestamp.of(at + 1h * @place.hours).format_fixed(0)
+    "{clock[..10]} at {clock[11..19]} {@place.zone}"
+  })
+
+  expect comment.text.contains(" on {shown[0]}, and ") and comment.text.contains(" was {shown[1]}.")
+}
 
 // `scored_minutes` is what the scores file gives as the time of the work that was scored.
 data Record {
@@ -575,6 +596,10 @@ fn happen(event: Event, edit records: [Record]) {
         .map(comment => Comment { author: author.id, text: comment.text })
       Peers.work.submissions[student.id].comments.append(quotes)
     }
+    :set_zone(place) => {
+      for edit record in records { record.facts.place = place }
+      write_zone(place.time_zone())
+    }
   }
 }
 
@@ -600,6 +625,10 @@ test "any series of runs agrees with a plain model" (rounds: Rounds) {
         expect submission.grade == record.grade.map(grade => F64(grade))
         expect announced_grade(submission) == record.told.map(told => F64(told.score()))
         expect submission.comments.count(comment => comment.author == "teacher") == record.comments
+        if submission.comments.last_where(comment => comment.author == "teacher") is some(latest) {
+          told = record.told else panic("the model has counted that comment")
+          told.expect_times_in(latest, due)
+        }
 
         grade_call = "PUT /courses/bio/assignments/essay/submissions/{student.id}/"
         if was_graded { expect since.outgoing_calls(grade_call).is_empty() }
@@ -1241,6 +1270,7 @@ type Twist =
   | extend_by_a_day
   | grade_by_hand(Raw)
   | delete_comments
+  | set_zone(Place)
 
 type Luck = usual | dry_run | comment_refused | grade_refused
 type Syncs = List<(Essay, Twist, Luck)> where it.size <= 10
@@ -1302,6 +1332,7 @@ fn Paper.undergo(edit self, twist: Twist, edit work: Coursework) {
   due_at = work.assignment.due_at
   match twist {
     :nothing | :blank_score => {}
+    :set_zone(place) => @facts.place = place
     :rescore(raw) => @facts.raw = raw.points
     :resubmit(lateness) => {
       @facts.minutes = lateness.minutes
@@ -1347,6 +1378,7 @@ test "any term agrees with a plain model, and never spends more days than there 
       edit paper = papers[Int(which)]
       var work = Peers.term[which.name]
       paper.undergo(twist, edit work)
+      write_policy_with(json.encode(terms), paper.facts.place.time_zone())
       raw = if twist is :blank_score { "" } else { "{paper.facts.raw}" }
       write_timed_scores("ann,{raw},{work.assignment.due_at + 1m * paper.scored_minutes}")
       Peers.term[which.name] = work
@@ -1374,6 +1406,8 @@ fn expect_as_modeled(assignment: Str, paper: Paper) {
   if paper.told is some(told) {
     expect announced_grade(submission) == F64(told.score)
     expect_marked(assignment, "ann", submission.grade, told.used, told.left)
+    due_at = Peers.term[assignment].assignment.due_at
+    told.facts.expect_times_in(submission.comments[paper.comments - 1], due_at)
   }
 }
 
@@ -1539,5 +1573,22 @@ test "the two moments that the clocks show alike are never taken for one submiss
     expect run.stdout
       == "ann: NOT POSTED: scored the submission of {first}, but the latest is of {second}\n"
         + "bo: NOT POSTED: scored the submission of {second}, but the latest is of {first}\n"
+  })
+}
+
+test "a grade that's still to be posted gets a new comment just when its zone has changed" {
+  with_term(() => {
+    (before, after) = (each(Place.all), each(Place.all))
+    days = each("null", three_days)
+    write_policy_with(days, before.time_zone())
+    Peers.closed_to_grades = "ann"
+    expect run_on("essay1").exit_code == 1
+
+    write_policy_with(days, after.time_zone())
+    Peers.closed_to_grades = none
+    expect run_on("essay1").exit_code == 0
+    comments = Peers.term["essay1"].submissions["ann"].comments
+    expect comments.size == if before == after { 1 } else { 2 }
+    expect comments[comments.size - 1].text.count(after.zone) == 2
   })
 }
