@@ -14,7 +14,15 @@ pub data Reading { date: Date, time: TimeOfDay, zone_name: Text, is_repeat: Bool
 const utc = "UTC"
 
 // Reads UTC's clocks if no zone is given, or if the zone's year wouldn't have four digits.
-pub fn read(moment: Moment, time_zone: ZoneName?) -> Reading {
+pub fn read(moment: Moment, time_zone: ZoneName?) -> Reading uses nothing {
+  claim if time_zone is some(name)
+      and tzdata.load(name) is some(rules)
+      and has_four_digit_year(moment.ms() + 1000 * rules.offset_at(moment).seconds) {
+    result.zone_name == name and result.ms() == moment.ms() + 1000 * rules.offset_at(moment).seconds
+  } else {
+    result.zone_name == "UTC" and if has_four_digit_year(moment.ms()) { result.ms() == moment.ms() }
+  }
+
   name = time_zone else return reading_of(moment, utc)
   rules = tzdata.load(name) else panic("a ZoneName is in the database")
   shown = moment + 1s * rules.offset_at(moment).seconds
@@ -24,6 +32,11 @@ pub fn read(moment: Moment, time_zone: ZoneName?) -> Reading {
   is_repeat = rules.to_moment(reading.local_time()) is :ambiguous(_, second) and moment >= second
   Reading { ..reading, is_repeat }
 }
+
+spec fn has_four_digit_year(ms: Int) -> Bool { time.min_millis <= ms <= time.max_millis }
+
+// The milliseconds that the clock's face is past 1970.
+spec fn Reading.ms(self) -> Int { @date.at(@time).ms() }
 
 fn reading_of(shown: Moment, zone_name: Str) -> Reading {
   Reading { date: time.date(shown), time: time.time_of_day(shown), zone_name }

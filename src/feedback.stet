@@ -63,6 +63,13 @@ pub fn mark(
   // The comment gives this very score, in words that a later run will know.
   claim announces(result.comment, result.score) and is_from_syncer(result.comment)
 
+  // It gives this submission's time and this student's deadline, by the clocks of the policy's
+  // zone.
+  claim result.comment.contains(describe_time(clocks.read(submitted_at, policy.time_zone)))
+  claim result.comment.contains(
+    describe_time(clocks.read(work.deadline_for(student).at, policy.time_zone))
+  )
+
   deadline = work.deadline_for(student)
   possible = work.assignment.points_possible
   max_free_days = allowance.map(days => min(days.available, days.per_assignment)) else 0
@@ -78,6 +85,21 @@ pub fn mark(
   used = assessment.free_days()
   record = DayRecord { used, left: days.available - used }
   Mark { score: assessment.score, comment: "{explanation} {describe_record(record)}", record }
+}
+
+// No student's score or free days would be different in another time zone, or in none.
+pub proof fn the_zone_only_changes_words(
+  policy: Policy,
+  time_zone: ZoneName?,
+  work: Coursework,
+  student: Str,
+  submitted_at: Moment,
+  raw: Points,
+  allowance: Allowance?,
+) {
+  spec here = mark(policy, work, student, submitted_at, raw, allowance)
+  spec there = mark(Policy { ..policy, time_zone }, work, student, submitted_at, raw, allowance)
+  claim here.score == there.score and here.record == there.record
 }
 
 // Returns true if `told` is this mark's comment, or only differs from it in the free days left.

@@ -1,4 +1,5 @@
 // Decides what a run has to post for each student.
+import ./clocks { ZoneName }
 import ./coursework { Coursework, StudentId, Submission }
 import ./feedback { Mark }
 import ./ledger { Ledger }
@@ -40,6 +41,8 @@ pub fn make(
     student,
     verdict: decide(policy, work, student, raw, others),
   })
+
+  prove every entry in scored { is_right(entry, policy, work, scores, others) }
 
   waiting = work.submissions.keys().filter(
     student => work.submissions[student].submitted_at is not none and not scores.has(student)
@@ -97,6 +100,19 @@ fn decide(
   mark = feedback.mark(policy, work, student, submitted_at, raw.points, allowance)
   posts = posts_for(work, submission, mark) else return :unchanged
   :change(Change { previous_grade: submission.grade, mark, posts })
+}
+
+// Adding, changing or removing the time zone posts nothing for a student who'd be unchanged.
+pub proof fn a_new_zone_is_not_news(
+  policy: Policy,
+  time_zone: ZoneName?,
+  work: Coursework,
+  student: Str,
+  raw: RawScore,
+  others: Ledger?,
+) {
+  claim (decide(policy, work, student, raw, others) is :unchanged)
+    == (decide(Policy { ..policy, time_zone }, work, student, raw, others) is :unchanged)
 }
 
 // Returns the time of the submission that the raw score is for, if that's known.
