@@ -1,8 +1,8 @@
 #!/usr/bin/env python3
 # Runs the built program, $PROGRAM, over real sockets, for a class of 2,000 students. The learning
 # system asks it to slow down once, and rejects one student's comment. Then some scores change, and
-# change back. Some students resubmit, three get a 500 and one gets a sign-in page. Last, the class
-# shares its free late days between two more essays.
+# change back. Some students resubmit, three get a 500 and one gets a sign-in page. Then the class
+# shares its free late days between two more essays. Last, the policy gets a time zone.
 import copy
 import datetime
 import http.server
@@ -102,7 +102,7 @@ def sync(*options, exit_code, assignment="essay1"):
 
 def run_program(*options, exit_code):
     command = [os.environ["PROGRAM"], "--course", "bio101", "--policy", "policy.json", "--rate", "1000", *options]
-    settings = {"LMS_URL": f"http://127.0.0.1:{server.server_port}", "LMS_TOKEN": "placeholder-token"}
+    settings = {"LMS_URL": f"http://127.0.0.1:{server.server_port}", "LMS_TOKEN": "placeholder-token", "TZ": "JST-9"}
     run = subprocess.run(command, env={**os.environ, **settings}, capture_output=True, text=True, timeout=120)
     assert run.returncode == exit_code, (run.returncode, run.stderr)
     return run.stdout
@@ -183,3 +183,18 @@ assert sync(assignment="essay2", exit_code=0).count(": unchanged") == CLASS_SIZE
 balances = run_program("--balances", exit_code=0).splitlines()
 assert balances == [f"{student}: {outcomes[student][2]}" for student in sorted(outcomes)]
 assert not graded_without_comment
+
+policy["time_zone"] = "America/New_York"
+pathlib.Path("policy.json").write_text(json.dumps(policy))
+writes_before = len(write_times)
+assert sync(assignment="essay2", exit_code=0).count(": unchanged") == CLASS_SIZE
+assert len(write_times) == writes_before
+
+write_scores(rescored, 97.5)
+sync(assignment="essay2", exit_code=0)
+for student in rescored:
+    submission = course["essay2"][student]
+    shown = datetime.datetime.fromisoformat(submission["submitted_at"]) - datetime.timedelta(hours=5)
+    assert f"on {shown:%Y-%m-%d at %H:%M:%S} America/New_York, and" in submission["comments"][-1]["text"]
+    assert submission["grade"] == outcomes[student][0] + 10
+assert run_program("--balances", exit_code=0).splitlines() == balances
