@@ -145,9 +145,10 @@ pub fn submission_time(comment: Str) -> Moment? {
   (_, some(timing)) = comment.cut_text(timing_opening) else return none
   (date, some(clock_and_zone)) = timing.cut_text(" at ") else return none
   (clock, some(rest)) = clock_and_zone.cut(' ') else return none
+  shown = try time.parse("{date}T{clock}Z")
   reading = Reading {
-    date: try time.Date.parse(date),
-    time: try time.TimeOfDay.parse(clock),
+    date: time.date(shown),
+    time: time.time_of_day(shown),
     zone_name: rest[..rest.bytes.skip(0, zone_name_chars)],
     is_repeat: rest.contains(repeat_note),
   }

@@ -206,3 +206,4 @@ test "a time that no zone's clocks showed isn't read back" {
 }
 
 expect submission_time("You submitted on 2027-02-01 at 17:00:00 UTC. See me.") == due
+expect submission_time("You submitted on 2027-02-01 at 17:00 UTC, and") is none
