@@ -4,8 +4,12 @@ import time { Date, TimeOfDay }
 import tzdata
 import zone { LocalTime }
 
+const zone_names = Set.of(tzdata.names())
+
+// The set turns other texts away quickly, and the load shows the prover that `read` finds the zone.
 pub type ZoneName = Text
-  where tzdata.load(it) is not none, "must be an IANA time zone name, such as America/New_York"
+  where zone_names.has(it) and tzdata.load(it) is not none,
+    "must be an IANA time zone name, such as America/New_York"
 
 // What the clocks of the zone with this name showed, to the millisecond. `is_repeat` means that
 // they had gone back, and were showing that time for the second time.
