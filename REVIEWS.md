@@ -1,5 +1,73 @@
 # Reviews
 
+## 2027-01-07, second review, of 38bbbe2
+**One bug found.** This review looked where the one below didn't, with the built program and a fake
+learning system. The examples use README.md's policies, and 100 points due at 2027-01-01T12:00:00Z.
+
+### Bug: a student gets 4 free days of 3 if comments are accepted with a 202 and saved soon after
+- **Input:** the policy has `free_late_days`. Ann handed in essay1 and essay2 at
+  2027-01-02T13:00:00Z, two days late, and both raw scores are 90. The learning system answers each
+  comment with a 202 holding `{}`, and saves it 2 s later. Sync essay1, and when that run has
+  exited, sync essay2, as a script would.
+- **Right answer:** 90 and 80, and the balance `ann: 0 left (essay1 2, essay2 1)`. By NOTES.md's
+  rule 10, her recorded days never total more than 3. These runs don't overlap and aren't killed,
+  and the owner has said that a 202, which means that a post is only queued, accepts it.
+- **What it did:** it posted 90 for both, and both runs exited with 0 and no warning. Both comments
+  end `2 used here, 1 left.`, and the balance is `ann: 0 left (essay1 2, essay2 2)`. That stands
+  until an essay is synced again. The days are right if the same late save is answered with a 504.
+- **A wrong grade can stand too,** if grades are queued like that. An on-time 90 was in place, and a
+  run posted a mistyped 9. A run straight after it, with 90 again, said `ann: unchanged` and exited
+  with 0. She was left with 9.
+
+### What was tried
+- **Connections:** HTTPS with a trusted and an untrusted certificate, HTTP/1.0, chunks, a 103, idle
+  connections that close, and an `LMS_URL` with a path or a query. The bug, HTTPS and the rate were
+  also tried with the release build.
+- **Waits:** Retry-After on a 200, a 403 and a 429 whose body stalls or breaks off, and with
+  fractions and huge values. In a run of 83 calls, no second had more than 5.
+- **Interruptions:** SIGINT, SIGTERM, SIGHUP and a 14 s suspension, each during a wait, a comment and
+  a grade. Every student ended with one comment and the right grade. Closed outputs stopped nothing.
+- **Input:** spreadsheets' exports, mistyped options, the largest numbers in a policy, and nulls and
+  broken text in replies. Nothing panicked.
+- **Changes between runs:** the class list, the deadline, the possible points and a comment's text.
+- **Time zones:** 162,689 times in 598 zones, in 1970 to 2030, 2100, 2400 and 9000. All read back as
+  the same work, and 576 zones matched Python's older database. Seven differ only before 1993. The
+  other 15 are in Canada, Cuba, Moldova and Morocco, as below, and are still unconfirmed.
+- **Size:** a dry run for 3,000 students on 40 listed assignments, with 21 comments on each
+  submission, took 3 s.
+
+### For the owner to decide
+Each of these was seen, and isn't in the list below. The worst is first. Raw scores are 90, and the
+runs exit with 0, unless it says otherwise.
+
+1. **Moving the class's deadline can give 0 to a student with an extension.** Ann's was to 3 January,
+   and the deadline then moved to the 15th. She and Bo both submitted on the 14th. He got 90, and she
+   got 0. That's gap 4 below, but needs no typing mistake. Should she need attention?
+2. **An extension can be missed without a word,** so that work which met it gets 0. One was filed
+   under `Ann` for `ann`. Another slipped between two pages, when an earlier one was removed during
+   the fetch. Should an extension for nobody in the class be reported?
+3. **A comment whose text is changed can lose its record.** When the learning system wrapped comments
+   in `<p>`, Ann got 6 free days of 3, and a resubmission turned her 90 into 0. When it cut them to
+   255 characters, she got 4. Editing `Nice work!` onto the front of one gave its days back too.
+   Does your learning system keep a comment exactly as it was sent?
+4. **A student who leaves the class list starts to count as the syncer.** Bo had copied Ann's comment
+   onto her work, with `0 used here`. Once he was no longer listed, she got 5 free days of 3. Such a
+   copy also let a grade go with no comment from the syncer. Can students comment on others' work?
+5. **A comment can stay wrong while its student is `unchanged` or skipped.** Ann got an extension and
+   a raw 80, and was still told that her 90 was lowered by 10 for being late. She was still told
+   `90 out of 100` when the essay became worth 200. And after a new grade of 50 was refused and her
+   score was left blank, she kept 90 under the comment for 50.
+6. **A slip in the scores file is posted as it is.** A file that was cut short in `bo,80` gave Bo 8,
+   and a raw 900 gave 880 out of 100. Should a score far above the possible points need attention?
+7. **One student's data can stop the whole class,** with exit code 3: a comment whose `author` or
+   `text` is null, a grade of `"EX"`, or comments that take a page over 16 MiB. README.md's API rules
+   those out. Does your learning system?
+8. **Waits can be long.** Each student whose grade always gets a 500 holds up the rest for 61 s, with
+   nothing printed about the wait. A Retry-After that holds a Unix time starts a wait of 31 years.
+9. **Two comments look wrong, though their grades are right.** Work that's 0.4 ms past the cutoff gets
+   0, and its time is given as the cutoff itself. And nothing marks a deadline that falls in the
+   repeated hour, so work from 01:45 can be called on time for 01:30.
+
 ## 2027-01-07, of 8a11ac2
 **No bug found.** The built program was run against a fake learning system, over real sockets.
 
