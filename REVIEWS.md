@@ -37,8 +37,8 @@ learning system. The examples use README.md's policies, and 100 points due at 20
   submission, took 3 s.
 
 ### For the owner to decide
-Each of these was seen, and isn't in the list below. The worst is first. Raw scores are 90, and the
-runs exit with 0, unless it says otherwise.
+Each of these was seen, and isn't in the list below. The worst is first. Raw scores are 90 unless
+it says otherwise. The runs in 1 to 4 and in 6 all exited with 0.
 
 1. **Moving the class's deadline can give 0 to a student with an extension.** Ann's was to 3 January,
    and the deadline then moved to the 15th. She and Bo both submitted on the 14th. He got 90, and she
