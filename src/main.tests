@@ -333,6 +333,40 @@ test "a score for other work is held back even if both are on time, but a new ex
   })
 }
 
+// The class's deadline has moved to 15 January, past the extensions to the 3rd.
+fn start_class_with_old_extensions() {
+  start_january_class([
+    ("ann", "2027-01-14T12:00:00Z"),
+    ("bo", "2027-01-14T12:00:00Z"),
+    ("cy", "2027-01-03T12:15:00Z"),
+    ("di", "2027-01-14T12:00:00Z"),
+  ])
+  Peers.work.assignment.due_at = moment("2027-01-15T12:00:00Z")
+  for (student, day) in [("ann", "03"), ("cy", "03"), ("di", "03"), ("di", "15")] {
+    Peers.work.extensions.push(Extension { student, due_at: moment("2027-01-{day}T12:00:00Z") })
+  }
+
+  write_scores("ann,90\nbo,90\ncy,90\ndi,90")
+}
+
+const old_extension_line = "ann: NOT POSTED: the extension to 2027-01-03T12:00:00Z "
+  + "is earlier than the deadline of 2027-01-15T12:00:00Z"
+
+test "a student who missed an extension that's earlier than the deadline is left to the teacher" {
+  with_school(() => {
+    start_class_with_old_extensions()
+    dry_run = run_command("{arguments} --dry-run")
+    run = run_command(arguments)
+    expect grades() == [none, 90.0, 90.0, 90.0] and comment_counts() == [0, 1, 1, 1]
+    expect run.exit_code == 1 and run.stdout.lines()[0] == old_extension_line
+    expect dry_run.exit_code == 1 and dry_run.stdout.lines()[0] == old_extension_line
+
+    Peers.work.extensions.remove(0)
+    expect run_command(arguments).exit_code == 0
+    expect grades() == [90.0, 90.0, 90.0, 90.0] and comment_counts() == [1, 1, 1, 1]
+  })
+}
+
 test "an odd id gets its own grade, and never another student's" {
   with_school(() => {
     id: Text = each("ann/grade?", "ann#", "%61nn", "Ann", "zoë lee")
