@@ -51,7 +51,7 @@ claim before gradebook.publish(student, _) { gradebook.publish(student, _) never
 
 // A student is only ever given the grade that they earned, only if they don't have it already, and
 // only once its comment is the last that they were told. A score for other work is never used. Any
-// free days behind the grade are on record first.
+// free days behind the grade are on record first, and no extension has lowered it.
 claim before lms.Client.post_grade(school, student, score) {
   last read_policy returned late_policy
     and last read_scores returned raw_scores
@@ -61,6 +61,7 @@ claim before lms.Client.post_grade(school, student, score) {
     and rules.earned(late_policy, work, raw_scores, others, student) is some(mark)
     and not rules.scored_other_work(work, raw_scores, student)
     and score == mark.score
+    and rules.is_no_lower_for_extensions(late_policy, work, raw_scores, others, student, score)
     and not rules.holds_grade(work.submissions[student], score)
     and (rules.was_told(work, work.submissions[student], mark)
       or lms.Client.post_comment(_, student, mark.comment) returned :accepted)
@@ -72,7 +73,7 @@ claim before lms.Client.post_grade(school, student, score) {
 }
 
 // A student only ever gets the comment for the grade that they earned, and only if it's news. It
-// never records a free day that they don't have.
+// never records a free day that they don't have, or announces a grade that an extension lowered.
 claim before lms.Client.post_comment(school, student, text) {
   last read_policy returned late_policy
     and last read_scores returned raw_scores
@@ -82,6 +83,7 @@ claim before lms.Client.post_comment(school, student, text) {
     and rules.earned(late_policy, work, raw_scores, others, student) is some(mark)
     and not rules.scored_other_work(work, raw_scores, student)
     and text == mark.comment
+    and rules.is_no_lower_for_extensions(late_policy, work, raw_scores, others, student, mark.score)
     and rules.records_days_in_hand(mark, others, student)
     and if rules.holds_grade(work.submissions[student], mark.score) {
       rules.needs_correction(work, work.submissions[student], mark)

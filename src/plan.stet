@@ -37,6 +37,15 @@ pub fn make(
 
   claim has_each_student_once(result)
 
+  // An extension never costs a student anything.
+  claim every entry in result {
+    if entry.verdict is :change(change) {
+      rules.is_no_lower_for_extensions(
+        policy, work, scores, others, entry.student, change.mark.score,
+      )
+    }
+  }
+
   scored = scores.map((student, raw) => Entry {
     student,
     verdict: decide(policy, work, student, raw, others),

@@ -27,6 +27,20 @@ pub spec fn earned(
   }
 }
 
+// With the same free days available, the student wouldn't have got more than `score` if nobody had
+// any extension.
+pub spec fn is_no_lower_for_extensions(
+  policy: Policy,
+  work: Coursework,
+  scores: RawScores,
+  others: Ledger?,
+  student: Str,
+  score: Points,
+) -> Bool {
+  earned(policy, Coursework { ..work, extensions: [] }, scores, others, student) is some(without)
+    and score >= without.score
+}
+
 // On a listed assignment, the comment ends with a record of the days used, and those never take the
 // student's total over `per_student`. On any other, there's no record.
 pub spec fn records_days_in_hand(mark: Mark, others: Ledger?, student: Str) -> Bool {
