@@ -26,6 +26,8 @@
 13. The time zone never changes a score, or the free days used.
 14. Each time in a comment is what the named zone's clocks showed at that moment, summer or winter,
     wherever the syncer runs.
+15. No grade that's posted is lower than the student would have got without their extensions, given
+    the same free days available.
 
 ## Other rules
 - Raw scores only come from the teacher's file. They're never read back from the learning system,
@@ -34,8 +36,9 @@
   worth 0 points has no penalty before the cutoff.
 - The grace window doesn't move the deadline. Once it's missed, late days count from the deadline.
 - An extension moves the final cutoff, so work that meets an extension is never given a zero.
-- An extension counts even if it's earlier than the original deadline. Of several for one student,
-  the latest date counts.
+- Of several extensions for one student, the latest date counts. One that's earlier than the
+  assignment's deadline is still the deadline in the comment for work that met it.
+- The line for a missed early extension gives whole seconds, so its two times can look the same.
 - A late day is 24 hours, whatever the local clocks do. Comments give their times in the policy's
   `time_zone`, or in UTC without one.
 - A `time_zone` of null is the same as none. Names are compared exactly, so `america/new_york` is

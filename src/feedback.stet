@@ -2,7 +2,7 @@
 import time
 import ./clocks { Reading, ZoneName }
 import ./coursework { Coursework, Deadline, Submission, Submissions }
-import ./policy { Assessment, Count, Hundredths, Points, Policy }
+import ./policy { Assessment, Count, Hundredths, Points, Policy, waiting_never_pays }
 import ./rules
 
 // Later runs find the syncer's comments by these words, so changing them makes it post again.
@@ -20,9 +20,9 @@ const zone_name_chars =
 // The sentence that begins with these words is the only record of the free days that were used.
 const record_opening = "Free late days: "
 
-// A score, with the comment that explains it. On an assignment that has free late days, the comment
-// ends with `record`.
-pub data Mark { score: Points, comment: Text, record: DayRecord? = none }
+// A score, with the student's own deadline and the comment that explains it. On an assignment that
+// has free late days, the comment ends with `record`.
+pub data Mark { score: Points, deadline: Moment, comment: Text, record: DayRecord? = none }
 
 pub data DayRecord { used: Count, left: Count }
 
@@ -38,14 +38,12 @@ pub fn mark(
   allowance: Allowance? = none,
 ) -> Mark {
   // The score and the record come from one assessment.
-  spec assessed = policy.assess(
-    raw,
-    work.assignment.points_possible,
-    submitted_at - work.deadline_for(student).at,
-    if allowance is some(days) { min(days.available, days.per_assignment) } else { 0 },
-  )
+  spec points = work.assignment.points_possible
+  spec usable = if allowance is some(days) { min(days.available, days.per_assignment) } else { 0 }
+  spec lateness = submitted_at - work.deadline_for(student).at
+  spec assessed = policy.assess(raw, points, lateness, usable)
 
-  claim result.score == assessed.score
+  claim result.score == assessed.score and result.deadline == work.deadline_for(student).at
   claim if allowance is some(days) {
     result.record is some(record)
       and record.used == assessed.free_days()
@@ -58,6 +56,15 @@ pub fn mark(
   // A student who meets any extension that they were given loses nothing.
   claim every extension in work.extensions {
     if extension.student == student and submitted_at <= extension.due_at { result.score == raw }
+  }
+
+  // Only a missed extension that's earlier than the assignment's deadline can lower the score.
+  spec unextended = submitted_at - work.assignment.due_at
+  claim result.score >= policy.assess(raw, points, unextended, usable).score
+      or (result.deadline < work.assignment.due_at and lateness > policy.grace()) by {
+    if lateness <= unextended {
+      waiting_never_pays(policy, raw, points, lateness, unextended, usable)
+    }
   }
 
   // The comment gives this very score, in words that a later run will know.
@@ -79,12 +86,12 @@ pub fn mark(
     describe_timing(submitted_at, deadline, policy.time_zone),
     describe_penalty(policy, raw, assessment, has_free_days: allowance is not none),
   ]
-  explanation = sentences.join(" ")
-  days = allowance else return Mark { score: assessment.score, comment: explanation }
+  plain = Mark { score: assessment.score, deadline: deadline.at, comment: sentences.join(" ") }
+  days = allowance else return plain
 
   used = assessment.free_days()
   record = DayRecord { used, left: days.available - used }
-  Mark { score: assessment.score, comment: "{explanation} {describe_record(record)}", record }
+  Mark { ..plain, comment: "{plain.comment} {describe_record(record)}", record }
 }
 
 // No student's score or free days would be different in another time zone, or in none.

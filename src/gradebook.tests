@@ -1,5 +1,6 @@
 import ./feedback { Mark }
 import ./plan { Posts }
+import ./samples { due }
 
 data Agreeable {}
 
@@ -14,7 +15,8 @@ with Gradebook = Agreeable {}
 const refusal = Problem { reason: "no", is_in_doubt: false, is_outage: false }
 
 fn publish_for_ann(posts: Posts) {
-  publish("ann", Change { previous_grade: none, mark: Mark { score: 80, comment: "Late." }, posts })
+  mark = Mark { score: 80, deadline: due, comment: "Late." }
+  publish("ann", Change { previous_grade: none, mark, posts })
 }
 
 test "the grade follows its comment" {

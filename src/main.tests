@@ -533,6 +533,7 @@ type Event =
   | resubmit_and_score(Student, Timing)
   | set_scored_time(Student, Timing?)
   | extend_by_a_day(Student)
+  | postpone_by_a_day
   | grade_by_hand(Student, Raw)
   | quote_the_comments(Student, author: Student)
   | set_zone(Place)
@@ -542,8 +543,20 @@ type Ending = usual | dry_run | comment_refused(Student) | grade_refused(Student
 // In each round something happens, and then the teacher runs the syncer.
 type Rounds = List<(Event, Ending)> where it.size <= 8
 
-// All that a comment tells the student.
-data Facts { raw: Int = 90, minutes: Int = 16, extra_days: Int = 0, place: Place = :nowhere }
+// All that a comment tells the student. The work came `minutes` after the class's first deadline,
+// and the student's own deadline is `extra_days` after that one.
+data Facts {
+  raw: Int = 90,
+  minutes: Int = 16,
+  extra_days: Int = 0,
+  is_extended: Bool = false,
+  place: Place = :nowhere,
+}
+
+// The class's deadline is now `class_days` after its first.
+fn Facts.missed_early_extension(self, class_days: Int) -> Bool {
+  @is_extended and @extra_days < class_days and @minutes - @extra_days * 1440 > 15
+}
 
 fn Facts.expect_times_in(self, comment: Comment, due_at: Moment) {
   shown = [due_at + 1m * @minutes, due_at + 24h * @extra_days].map(at => {
@@ -557,6 +570,7 @@ fn Facts.expect_times_in(self, comment: Comment, due_at: Moment) {
 // `scored_minutes` is what the scores file gives as the time of the work that was scored.
 data Record {
   facts: Facts = Facts {},
+  class_days: Int = 0,
   scored_minutes: Int? = none,
   told: Facts? = none,
   grade: Int? = none,
@@ -581,6 +595,7 @@ fn Record.sync(edit self, student: Student, ending: Ending) -> Bool {
     return false
   }
 
+  if @facts.missed_early_extension(@class_days) { return false }
   if ending is :dry_run { return true }
 
   score = @facts.score()
@@ -618,8 +633,17 @@ fn happen(event: Event, edit records: [Record]) {
     :extend_by_a_day(student) => {
       edit facts = records[Int(student)].facts
       facts.extra_days += 1
+      facts.is_extended = true
       due_at = due + 24h * facts.extra_days
       Peers.work.extensions.insert(0, Extension { student: student.id, due_at })
+    }
+    :postpone_by_a_day => {
+      for edit record in records {
+        record.class_days += 1
+        if not record.facts.is_extended { record.facts.extra_days += 1 }
+      }
+
+      Peers.work.assignment.due_at += 24h
     }
     :grade_by_hand(student, raw) => {
       records[Int(student)].grade = raw.points
@@ -1066,6 +1090,16 @@ test "an extension gives days back once its assignment is synced again" {
   })
 }
 
+test "days stay recorded while a missed early extension waits for the teacher" {
+  with_term(() => {
+    expect run_on("essay1").exit_code == 0
+    extension = Extension { student: "ann", due_at: moment("2026-01-03T12:00:00Z") }
+    Peers.term["essay1"].extensions.push(extension)
+    expect run_on("essay1").exit_code == 1 and Peers.posts == 2
+    expect_balances(["ann: 1 left (essay1 2)"])
+  })
+}
+
 test "days are only used where they help, and are recorded even if the grade is already there" {
   with_term(() => {
     class: [(Str, Str, F64, Int)] = [
@@ -1302,6 +1336,7 @@ type Twist =
   | resubmit(Lateness)
   | resubmit_and_score(Lateness)
   | extend_by_a_day
+  | postpone_by_a_day
   | grade_by_hand(Raw)
   | delete_comments
   | set_zone(Place)
@@ -1315,6 +1350,7 @@ data Told { facts: Facts, score: Int, used: Int, left: Int }
 
 data Paper {
   facts: Facts,
+  class_days: Int = 0,
   scored_minutes: Int,
   told: Told? = none,
   grade: Int? = none,
@@ -1322,6 +1358,10 @@ data Paper {
 }
 
 fn Paper.used(self) -> Int { @told?.used else 0 }
+
+fn Paper.first_deadline(self, work: Coursework) -> Moment {
+  work.assignment.due_at - 24h * @class_days
+}
 
 // Spends one day at a time, and takes them all back if they've saved nothing.
 fn Facts.told_with(self, available: Int, per_assignment: Int) -> Told {
@@ -1342,6 +1382,7 @@ fn Facts.told_with(self, available: Int, per_assignment: Int) -> Told {
 // Returns false if Ann needs attention.
 fn Paper.sync(edit self, news: Told, luck: Luck) -> Bool {
   if @scored_minutes != @facts.minutes { return false }
+  if @facts.missed_early_extension(@class_days) { return false }
   if luck is :dry_run { return true }
 
   needs_comment = if @grade == news.score {
@@ -1363,7 +1404,7 @@ fn Paper.sync(edit self, news: Told, luck: Luck) -> Bool {
 
 // Makes the twist happen in both the model and the fake.
 fn Paper.undergo(edit self, twist: Twist, edit work: Coursework) {
-  due_at = work.assignment.due_at
+  due_at = @first_deadline(work)
   match twist {
     :nothing | :blank_score => {}
     :set_zone(place) => @facts.place = place
@@ -1378,7 +1419,13 @@ fn Paper.undergo(edit self, twist: Twist, edit work: Coursework) {
     }
     :extend_by_a_day => {
       @facts.extra_days += 1
+      @facts.is_extended = true
       work.extensions.push(Extension { student: "ann", due_at: due_at + 24h * @facts.extra_days })
+    }
+    :postpone_by_a_day => {
+      @class_days += 1
+      if not @facts.is_extended { @facts.extra_days += 1 }
+      work.assignment.due_at += 24h
     }
     :grade_by_hand(raw) => {
       @grade = raw.points
@@ -1414,7 +1461,7 @@ test "any term agrees with a plain model, and never spends more days than there 
       paper.undergo(twist, edit work)
       write_policy_with(json.encode(terms), paper.facts.place.time_zone())
       raw = if twist is :blank_score { "" } else { "{paper.facts.raw}" }
-      write_timed_scores("ann,{raw},{work.assignment.due_at + 1m * paper.scored_minutes}")
+      write_timed_scores("ann,{raw},{paper.first_deadline(work) + 1m * paper.scored_minutes}")
       Peers.term[which.name] = work
       Peers.closed_to_comments = if luck is :comment_refused { "ann" } else { none }
       Peers.closed_to_grades = if luck is :grade_refused { "ann" } else { none }
@@ -1440,7 +1487,7 @@ fn expect_as_modeled(assignment: Str, paper: Paper) {
   if paper.told is some(told) {
     expect announced_grade(submission) == F64(told.score)
     expect_marked(assignment, "ann", submission.grade, told.used, told.left)
-    due_at = Peers.term[assignment].assignment.due_at
+    due_at = paper.first_deadline(Peers.term[assignment])
     told.facts.expect_times_in(submission.comments[paper.comments - 1], due_at)
   }
 }

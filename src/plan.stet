@@ -9,10 +9,19 @@ import ./scores { RawScore, RawScores }
 
 pub data Entry { student: StudentId, verdict: Verdict }
 
-pub type Verdict = change(Change) | unchanged | not_scored | no_submission | other_work(Mismatch)
+pub type Verdict =
+  | change(Change)
+  | unchanged
+  | not_scored
+  | no_submission
+  | other_work(Mismatch)
+  | early_extension(EarlyExtension)
 
 // The times of the submission that the teacher scored, and of the one in the learning system.
 pub data Mismatch { scored: Moment, latest: Moment }
+
+// An extension that the student missed, and the assignment's deadline, which is later.
+pub data EarlyExtension { extended_to: Moment, due_at: Moment }
 
 pub data Change { previous_grade: F64?, mark: Mark, posts: Posts }
 
@@ -77,11 +86,15 @@ pub spec fn is_right(
   mark = rules.earned(policy, work, scores, others, entry.student)
     else return entry.verdict is :no_submission
   if rules.scored_other_work(work, scores, entry.student) { return entry.verdict is :other_work(_) }
+  if rules.missed_early_extension(policy, work, entry.student) {
+    return entry.verdict is :early_extension(_)
+  }
+
   if not rules.records_days_in_hand(mark, others, entry.student) { return false }
   submission = work.submissions[entry.student]
   is_graded = rules.holds_grade(submission, mark.score)
   match entry.verdict {
-    :not_scored | :no_submission | :other_work(_) => false
+    :not_scored | :no_submission | :other_work(_) | :early_extension(_) => false
     :unchanged => is_graded and not rules.needs_correction(work, submission, mark)
     :change(change) => change.mark == mark and match change.posts {
       :comment_and_grade => not is_graded and not rules.was_told(work, submission, mark)
@@ -107,6 +120,11 @@ fn decide(
 
   allowance = others.map(ledger => ledger.allowance(student))
   mark = feedback.mark(policy, work, student, submitted_at, raw.points, allowance)
+  due_at = work.assignment.due_at
+  if mark.deadline < due_at and submitted_at - mark.deadline > policy.grace() {
+    return :early_extension(EarlyExtension { extended_to: mark.deadline, due_at })
+  }
+
   posts = posts_for(work, submission, mark) else return :unchanged
   :change(Change { previous_grade: submission.grade, mark, posts })
 }

@@ -1,5 +1,5 @@
 import json
-import ./coursework { Comment }
+import ./coursework { Comment, Extension }
 import ./policy { Hundredths, Points }
 import ./samples { due, essay, handed_in, usual_policy }
 
@@ -13,7 +13,8 @@ fn posts_for_raw_90(grade: F64?, comments: [Comment]) -> Posts? {
   match decide(usual_policy, work, "ann", RawScore { points: 90 }) {
     :change(change) => change.posts
     :unchanged => none
-    :not_scored | :no_submission | :other_work(_) => panic("Ann has a score for her submission")
+    :not_scored | :no_submission | :other_work(_) | :early_extension(_) =>
+      panic("Ann has a score for her submission, and no extension")
   }
 }
 
@@ -109,4 +110,32 @@ test "a submission that's gone is missing, whichever was scored" {
   work = essay([Submission { ..handed_in("ann", 0s), submitted_at: none }])
   raw = RawScore { points: 90, submitted_at: due }
   expect decide(usual_policy, work, "ann", raw) == :no_submission
+}
+
+// Each of Ann's extensions is this long after the deadline.
+fn verdict_with(extensions: [Duration], submission: Submission, row: Str = "ann,90,") -> Verdict {
+  granted = extensions.map(extra => Extension { student: "ann", due_at: due + extra })
+  raw_scores = scores.parse("student,score,submitted_at\n{row}\n")
+  make(usual_policy, essay([submission], granted), raw_scores)[0].verdict
+}
+
+test "work past an early extension's grace window is held back, even if its grade is there" {
+  lateness = each(-48h + 15m + 1us, 0s, 1h, 1000h)
+  submission = Submission { ..handed_in("ann", lateness), grade: each(none, 0.0, 70.0, 80.0, 90.0) }
+  expect verdict_with([-72h, -48h, -96h], submission)
+    == :early_extension(EarlyExtension { extended_to: due - 48h, due_at: due })
+}
+
+test "an extension is only early if it's before the deadline, and only matters if it's missed" {
+  (extension, lateness, score) =
+    each((-48h, -48h + 15m, 90.0), (-1us, 15m - 1us, 90.0), (0s, 1h, 80.0))
+  expect verdict_with([extension, -72h], handed_in("ann", lateness)) is :change(change)
+    and F64(change.mark.score) == score
+}
+
+test "a blank score, missing work and a resubmission each outrank an early extension" {
+  submission = handed_in("ann", 0s)
+  expect verdict_with([-48h], submission, "ann,,") == :not_scored
+  expect verdict_with([-48h], Submission { ..submission, submitted_at: none }) == :no_submission
+  expect verdict_with([-48h], submission, "ann,90,{due - 48h}") is :other_work(_)
 }

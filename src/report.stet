@@ -4,21 +4,22 @@ import time
 import ./feedback
 import ./gradebook { NotPosted, Problem }
 import ./ledger { Ledger }
-import ./plan { Change, Mismatch }
+import ./plan { Change, EarlyExtension, Mismatch }
 
 pub type Outcome =
   | unchanged
   | not_scored
   | no_submission
   | other_work(Mismatch)
+  | early_extension(EarlyExtension)
   | would_post(Change)
   | posted(Change)
   | failed(NotPosted)
   | not_tried
 
 pub table Outcome.needs_attention(self) -> Bool {
-  :unchanged or :not_scored or :would_post(_) or :posted(_)    => false
-  :no_submission or :other_work(_) or :failed(_) or :not_tried => true
+  :unchanged or :not_scored or :would_post(_) or :posted(_)                           => false
+  :no_submission or :other_work(_) or :early_extension(_) or :failed(_) or :not_tried => true
 }
 
 // The student's id comes from outside, so it's made safe to show in a terminal.
@@ -51,6 +52,10 @@ fn describe(outcome: Outcome) -> Text {
     :other_work(times) => {
       scored = "scored the submission of {describe_time(times.scored)}"
       "NOT POSTED: {scored}, but the latest is of {describe_time(times.latest)}"
+    }
+    :early_extension(times) => {
+      extension = "the extension to {describe_time(times.extended_to)}"
+      "NOT POSTED: {extension} is earlier than the deadline of {describe_time(times.due_at)}"
     }
     :would_post(change) if change.posts is :grade_only => "would post {describe_change(change)}"
     :would_post(change) => "would post {describe_change(change)}\n  {change.mark.comment}"

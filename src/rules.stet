@@ -37,8 +37,15 @@ pub spec fn is_no_lower_for_extensions(
   student: Str,
   score: Points,
 ) -> Bool {
-  earned(policy, Coursework { ..work, extensions: [] }, scores, others, student) is some(without)
-    and score >= without.score
+  raw = scores.get(student) else return false
+  submitted_at = work.submissions.get(student)?.submitted_at else return false
+  free_days = match others {
+    some(ledger) => min(ledger.allowance(student).available, ledger.terms.per_assignment)
+    none => 0
+  }
+
+  lateness = submitted_at - work.assignment.due_at
+  score >= policy.assess(raw.points, work.assignment.points_possible, lateness, free_days).score
 }
 
 // On a listed assignment, the comment ends with a record of the days used, and those never take the
@@ -62,6 +69,20 @@ pub spec fn scored_other_work(work: Coursework, scores: RawScores, student: Str)
       and feedback.submission_time(comment.text) is some(told)
       and told.seconds() != latest.seconds()
   }
+}
+
+// The student has extensions, but each is earlier than the assignment's deadline, and their work
+// came after its grace window.
+pub spec fn missed_early_extension(policy: Policy, work: Coursework, student: Str) -> Bool {
+  submission = work.submissions.get(student) else return false
+  submitted_at = submission.submitted_at else return false
+  any extension in work.extensions { extension.student == student }
+    and every extension in work.extensions {
+      if extension.student == student {
+        extension.due_at < work.assignment.due_at
+          and submitted_at - extension.due_at > 1m * policy.grace_minutes
+      }
+    }
 }
 
 pub spec fn holds_grade(submission: Submission, score: Points) -> Bool {

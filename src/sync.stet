@@ -28,7 +28,7 @@ pub fn run(entries: [Entry], is_dry_run: Bool) -> Summary {
 
   // Nobody needs attention without a cause.
   claim if result.needing_attention > 0 {
-    entries.any(entry => entry.verdict is :no_submission | :other_work(_))
+    entries.any(entry => entry.verdict is :no_submission | :other_work(_) | :early_extension(_))
       or gradebook.publish failed _
   }
 
@@ -50,6 +50,7 @@ pub fn run(entries: [Entry], is_dry_run: Bool) -> Summary {
       :not_scored => :not_scored
       :no_submission => :no_submission
       :other_work(times) => :other_work(times)
+      :early_extension(times) => :early_extension(times)
       :change(change) if is_dry_run => :would_post(change)
       :change(_) if has_given_up => :not_tried
       :change(change) => {
@@ -85,7 +86,7 @@ pub fn run(entries: [Entry], is_dry_run: Bool) -> Summary {
 spec fn is_done(entry: Entry, is_dry_run: Bool) -> Bool {
   match entry.verdict {
     :unchanged | :not_scored => true
-    :no_submission | :other_work(_) => false
+    :no_submission | :other_work(_) | :early_extension(_) => false
     :change(_) if is_dry_run => true
     :change(change) => (change.posts is :grade_only
         or Gradebook.post_comment(entry.student, change.mark.comment) returned :accepted)
