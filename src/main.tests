@@ -435,6 +435,24 @@ test "the scored times are checked before the settings are" {
   })
 }
 
+test "a misspelled submitted_at heading is refused, unless the real one is there too" {
+  (scores, complaint) = each(
+    ("student,score,Submitted_At\nann,90,2027-01-01T11:00:00Z\n", "submitted_at"),
+    ("student,score,Submitted At\nann,90,2027-01-01T11:00:00Z\n", "submitted_at"),
+    (
+      "student,score,Submitted At,submitted_at,submitted_by\n"
+        + "a/b,90,New Year's Day,2027-01-01T11:00:00Z,ann\n...,80,,,\n",
+      "LMS_URL",
+    ),
+  )
+  scenarios.run(main, autostart: false, () => {
+    write_file("policy.json", json.encode(usual_policy))
+    write_file("scores.csv", scores)
+    run = run_command(arguments)
+    expect run.exit_code == 2 and run.stdout == "" and run.stderr.contains(complaint)
+  })
+}
+
 test "a bad option or setting is refused before any call" {
   with_school(() => {
     since = checkpoint()
