@@ -33,3 +33,59 @@ test "a time that isn't RFC 3339 is refused, even beside a blank score" {
     "student,score,submitted_at\nann,{each("90", "")},2027-02-01{rest}\n"
   ) fails csv.RecordError { column: "submitted_at", line: 2, .. }
 }
+
+table Gap        | text: Str {
+  nothing        | ""
+  space          | " "
+  no_break_space | "\u{a0}"
+  tab            | "\t"
+  hyphen         | "-"
+  typeset_hyphen | "\u{2010}"
+  underscore     | "_"
+}
+
+// Each bit of `capitals` puts one letter in upper case, and each gap goes before a letter or last.
+data Spelling { capitals: u16, gaps: List<(u8, Gap)> }
+
+fn Spelling.of(self, letters: Str) -> Text {
+  var heading = ""
+  for at in 0..=letters.size {
+    for (place, gap) in @gaps {
+      if place % (letters.size + 1) == at { heading.add(gap.text) }
+    }
+
+    letter = letters.slice(at, at + 1) else break
+    heading.add(if ((@capitals >> at) & 1) == 1 { letter.upper_ascii() } else { letter })
+  }
+
+  heading
+}
+
+test "a scored time is read or refused, and never ignored, however its heading is spelled" (
+  spelling: Spelling,
+) {
+  heading = spelling.of("submittedat")
+  text = each(
+    "student,score,{heading}\nann,90,{due}",
+    "\u{feff}\"{heading}\",student,score\n{due},ann,90",
+  )
+  scores = parse(text) catch e {
+    expect "{e}".contains("submitted_at")
+    return
+  }
+
+  expect scores["ann"].submitted_at == due
+}
+
+test "any spelling is ignored beside the real heading, and so is any other heading" (
+  spelling: Spelling,
+) {
+  heading = spelling.of("submittedat")
+  if heading.trim() != "submitted_at" {
+    real = each("submitted_at", " submitted_at\t")
+    expect parse("student,score,{heading},{real}\nann,90,Monday,{due}")["ann"].submitted_at == due
+  }
+
+  other = spelling.of(each("submitted", "submittedby", "resubmittedat", "submitted.at"))
+  expect parse("student,score,{other}\nann,90,Monday")["ann"] == RawScore { points: 90 }
+}
