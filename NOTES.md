@@ -61,6 +61,7 @@
   again if their `submitted_at` is cleared.
 - A `submitted_at` cell is checked even beside a blank score. It needs its seconds, and an offset
   such as `Z` or `-05:00`.
+- In a misspelled `submitted_at` heading, a tab, a line break or a no-break space counts as a space.
 - A student who's listed twice, in the scores or in the submissions, stops the run before any post.
   So does an assignment with no deadline. Of the other assignments that share its free days, only
   the submissions are fetched, so they need no deadline, but can't list a student twice either.

@@ -32,8 +32,28 @@ pub ListedTwice is Shown {
   fn text(self) -> LogLine { "{@student} is listed more than once" }
 }
 
+pub data Misspelled { heading: Text }
+
+pub Misspelled is Shown {
+  fn text(self) -> LogLine { "the heading {@heading} must be spelled submitted_at" }
+}
+
+// Like any other column, a misspelled one would be ignored, and resubmissions would go unnoticed.
+fn check_headings(headings: [Text]) {
+  // This trims just what `trim_cells` does.
+  if headings.any(heading => heading.trim_chars(ascii_set(" \t")) == "submitted_at") { return }
+  for heading in headings {
+    letters = heading.lower_ascii().char_list().filter(c => not is_word_gap(c))
+    if letters == "submittedat".char_list() { fail Misspelled { heading } }
+  }
+}
+
+fn is_word_gap(c: Char) -> Bool { c.is_space() or c is '_' | '-' | '\u{2010}' | '\u{2011}' }
+
 // Leaves out a student whose score is blank, since they haven't been scored yet.
 pub fn parse(text: Str) -> RawScores {
+  check_headings(csv.named_reader(text, ',').names)
+
   var scores = RawScores(), seen = Set<Text>()
   options = csv.RecordOptions { allow_missing: ["submitted_at"], trim_cells: true }
   for row in csv.decode<Row>(text, ',', options) {

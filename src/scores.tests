@@ -64,12 +64,13 @@ fn Spelling.of(self, letters: Str) -> Text {
 test "a scored time is read or refused, and never ignored, however its heading is spelled" (
   spelling: Spelling,
 ) {
-  heading = spelling.of("submittedat")
+  heading: Text = each(spelling.of("submittedat"), "submitted_at", "\tsubmitted_at ")
   text = each(
     "student,score,{heading}\nann,90,{due}",
     "\u{feff}\"{heading}\",student,score\n{due},ann,90",
   )
   scores = parse(text) catch e {
+    expect heading.trim_chars(ascii_set(" \t")) != "submitted_at"
     expect "{e}".contains("submitted_at")
     return
   }
