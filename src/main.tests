@@ -1256,6 +1256,26 @@ test "days are recorded once their comment is accepted, and stay while the work 
   })
 }
 
+test "an observer's question in the syncer's opening words hides neither the days nor the time" {
+  with_term(() => {
+    expect_line("essay1", "ann: posted a comment and the grade 90")
+    for question in ["why is this 90?", "80 out of 100. Why?"] {
+      comment = Comment { author: "observer", text: "Grade after the late policy: {question}" }
+      Peers.term["essay1"].submissions["ann"].comments.push(comment)
+    }
+
+    expect_balances(["ann: 1 left (essay1 2)"])
+    expect_line("essay1", "ann: unchanged")
+
+    Peers.term["essay1"].submissions["ann"].submitted_at = moment("2027-01-10T09:00:00Z")
+    run = run_on("essay1")
+    expect run.exit_code == 1 and Peers.posts == 2
+    expect run.stdout
+      == "ann: NOT POSTED: scored the submission of 2027-01-02T13:00:00Z, "
+        + "but the latest is of 2027-01-10T09:00:00Z\n"
+  })
+}
+
 test "submissions that can't be fetched or read are never taken to record nothing" {
   with_term(() => {
     command = each(arguments_for("essay1"), "{arguments_for("essay1")} --dry-run", balances)
