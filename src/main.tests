@@ -104,10 +104,13 @@ fn SlowDown.headers(self, now: Moment) -> List<(Text, Text)> {
   }
 }
 
+fn teachers_comments(submission: Submission) -> List<Comment> {
+  submission.comments.filter(comment => comment.author == "teacher")
+}
+
 // Returns the grade in the teacher's latest comment that gives one.
 fn announced_grade(submission: Submission) -> F64? {
-  announcements = submission.comments
-    .filter(comment => comment.author == "teacher")
+  announcements = teachers_comments(submission)
     .filter_map(comment => comment.text.strip_prefix("Grade after the late policy: "))
   (try announcements.last()).cut_text(" out of 100.").0.to_float()
 }
@@ -544,6 +547,17 @@ fn Place.time_zone(self) -> Text? {
   if self is :nowhere { none } else { json.quote(@zone) }
 }
 
+// Someone who isn't a student writes these, in some of the syncer's words. None changes anything.
+table Remark | text: Str {
+  question   | "Grade after the late policy: why is this 90?"
+  grade      | "Grade after the late policy: 80 out of 100. Why?"
+  days       | "Grade after the late policy: 90 out of 100. Free late days: 0 used here, 3 left."
+  time       | "You submitted on 2027-01-01 at 00:00:00 UTC, didn't you?"
+  quote      | "> Grade after the late policy: 0 out of 100. You submitted on time."
+}
+
+fn Remark.comment(self) -> Comment { Comment { author: "observer", text: @text } }
+
 type Event =
   | nothing
   | rescore(Student, Raw)
@@ -554,6 +568,7 @@ type Event =
   | postpone_by_a_day
   | grade_by_hand(Student, Raw)
   | quote_the_comments(Student, author: Student)
+  | remark(Student, Remark)
   | set_zone(Place)
 
 type Ending = usual | dry_run | comment_refused(Student) | grade_refused(Student)
@@ -672,6 +687,7 @@ fn happen(event: Event, edit records: [Record]) {
         .map(comment => Comment { author: author.id, text: comment.text })
       Peers.work.submissions[student.id].comments.append(quotes)
     }
+    :remark(student, remark) => Peers.work.submissions[student.id].comments.push(remark.comment())
     :set_zone(place) => {
       for edit record in records { record.facts.place = place }
       write_zone(place.time_zone())
@@ -1048,11 +1064,11 @@ fn expect_line(assignment: Str, line: Str) {
   expect run_on(assignment) == CommandResult { stdout: "{line}\n" }
 }
 
-// Checks the student's grade, and how the last comment to them ends.
+// Checks the student's grade, and how the teacher's last comment to them ends.
 fn expect_marked(assignment: Str, student: Str, grade: F64?, used: Int, left: Int) {
   submission = Peers.term[assignment].submissions[student]
   expect submission.grade == grade
-  expect submission.comments.last() is some(comment)
+  expect teachers_comments(submission).last() is some(comment)
     and comment.text.ends_with(" Free late days: {used} used here, {left} left.")
 }
 
@@ -1376,6 +1392,7 @@ type Twist =
   | extend_by_a_day
   | postpone_by_a_day
   | grade_by_hand(Raw)
+  | remark(Remark)
   | delete_comments
   | set_zone(Place)
 
@@ -1469,6 +1486,7 @@ fn Paper.undergo(edit self, twist: Twist, edit work: Coursework) {
       @grade = raw.points
       work.submissions["ann"].grade = F64(raw.points)
     }
+    :remark(remark) => work.submissions["ann"].comments.push(remark.comment())
     :delete_comments => {
       @told = none
       @comments = 0
@@ -1521,12 +1539,13 @@ test "any term agrees with a plain model, and never spends more days than there 
 fn expect_as_modeled(assignment: Str, paper: Paper) {
   submission = Peers.term[assignment].submissions["ann"]
   expect submission.grade == paper.grade.map(grade => F64(grade))
-  expect submission.comments.size == paper.comments
+  comments = teachers_comments(submission)
+  expect comments.size == paper.comments
   if paper.told is some(told) {
     expect announced_grade(submission) == F64(told.score)
     expect_marked(assignment, "ann", submission.grade, told.used, told.left)
     due_at = paper.first_deadline(Peers.term[assignment])
-    told.facts.expect_times_in(submission.comments[paper.comments - 1], due_at)
+    told.facts.expect_times_in(comments[paper.comments - 1], due_at)
   }
 }
 
