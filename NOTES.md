@@ -71,11 +71,10 @@
   keep it, leave that student's score blank.
 - A comment isn't posted again if it's the syncer's latest one on that submission, or only differs
   from that in the free days left. So a refused grade goes alone if only "left" has changed.
-- The syncer's comments are those in its opening words whose author isn't listed in that
-  assignment's submissions. So a copy by another teacher or an observer counts. If the token's owner
-  is listed as a student, none of theirs count: a comment may then be repeated, a wrong one isn't
-  corrected, no free days are recorded, and only the scores file can say which submission was
-  scored.
+- A comment's author is taken for a student if they're listed in that assignment's submissions. If
+  the token's owner is listed, none of their comments count as the syncer's: a comment may then be
+  repeated, a wrong one isn't corrected, no free days are recorded, and only the scores file can say
+  which submission was scored.
 - If the grade is unchanged, but the syncer's latest comment announces another, only a corrected
   comment is posted. On a listed assignment, that also happens if the free days used aren't those
   recorded.

@@ -8,8 +8,9 @@ import ./rules
 // Later runs find the syncer's comments by these words, so changing them makes it post again.
 const opening = "Grade after the late policy: "
 
-// Later runs read back the time that follows these words, to know which submission was scored.
-const timing_opening = "You submitted on "
+// They look for these words too, and read back the time that follows, to know which submission was
+// scored.
+const timing_opening = "You submitted on"
 
 // A time that the clocks showed twice is read back as the first, unless the comment says this.
 const repeat_note = "You submitted after the clocks went back."
@@ -136,8 +137,13 @@ pub fn latest(class: Submissions, submission: Submission) -> Str? {
   comment.text
 }
 
-// Returns true if the comment is worded as the syncer's are.
-pub fn is_from_syncer(comment: Str) -> Bool { comment.starts_with(opening) }
+// Returns true if the comment is worded as the syncer's are. The opening isn't enough, since people
+// quote it to ask about a grade.
+pub fn is_from_syncer(comment: Str) -> Bool {
+  claim result == rules.is_in_syncers_words(comment)
+
+  comment.starts_with(opening) and comment.contains(timing_opening)
+}
 
 // Returns true if the comment tells the student that their grade is `score`.
 pub fn announces(comment: Str, score: Points) -> Bool { comment.starts_with(announcement(score)) }
@@ -149,7 +155,7 @@ pub spec fn ends_with_record(comment: Str, record: DayRecord) -> Bool {
 // Returns the submission time that one of the syncer's comments gives, to the millisecond. It
 // goes by the zone that the comment names, since the policy's may have changed.
 pub fn submission_time(comment: Str) -> Moment? {
-  (_, some(timing)) = comment.cut_text(timing_opening) else return none
+  (_, some(timing)) = comment.cut_text("{timing_opening} ") else return none
   (date, some(clock_and_zone)) = timing.cut_text(" at ") else return none
   (clock, some(rest)) = clock_and_zone.cut(' ') else return none
   shown = try time.parse("{date}T{clock}Z")
@@ -188,7 +194,7 @@ fn describe_timing(submitted_at: Moment, deadline: Deadline, time_zone: ZoneName
   due = clocks.read(deadline.at, time_zone)
   name = if deadline.is_extended { "your extended deadline" } else { "the deadline" }
   note = if submitted.is_repeat { " {repeat_note}" } else { "" }
-  "{timing_opening}{describe_time(submitted)}, and {name} was {describe_time(due)}.{note}"
+  "{timing_opening} {describe_time(submitted)}, and {name} was {describe_time(due)}.{note}"
 }
 
 fn describe_time(reading: Reading) -> Text {

@@ -1,9 +1,12 @@
 import ./coursework { Comment, Submission }
 import ./samples { essay, handed_in }
 
+const explanation =
+  "Grade after the late policy: 90 out of 100. You submitted on 2027-02-01 at 17:00:00 UTC."
+
 fn recording(used: Int, author: Str = "teacher") -> Comment {
   record = "Free late days: {used} used here, 0 left."
-  Comment { author, text: "Grade after the late policy: 90 out of 100. {record}" }
+  Comment { author, text: "{explanation} {record}" }
 }
 
 // Ann has these comments, and no work that's still handed in. Bo is her classmate.
@@ -21,7 +24,7 @@ test "only the syncer's latest comment records days" {
 }
 
 test "no days are recorded without a submission, a comment or the sentence" {
-  plain = Comment { author: "teacher", text: "Grade after the late policy: 70 out of 100." }
+  plain = Comment { author: "teacher", text: explanation }
   expect page_with([recording(2), plain]).days_recorded(each("ann", "bo", "cy")) == 0
 }
 

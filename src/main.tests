@@ -255,7 +255,7 @@ test "a classmate can't keep a wrong comment from being corrected" {
     write_scores("bo,50")
     expect run_command(arguments).exit_code == 1
 
-    text = "Grade after the late policy: 70 out of 100."
+    text = Peers.work.submissions["bo"].comments[0].text
     Peers.work.submissions["bo"].comments.push(Comment { author: "ann", text })
     write_scores("bo,90")
     expect run_command(arguments).exit_code == 0

@@ -60,6 +60,16 @@ pub fn make(
     verdict: decide(policy, work, student, raw, others),
   })
 
+  prove every entry in scored {
+    (entry.verdict is :other_work(_)) == rules.scored_other_work(work, scores, entry.student)
+  }
+
+  prove every entry in scored {
+    entry.verdict is :other_work(_)
+      or (entry.verdict is :early_extension(_))
+        == rules.missed_early_extension(policy, work, entry.student)
+  }
+
   prove every entry in scored { is_right(entry, policy, work, scores, others) }
 
   waiting = work.submissions.keys().filter(

@@ -101,8 +101,8 @@ test "a student can't move the scored time by writing a comment" {
 }
 
 test "the scored time is unknown if the syncer's latest comment gives none" {
-  timeless = Comment { author: "teacher", text: "Grade after the late policy: 80 out of 100." }
-  comments = [comment_for(90), timeless]
+  text = "Grade after the late policy: 80 out of 100. You submitted on Monday."
+  comments = [comment_for(90), Comment { author: "teacher", text }]
   expect other_time(Submission { ..handed_in("ann", 2h), comments }) is none
 }
 

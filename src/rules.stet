@@ -132,14 +132,18 @@ spec fn is_latest_feedback(class: Submissions, submission: Submission, at: Int) 
   }
 }
 
-// What any student in the class wrote never counts, however it's worded. The words are spelled out
-// here, so that the code can't come to accept others without breaking a claim.
+// What any student in the class wrote never counts, however it's worded.
 spec fn is_feedback(class: Submissions, submission: Submission, at: Int) -> Bool {
   submission.comments.get(at) is some(comment)
     and comment.author != submission.student
     and not class.has(comment.author)
-    and comment.text.starts_with("Grade after the late policy: ")
-    and comment.text.contains("You submitted on")
+    and is_in_syncers_words(comment.text)
+}
+
+// The words are spelled out here, so that the code can't accept others without breaking a claim.
+pub spec fn is_in_syncers_words(text: Str) -> Bool {
+  opaque
+  text.starts_with("Grade after the late policy: ") and text.contains("You submitted on")
 }
 
 pub spec fn is_2xx(sent: web.SendResult) -> Bool { sent.status() is some(200..=299) }
