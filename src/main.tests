@@ -19,6 +19,8 @@ shared type School {
   closed_to_comments: Text? = none,
   closed_to_grades: Text? = none,
   comment_receipt: FakeResponse = FakeResponse { status: 201 },
+  delays: SaveDelays = SaveDelays {},
+  queue: List<QueuedPost> = [],
   // Every post to these paths, such as "ann/grade", gets this reply, and isn't saved.
   broken_posts: Map<Text, FakeResponse> = Map(),
   posts: Int = 0,
@@ -31,6 +33,13 @@ shared type School {
   quiet_until: Moment = Moment.epoch(),
 }
 
+// A post that has a delay is answered with a 202, and saved that many seconds later.
+data SaveDelays { comments: SaveDelay? = none, grades: SaveDelay? = none }
+type SaveDelay = Int where 0 <= it <= 30
+
+data QueuedPost { until: Moment, assignment: Text, student: Text, post: Post }
+type Post = comment(Comment) | grade(F64)
+
 // The call with this number, counting from 0, is asked to wait for 90 seconds.
 data SlowDown { call: Int, status: Int = 429, wording: Wording = :seconds }
 
@@ -42,6 +51,7 @@ School is Peers {
     // No call ever arrives during a wait.
     expect request.at >= @quiet_until
 
+    @save_queued_posts(request.at)
     @calls += 1
     if @slow_down is some(slow_down) and slow_down.call == @calls - 1 {
       @quiet_until = Moment.from_seconds(request.at.seconds()) + 90s
@@ -73,6 +83,10 @@ School is Peers {
       ("POST", ["submissions", student, "comments"]) => {
         if @closed_to_comments == student { return FakeResponse { status: 422 } }
         comment = Comment { author: "teacher", text: request.text_at("text") }
+        if @delays.comments is some(delay) {
+          return @enqueue(request.at + 1s * delay, id, student, :comment(comment))
+        }
+
         work.submissions[student].comments.push(comment)
         @comment_receipt
       }
@@ -83,13 +97,51 @@ School is Peers {
           return FakeResponse { status: 400 }
         }
 
-        // No grade ever arrives unless it's the one that the student was told last.
-        expect announced_grade(submission) == score
+        // No grade ever arrives unless it's the one in the last comment that was accepted.
+        var told = copy submission
+        for queued in @queue {
+          if queued.assignment == id and queued.student == student {
+            queued.post.save_to(edit told)
+          }
+        }
+
+        expect announced_grade(told) == score
+        if @delays.grades is some(delay) {
+          return @enqueue(request.at + 1s * delay, id, student, :grade(score))
+        }
+
         submission.grade = score
         FakeResponse { status: 204 }
       }
       else => FakeResponse { status: 404 }
     }
+  }
+}
+
+fn School.enqueue(
+  edit self,
+  until: Moment,
+  assignment: Str,
+  student: Str,
+  post: Post,
+) -> FakeResponse {
+  @queue.push(QueuedPost { until, assignment, student, post })
+  FakeResponse { status: 202, body: `{}` }
+}
+
+fn School.save_queued_posts(edit self, now: Moment) {
+  for queued in @queue.filter(queued => queued.until <= now) {
+    edit work = if queued.assignment == "essay" { @work } else { @term[queued.assignment] }
+    queued.post.save_to(edit work.submissions[queued.student])
+  }
+
+  @queue.retain(queued => queued.until > now)
+}
+
+fn Post.save_to(self, edit submission: Submission) {
+  match self {
+    :comment(comment) => submission.comments.push(comment)
+    :grade(score) => submission.grade = score
   }
 }
 
@@ -781,6 +833,23 @@ test "a write that's saved late can't undo the next run" {
   })
 }
 
+test "a mistyped grade that's still queued is undone by the next run" {
+  with_school(() => {
+    write_scores("ann,90")
+    expect run_command(arguments).exit_code == 0
+
+    Peers.delays = SaveDelays { comments: 2, grades: 2 }
+    write_scores("ann,9")
+    expect run_command(arguments).exit_code == 0
+    write_scores("ann,90")
+    expect run_command(arguments).stdout.lines()[0]
+      == "ann: posted a comment and the grade 90 (was 9)"
+
+    Peers.save_queued_posts(Clock.now())
+    expect grades() == [90.0, none, none]
+  })
+}
+
 test "a run stays for 30 s after any post that wasn't confirmed" {
   with_school(() => {
     path = "/courses/bio/assignments/essay/submissions/cy/comments"
@@ -1364,6 +1433,23 @@ test "days whose comment is saved late aren't spent again by the next run" {
     set_peer_behavior("lms", Behavior { path, response: :late(29s) })
     expect run_on("essay1").exit_code == 1
     expect run_on("essay2").exit_code == 0
+    expect_balances(["ann: 0 left (essay1 2, essay2 1)"])
+  })
+}
+
+test "days whose comment is queued aren't spent again by the next run" {
+  with_term(() => {
+    Peers.term["essay2"] = Peers.term["essay1"]
+    Peers.delays = SaveDelays { comments: 2 }
+    var stays = List<Int>()
+    for (assignment, grade) in [("essay1", 90), ("essay2", 80)] {
+      since = checkpoint()
+      run = run_on(assignment)
+      expect run.exit_code == 0 and run.stdout == "ann: posted a comment and the grade {grade}\n"
+      stays.push(checkpoint().at - since.outgoing_calls("POST")[0].at)
+    }
+
+    expect stays.all(stay => stay >= 30_000)
     expect_balances(["ann: 0 left (essay1 2, essay2 1)"])
   })
 }
