@@ -747,8 +747,9 @@ fn happen(event: Event, edit records: [Record]) {
   }
 }
 
-test "any series of runs agrees with a plain model" (rounds: Rounds) {
+test "any series of runs agrees with a plain model" (rounds: Rounds, delays: SaveDelays) {
   with_school(() => {
+    Peers.delays = delays
     Peers.work = essay([handed_in("ann", 16m), handed_in("bo", 16m)])
     var records = [Record {}, Record {}]
     for (event, ending) in rounds {
@@ -759,6 +760,8 @@ test "any series of runs agrees with a plain model" (rounds: Rounds) {
       since = checkpoint()
       run = run_command(if ending is :dry_run { "{arguments} --dry-run" } else { arguments })
 
+      // This is all that a run would see if it started now.
+      Peers.save_queued_posts(Clock.now())
       var is_complete = true
       for student in Student.all {
         edit record = records[Int(student)]
@@ -1585,8 +1588,10 @@ test "any term agrees with a plain model, and never spends more days than there 
   syncs: Syncs,
   per_student: FewDays,
   per_assignment: FewDays,
+  delays: SaveDelays,
 ) {
   with_term(() => {
+    Peers.delays = delays
     terms = policy.FreeLateDays {
       per_student,
       per_assignment,
@@ -1609,6 +1614,7 @@ test "any term agrees with a plain model, and never spends more days than there 
       Peers.closed_to_grades = if luck is :grade_refused { "ann" } else { none }
       option = if luck is :dry_run { "--dry-run" } else { "" }
       run = run_command("{arguments_for(which.name)} {option}")
+      Peers.save_queued_posts(Clock.now())
 
       is_complete =
         twist is :blank_score or paper.sync(paper.facts.told_with(available, per_assignment), luck)

@@ -56,7 +56,7 @@ pub fn send(api: web.Client, path: Url, request: web.Request) -> Attempts {
   // The run stays for every try at a write, unless its reply settles whether it was saved.
   claim after web.Client.send returned sent {
     not request.is_write()
-      or rules.accepts(sent)
+      or rules.shows_saved(sent)
       or sent.shows_not_done()
       or Settling.hold_for(30s) called
   }

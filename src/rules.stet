@@ -156,3 +156,6 @@ pub spec fn accepts(sent: web.SendResult) -> Bool {
     and not response.truncated
     and (response.body.is_empty() or json.parse_with(response.body, any_json) succeeds)
 }
+
+// The reply accepts a post, and doesn't say that it's only been queued.
+pub spec fn shows_saved(sent: web.SendResult) -> Bool { accepts(sent) and sent.status() != 202 }
