@@ -28,6 +28,8 @@
     wherever the syncer runs.
 15. No grade that's posted is lower than the student would have got without their extensions, given
     the same free days available.
+16. A run that starts after another has exited by itself sees every post that the other had
+    accepted, if the learning system saves each within 30 s.
 
 ## Other rules
 - Raw scores only come from the teacher's file. They're never read back from the learning system,
@@ -91,8 +93,10 @@
 - A date in Retry-After is measured from the reply's Date header, or without one, from the teacher's
   clock.
 - A run doesn't end until the last wait that it was asked for is over, so the next run keeps it too.
-- The learning system is taken to save a write that it didn't confirm within 30 s, or never. One
-  that's saved later, or after its run was killed, can undo the next run's post until a further run.
+- A post that's accepted by any 2xx but a 202 is taken to be saved already, and rule 16 rests on that.
+- The learning system is taken to save a write that it queued or didn't confirm within 30 s, or
+  never. One that's saved later, or after its run was killed, can undo the next run's post until a
+  further run.
 - Overlapping runs aren't supported, and nothing stops them. They may each post the same comment, or
   both exit with 0 and leave one's grade under the other's comment until a further run.
 - A run goes by what it fetched at the start. It misses an extension that's granted meanwhile, and

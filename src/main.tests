@@ -21,6 +21,7 @@ shared type School {
   comment_receipt: FakeResponse = FakeResponse { status: 201 },
   delays: SaveDelays = SaveDelays {},
   queue: List<QueuedPost> = [],
+  last_queued_at: Moment? = none,
   // Every post to these paths, such as "ann/grade", gets this reply, and isn't saved.
   broken_posts: Map<Text, FakeResponse> = Map(),
   posts: Int = 0,
@@ -84,7 +85,7 @@ School is Peers {
         if @closed_to_comments == student { return FakeResponse { status: 422 } }
         comment = Comment { author: "teacher", text: request.text_at("text") }
         if @delays.comments is some(delay) {
-          return @enqueue(request.at + 1s * delay, id, student, :comment(comment))
+          return @enqueue(request.at, delay, id, student, :comment(comment))
         }
 
         work.submissions[student].comments.push(comment)
@@ -107,7 +108,7 @@ School is Peers {
 
         expect announced_grade(told) == score
         if @delays.grades is some(delay) {
-          return @enqueue(request.at + 1s * delay, id, student, :grade(score))
+          return @enqueue(request.at, delay, id, student, :grade(score))
         }
 
         submission.grade = score
@@ -120,12 +121,14 @@ School is Peers {
 
 fn School.enqueue(
   edit self,
-  until: Moment,
+  now: Moment,
+  delay: SaveDelay,
   assignment: Str,
   student: Str,
   post: Post,
 ) -> FakeResponse {
-  @queue.push(QueuedPost { until, assignment, student, post })
+  @queue.push(QueuedPost { until: now + 1s * delay, assignment, student, post })
+  @last_queued_at = now
   FakeResponse { status: 202, body: `{}` }
 }
 
@@ -853,6 +856,24 @@ test "a mistyped grade that's still queued is undone by the next run" {
   })
 }
 
+fn expect_30s_since_last_202() {
+  expect Peers.last_queued_at is some(queued_at) and 30s <= Clock.now() - queued_at < 30.5s
+}
+
+test "a run posts straight on after a 202, and then stays until 30 s after the last" {
+  with_school(() => {
+    Peers.delays = each(SaveDelays { comments: 30 }, SaveDelays { grades: 30 })
+    Peers.closed_to_comments = "cy"
+    since = checkpoint()
+    run = run_command("{arguments} --rate 1")
+    expect run.exit_code == 1 and run.stderr.count("waiting ") == 1
+    expect_30s_since_last_202()
+
+    calls = since.outgoing_calls("")
+    for i in 1..calls.size { expect calls[i].at - calls[i - 1].at < 1200 }
+  })
+}
+
 test "a run stays for 30 s after any post that wasn't confirmed" {
   with_school(() => {
     path = "/courses/bio/assignments/essay/submissions/cy/comments"
@@ -883,8 +904,10 @@ test "a sign-in page doesn't accept a comment, but a 202 with JSON does" {
     expect run.exit_code == 1 and 30_000 <= checkpoint().at - since.at < 35_000
 
     set_peer_behavior("lms", Behavior { path })
-    expect run_command(arguments)
-      == CommandResult { stdout: "ann: posted a comment and the grade 70\nbo: unchanged\n" }
+    rerun = run_command(arguments)
+    expect rerun.exit_code == 0
+    expect rerun.stdout == "ann: posted a comment and the grade 70\nbo: unchanged\n"
+    expect rerun.stderr.starts_with("waiting ") and rerun.stderr.lines().size == 1
     expect grades() == [70.0, 67.5] and comment_counts() == [1, 1]
   })
 }
@@ -1042,8 +1065,9 @@ test "a run whose output is closed still stays for a write that may be saved lat
   })
 }
 
-test "a run ends at once if no write is in doubt" {
+test "a run ends at once if no write is queued or in doubt" {
   with_school(() => {
+    Peers.comment_receipt = FakeResponse { status: each(200, 201, 203, 204) }
     Peers.closed_to_comments = each(none, some("bo"))
     since = checkpoint()
     _ = run_command("{arguments} --rate 100")
@@ -1444,15 +1468,12 @@ test "days whose comment is queued aren't spent again by the next run" {
   with_term(() => {
     Peers.term["essay2"] = Peers.term["essay1"]
     Peers.delays = SaveDelays { comments: 2 }
-    var stays = List<Int>()
     for (assignment, grade) in [("essay1", 90), ("essay2", 80)] {
-      since = checkpoint()
       run = run_on(assignment)
       expect run.exit_code == 0 and run.stdout == "ann: posted a comment and the grade {grade}\n"
-      stays.push(checkpoint().at - since.outgoing_calls("POST")[0].at)
+      expect_30s_since_last_202()
     }
 
-    expect stays.all(stay => stay >= 30_000)
     expect_balances(["ann: 0 left (essay1 2, essay2 1)"])
   })
 }

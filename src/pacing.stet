@@ -13,8 +13,8 @@ pub type CallsPerSecond = Int where 1 <= it <= 1000
 
 const max_attempts = 6
 
-// A write that wasn't confirmed may still be saved this much later, even if its retry has been. It
-// would then undo whatever another run had posted meanwhile.
+// A write that was only queued, or wasn't confirmed, may still be saved this much later, even if
+// its retry has been. A run that came meanwhile would miss it, or have its own post undone.
 const longest_write_delay = 30s
 
 pub fn limiter(rate: CallsPerSecond) -> rate_limit.Limiter {
@@ -79,7 +79,7 @@ pub fn send(api: web.Client, path: Url, request: web.Request) -> Attempts {
 
     if not sent.shows_not_done() {
       may_be_done = true
-      if request.is_write() and not is_accepted(sent) { Settling.hold_for(longest_write_delay) }
+      if request.is_write() and not is_saved(sent) { Settling.hold_for(longest_write_delay) }
     }
 
     so_far = Attempts { latest: sent, may_be_done }
@@ -119,6 +119,9 @@ pub fn is_accepted(sent: web.SendResult) -> Bool {
   :response(response) = sent else return false
   is_2xx(sent) and not response.truncated and (response.body.is_empty() or is_json(response.body))
 }
+
+// A 202 accepts a write, but has only queued it.
+fn is_saved(sent: web.SendResult) -> Bool { is_accepted(sent) and sent.status() != 202 }
 
 pub fn is_2xx(sent: web.SendResult) -> Bool { sent.status() is some(200..=299) }
 

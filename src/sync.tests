@@ -119,10 +119,12 @@ test "a redirect to a sign-in page isn't followed" {
 test "a 2xx that's empty or holds any JSON accepts a post, whatever type it says it is" {
   deep = "[".repeat(200) + "]".repeat(200)
   body = each("", `{}`, "null", " 7\n", `{"id": 1, "id": 2}`, deep)
-  receipt = Answer.reply(each(200, 202), "text/html", body)
+  status = each(200, 202)
+  receipt = Answer.reply(status, "text/html", body)
   transcript = sync_with([receipt, receipt], ["ann"])
   expect transcript.calls == ["ann/comments", "ann/grade"] and transcript.needing_attention == 0
-  expect Settling.hold_for never called
+  expect Settling.hold_for.calls.map(call => call.args.duration)
+    == if status == 202 { [30s, 30s] } else { List<Duration>() }
 }
 
 fn each_unreadable_2xx() -> Answer {
