@@ -1827,6 +1827,32 @@ test "the two moments that the clocks show alike are never taken for one submiss
   })
 }
 
+// The essay is due at the second 01:15 of the night. Ann's came at the first 01:50, and Bo's at the
+// second.
+fn start_class_due_in_repeated_hour() {
+  start_january_class([("ann", "2027-11-07T05:50:00Z"), ("bo", "2027-11-07T06:50:00Z")])
+  Peers.work.assignment.due_at = moment("2027-11-07T06:15:00Z")
+  write_scores("ann,90\nbo,90")
+  write_zone(new_york)
+}
+
+test "a comment says if the deadline was after the clocks went back" {
+  with_school(() => {
+    start_class_due_in_repeated_hour()
+    expect run_command(arguments).exit_code == 0 and grades() == [90.0, 80.0]
+    times = "You submitted on 2027-11-07 at 01:50:00 America/New_York, "
+      + "and the deadline was 2027-11-07 at 01:15:00 America/New_York."
+    expect latest_comment("ann").ends_with(
+      "{times} The deadline was after the clocks went back. That's on time, so nothing was deducted."
+    )
+    expect latest_comment("bo").contains(
+      "{times} You submitted after the clocks went back. "
+        + "The deadline was after the clocks went back. That counts as 1 late day"
+    )
+    expect run_command(arguments) == CommandResult { stdout: "ann: unchanged\nbo: unchanged\n" }
+  })
+}
+
 test "a grade that's still to be posted gets a new comment just when its zone has changed" {
   with_term(() => {
     (before, after) = (each(Place.all), each(Place.all))
