@@ -1,10 +1,7 @@
 # Notes
 
 ## Open questions
-1. **May a comment have one more sentence in the hour that the clocks repeat?** There, a time and a
-   zone's name stand for two moments, so a resubmission an hour later could get the earlier work's
-   score, against rule 8. So work from the second of them is also told "You submitted after the
-   clocks went back." No other comment has it.
+None.
 
 ## Rules that must always hold
 1. A penalized score is never below zero, or above the raw score.
@@ -47,6 +44,11 @@
   refused, and an old name such as `US/Eastern` is accepted and counts as another zone.
 - Adding, changing or removing `time_zone` posts nothing for a student who's otherwise unchanged. A
   grade that's still to be posted gets a new comment first if the latest one names another zone.
+- When the clocks show a time twice, a comment means the first, unless it says "You submitted after
+  the clocks went back." of the work, or "The deadline was after the clocks went back." of the
+  student's deadline, extended or not.
+- An older comment that lacks the deadline's sentence stays if the student is otherwise unchanged. A
+  grade that's still to be posted gets a new comment first.
 - A comment's submission time is read back in the zone that the comment names. If a later build
   has other rules for that zone at that time, the student needs attention until `submitted_at` is
   given.

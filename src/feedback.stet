@@ -15,6 +15,9 @@ const timing_opening = "You submitted on"
 // A time that the clocks showed twice is read back as the first, unless the comment says this.
 const repeat_note = "You submitted after the clocks went back."
 
+// Only the student reads this one, to check their lateness.
+const deadline_repeat_note = "The deadline was after the clocks went back."
+
 const zone_name_chars =
   ascii_set_where(c => c is 'A'..='Z' | 'a'..='z' | '0'..='9' | '/' | '_' | '+' | '-')
 
@@ -193,8 +196,10 @@ fn describe_timing(submitted_at: Moment, deadline: Deadline, time_zone: ZoneName
   submitted = clocks.read(submitted_at, time_zone)
   due = clocks.read(deadline.at, time_zone)
   name = if deadline.is_extended { "your extended deadline" } else { "the deadline" }
-  note = if submitted.is_repeat { " {repeat_note}" } else { "" }
-  "{timing_opening} {describe_time(submitted)}, and {name} was {describe_time(due)}.{note}"
+  var notes = ""
+  if submitted.is_repeat { notes.add(" {repeat_note}") }
+  if due.is_repeat { notes.add(" {deadline_repeat_note}") }
+  "{timing_opening} {describe_time(submitted)}, and {name} was {describe_time(due)}.{notes}"
 }
 
 fn describe_time(reading: Reading) -> Text {

@@ -1853,6 +1853,22 @@ test "a comment says if the deadline was after the clocks went back" {
   })
 }
 
+test "a comment that lacks the deadline's sentence is only replaced if its grade is still to come" {
+  with_school(() => {
+    start_class_due_in_repeated_hour()
+    Peers.closed_to_grades = "bo"
+    expect run_command(arguments).exit_code == 1
+    for student in ["ann", "bo"] {
+      older = latest_comment(student).replace(" The deadline was after the clocks went back.", "")
+      Peers.work.submissions[student].comments[0].text = older
+    }
+
+    Peers.closed_to_grades = none
+    expect run_command(arguments)
+      == CommandResult { stdout: "ann: unchanged\nbo: posted a comment and the grade 80\n" }
+  })
+}
+
 test "a grade that's still to be posted gets a new comment just when its zone has changed" {
   with_term(() => {
     (before, after) = (each(Place.all), each(Place.all))
