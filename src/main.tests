@@ -446,6 +446,24 @@ test "an id that would lead to another path gets no call" {
   })
 }
 
+test "an id that can't be sent is refused before the settings are checked, even in a dry run" {
+  (command, free_late_days, rows) = each(
+    ("{arguments} --dry-run", "null", "ann,90\n..,90"),
+    (arguments, "null", "ann,90\n..,"),
+    (balances, `{"per_student": 3, "per_assignment": 2, "assignments": ["essay1", ".."]}`, ""),
+    (arguments, three_days.replace("essay3", ".."), "ann,90"),
+    (balances.replace("bio", ".."), three_days, ""),
+    (arguments_for(".."), "null", "ann,90"),
+  )
+  scenarios.run(main, autostart: false, () => {
+    write_policy_with(free_late_days)
+    write_scores(rows)
+    run = run_command(command)
+    expect run.exit_code == 2 and run.stdout == ""
+    expect run.stderr.contains("unusable id") and run.stderr.contains(`".."`)
+  })
+}
+
 test "a bad policy is refused before any call" {
   with_school(() => {
     (good, bad) = each(
