@@ -1,4 +1,5 @@
 // These tests run the real main against a fake learning system, on a simulated network and clock.
+import shlex
 import tasks
 import time
 import server/scenarios {
@@ -13,6 +14,7 @@ with scenarios
 // ## The fake learning system
 
 shared type School {
+  course: Text = "bio",
   // This is the assignment "essay", and `term` has the course's others by their ids.
   work: Coursework,
   term: Map<Text, Coursework> = Map(),
@@ -63,10 +65,12 @@ School is Peers {
       return FakeResponse { status: 401 }
     }
 
-    [method, "courses", "bio", "assignments", id, ..] = request.route
+    [method, "courses", course, "assignments", id, ..] = request.route
       else return FakeResponse { status: 404 }
 
-    if id != "essay" and not @term.has(id) { return FakeResponse { status: 404 } }
+    if course != @course or (id != "essay" and not @term.has(id)) {
+      return FakeResponse { status: 404 }
+    }
 
     if method != "GET" {
       @posts += 1
@@ -461,6 +465,53 @@ test "an id that can't be sent is refused before the settings are checked, even 
     run = run_command(command)
     expect run.exit_code == 2 and run.stdout == ""
     expect run.stderr.contains("unusable id") and run.stderr.contains(`".."`)
+  })
+}
+
+table IdPiece | text: Str {
+  dot         | "."
+  dots        | ".."
+  slash       | "/"
+  backslash   | "\\"
+  semicolon   | ";"
+  escaped_dot | "%2e"
+  letter      | "é"
+}
+
+type IdPieces = List<IdPiece> where it.size <= 4
+type IdUse = course | assignment | listed | student
+
+test "an id either works in a dry run and a real one, or both refuse it before any call" (
+  pieces: IdPieces,
+  use: IdUse,
+) {
+  id = pieces.map(piece => piece.text).join("")
+  course = if use is :course { id[..] } else { "bio" }
+  assignment = if use is :assignment { id[..] } else { "essay1" }
+  listed = if use is :listed { id[..] } else { "essay2" }
+  student = if use is :student { id[..] } else { "ann" }
+
+  // An address would lose such an id, or take a part of it for a step to another folder.
+  is_unusable = id.is_empty() or id.split_in(ascii_set("/\\;")).any(part => part is "." | "..")
+
+  with_term(() => {
+    Peers.course = course
+    if not student.is_empty() { Peers.term[assignment] = essay([handed_in(student, 0s)]) }
+    Peers.term[listed] = essay([])
+    write_policy_with(three_days.replace(`"essay3"`, json.quote(listed)).replace(`"essay2", `, ""))
+    write_scores("{student},90")
+    options = shlex.join(["--course", course, "--assignment", assignment])
+    for option in ["--dry-run", ""] {
+      run = run_command("{options} --policy policy.json --scores scores.csv {option}")
+      expect run.exit_code == if is_unusable { 2 } else { 0 }
+      expect run.stderr.contains("unusable id") == is_unusable
+    }
+
+    if is_unusable {
+      expect Peers.calls == 0
+    } else {
+      expect Peers.term[assignment].submissions[student].grade == 90.0
+    }
   })
 }
 
