@@ -66,6 +66,10 @@ None.
 - A `submitted_at` cell is checked even beside a blank score. It needs its seconds, and an offset
   such as `Z` or `-05:00`.
 - In a misspelled `submitted_at` heading, a tab, a line break or a no-break space counts as a space.
+- An id is unusable just when the HTTP client won't send it: it's empty, or a server could read a part
+  of it as `.`, `..` or a NUL, as with `..;a`, `%2e` and `%00`. It's refused even beside a blank
+  score, or in a list that this run doesn't use. A student who has such an id in the learning system,
+  but no row in the scores, is skipped like any other.
 - A student who's listed twice, in the scores or in the submissions, stops the run before any post.
   So does an assignment with no deadline. Of the other assignments that share its free days, only
   the submissions are fetched, so they need no deadline, but can't list a student twice either.

@@ -2,7 +2,7 @@
 import json { Json }
 import ./policy { Points }
 
-pub type StudentId = Text where not it.is_empty(), "can't be blank"
+pub type StudentId = Text where not it.is_empty(), "can't be blank, which is an unusable id"
 
 pub data Assignment is Json { due_at: Moment, points_possible: Points }
 

@@ -10,6 +10,7 @@ import json
 import web
 import ./coursework { Coursework }
 import ./gradebook { Gradebook }
+import ./ids
 import ./ledger { Ledger, Page }
 import ./lms
 import ./pacing { CallsPerSecond, Pace }
@@ -114,12 +115,24 @@ Options is cli.Cli { course as "--course ID", assignment as "--assignment ID" }
 
 type Failure = needs_attention(LogLine) | bad_input(LogLine) | cannot_fetch(LogLine) | report_lost
 
+fn check_id(source: LogLine, id: Str) {
+  claim if fails { fails Failure.bad_input(_) }
+
+  ids.check(id) catch e { fail Failure.bad_input("{source}: {e}") }
+}
+
 fn read_policy(file: cli.File) -> Policy {
   claim if fails { fails Failure.bad_input(_) }
 
-  json.decode_strict<Policy>(io.read(file.path())) catch e {
+  late_policy = json.decode_strict<Policy>(io.read(file.path())) catch e {
     fail Failure.bad_input("can't read the policy: {e}")
   }
+
+  if late_policy.free_late_days is some(terms) {
+    for assignment in terms.assignments { check_id("the policy's free_late_days", assignment) }
+  }
+
+  late_policy
 }
 
 fn read_scores(file: cli.File) -> RawScores {
@@ -199,6 +212,7 @@ spec fn were_fetched(pages: [Page], course: Str, assignments: [AssignmentId]) ->
 fn print_balances(options: Options) {
   claim before web.Client.send(_, _, request) { request.method == "GET" }
 
+  check_id("--course", options.course)
   terms = read_policy(options.policy).free_late_days
     else fail Failure.bad_input("--balances needs a policy that has free_late_days")
   pages = fetch_pages(read_settings(), options.course, terms.assignments)
@@ -261,6 +275,8 @@ fn run(options: Options, assignment: Str, scores_file: cli.File) {
         })
   }
 
+  check_id("--course", options.course)
+  check_id("--assignment", assignment)
   late_policy = read_policy(options.policy)
   raw_scores = read_scores(scores_file)
   school = lms.Client { api: read_settings(), course: options.course, assignment }

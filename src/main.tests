@@ -2,6 +2,7 @@
 import shlex
 import tasks
 import time
+import web
 import server/scenarios {
   Behavior, CommandResult, FakeResponse, PeerRequest, PeerResponse, Peers, checkpoint, peer_address,
   run_command, set_peer, set_peer_behavior, start_command, wait, write_file,
@@ -431,7 +432,7 @@ test "a student who missed an extension that's earlier than the deadline is left
 
 test "an odd id gets its own grade, and never another student's" {
   with_school(() => {
-    id: Text = each("ann/grade?", "ann#", "%61nn", "Ann", "zoë lee")
+    id: Text = each("ann/grade?", "ann#", "%61nn", "Ann", "zoë lee", "a/b", "...")
     Peers.work = essay([handed_in("ann", 0s), handed_in(id, 1h)])
     write_scores("{id},90")
     expect run_command(arguments).exit_code == 0
@@ -441,12 +442,15 @@ test "an odd id gets its own grade, and never another student's" {
 
 test "an id that would lead to another path gets no call" {
   with_school(() => {
-    id: Text = each("..", ".", "bo/../ann")
+    id: Text = each("..", ".", "bo/../ann", "%2e", "..?", "a\u{0}")
     Peers.work = essay([handed_in("ann", 0s), handed_in(id, 1h)])
     write_scores("{id},90")
     since = checkpoint()
-    expect run_command(arguments).exit_code == 1
-    expect since.outgoing_calls("POST").is_empty() and since.outgoing_calls("PUT").is_empty()
+    expect run_command(arguments).exit_code == 2 and since.outgoing_calls("").is_empty()
+
+    // It stops nobody else while it's only in the learning system.
+    write_scores("ann,90")
+    expect run_command(arguments).exit_code == 0 and grades() == [90.0, none]
   })
 }
 
@@ -468,14 +472,41 @@ test "an id that can't be sent is refused before the settings are checked, even 
   })
 }
 
-table IdPiece | text: Str {
-  dot         | "."
-  dots        | ".."
-  slash       | "/"
-  backslash   | "\\"
-  semicolon   | ";"
-  escaped_dot | "%2e"
-  letter      | "é"
+table IdPiece   | text: Str {
+  dot           | "."
+  dots          | ".."
+  slash         | "/"
+  backslash     | "\\"
+  semicolon     | ";"
+  question_mark | "?"
+  hash          | "#"
+  percent       | "%"
+  escaped_dot   | "%2e"
+  escaped_nul   | "%00"
+  letter        | "é"
+}
+
+// Asks the HTTP client, without the syncer's own check.
+fn can_be_sent(id: Str) -> Bool {
+  var http = web.FakeHttp {}
+  _ = with Http = edit http { web.send("https://school.example/things/{id}/parts") }
+  not http.sent.is_empty()
+}
+
+test "a short id is refused just when the HTTP client won't send it" {
+  pieces = IdPiece.all.map(piece => "{piece.text}") + ["", "25", "c0", "\u{0}"]
+  for first in pieces {
+    for second in pieces {
+      for third in pieces {
+        id = "{first}{second}{third}"
+        if can_be_sent(id) {
+          expect ids.check(id) succeeds
+        } else {
+          expect ids.check(id) fails ids.Unusable { id }
+        }
+      }
+    }
+  }
 }
 
 type IdPieces = List<IdPiece> where it.size <= 4
@@ -490,9 +521,7 @@ test "an id either works in a dry run and a real one, or both refuse it before a
   assignment = if use is :assignment { id[..] } else { "essay1" }
   listed = if use is :listed { id[..] } else { "essay2" }
   student = if use is :student { id[..] } else { "ann" }
-
-  // An address would lose such an id, or take a part of it for a step to another folder.
-  is_unusable = id.is_empty() or id.split_in(ascii_set("/\\;")).any(part => part is "." | "..")
+  is_unusable = not can_be_sent(id)
 
   with_term(() => {
     Peers.course = course

@@ -22,7 +22,7 @@ pub data Policy is Json {
 pub data FreeLateDays is Json { per_student: Count, per_assignment: Count, assignments: Listed }
 
 pub type Listed = List<AssignmentId> where Set.of(it).size == it.size, "can't repeat an id"
-pub type AssignmentId = Text where not it.is_blank(), "can't be blank"
+pub type AssignmentId = Text where not it.is_blank(), "can't be blank, which is an unusable id"
 
 pub fn Policy.grace(self) -> Duration { 1m * @grace_minutes }
 

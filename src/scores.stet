@@ -2,6 +2,7 @@
 import csv
 import time
 import ./coursework { StudentId }
+import ./ids
 import ./policy { Points }
 
 pub type RawScores = Map<StudentId, RawScore>
@@ -57,6 +58,7 @@ pub fn parse(text: Str) -> RawScores {
   var scores = RawScores(), seen = Set<Text>()
   options = csv.RecordOptions { allow_missing: ["submitted_at"], trim_cells: true }
   for row in csv.decode<Row>(text, ',', options) {
+    ids.check(row.student)
     if seen.has(row.student) { fail ListedTwice { student: row.student } }
     seen.add(row.student)
     if row.score is some(points) {
