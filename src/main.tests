@@ -1598,7 +1598,7 @@ type Twist =
   | resubmit(Lateness)
   | resubmit_and_score(Lateness)
   | extend_by_a_day
-  | postpone_by_a_day
+  | postpone_by_two_days
   | grade_by_hand(Raw)
   | remark(Remark)
   | delete_comments
@@ -1685,10 +1685,10 @@ fn Paper.undergo(edit self, twist: Twist, edit work: Coursework) {
       @facts.is_extended = true
       work.extensions.push(Extension { student: "ann", due_at: due_at + 24h * @facts.extra_days })
     }
-    :postpone_by_a_day => {
-      @class_days += 1
-      if not @facts.is_extended { @facts.extra_days += 1 }
-      work.assignment.due_at += 24h
+    :postpone_by_two_days => {
+      @class_days += 2
+      if not @facts.is_extended { @facts.extra_days += 2 }
+      work.assignment.due_at += 48h
     }
     :grade_by_hand(raw) => {
       @grade = raw.points
@@ -1941,7 +1941,8 @@ test "a comment says if the deadline was after the clocks went back" {
     times = "You submitted on 2027-11-07 at 01:50:00 America/New_York, "
       + "and the deadline was 2027-11-07 at 01:15:00 America/New_York."
     expect latest_comment("ann").ends_with(
-      "{times} The deadline was after the clocks went back. That's on time, so nothing was deducted."
+      "{times} The deadline was after the clocks went back. "
+        + "That's on time, so nothing was deducted."
     )
     expect latest_comment("bo").contains(
       "{times} You submitted after the clocks went back. "
