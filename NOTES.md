@@ -1,7 +1,9 @@
 # Notes
 
 ## Open questions
-None.
+1. **Does your learning system ever queue a post without answering 202?** Only a 202 makes a run
+   stay for an accepted post, so any other 2xx is taken to mean that it's saved. Rule 16 rests on
+   that.
 
 ## Rules that must always hold
 1. A penalized score is never below zero, or above the raw score.
@@ -66,10 +68,10 @@ None.
 - A `submitted_at` cell is checked even beside a blank score. It needs its seconds, and an offset
   such as `Z` or `-05:00`.
 - In a misspelled `submitted_at` heading, a tab, a line break or a no-break space counts as a space.
-- An id is unusable just when the HTTP client won't send it: it's empty, or a server could read a part
-  of it as `.`, `..` or a NUL, as with `..;a`, `%2e` and `%00`. It's refused even beside a blank
-  score, or in a list that this run doesn't use. A student who has such an id in the learning system,
-  but no row in the scores, is skipped like any other.
+- An id is unusable just when the HTTP client won't send it: it's empty, or a server could read a
+  part of it as `.`, `..` or a NUL, as with `..;a`, `%2e` and `%00`. It's refused even beside a
+  blank score, or in a list that this run doesn't use. A student who has such an id in the learning
+  system, but no row in the scores, is skipped like any other.
 - A student who's listed twice, in the scores or in the submissions, stops the run before any post.
   So does an assignment with no deadline. Of the other assignments that share its free days, only
   the submissions are fetched, so they need no deadline, but can't list a student twice either.
@@ -99,7 +101,6 @@ None.
 - A date in Retry-After is measured from the reply's Date header, or without one, from the teacher's
   clock.
 - A run doesn't end until the last wait that it was asked for is over, so the next run keeps it too.
-- A post that's accepted by any 2xx but a 202 is taken to be saved already, and rule 16 rests on that.
 - The learning system is taken to save a write that it queued or didn't confirm within 30 s, or
   never. One that's saved later, or after its run was killed, can undo the next run's post until a
   further run.
