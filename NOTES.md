@@ -1,10 +1,5 @@
 # Notes
 
-## Open questions
-1. **Does your learning system ever queue a post without answering 202?** Only a 202 makes a run
-   stay for an accepted post, so any other 2xx is taken to mean that it's saved. Rule 16 rests on
-   that.
-
 ## Rules that must always hold
 1. A penalized score is never below zero, or above the raw score.
 2. Work that's handed in within the grace window loses nothing.
