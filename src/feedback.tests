@@ -1,7 +1,7 @@
 import tzdata
 import zone
 import ./coursework { Extension }
-import ./samples { due, essay, usual_policy }
+import ./samples { due, essay, moment, usual_policy }
 
 fn comment_after(lateness: Duration, raw: Points = 87.5) -> Text {
   mark(usual_policy, essay([]), "ann", due + lateness, raw).comment
@@ -136,8 +136,6 @@ test "only the days left may differ in a comment that stands for a mark" {
   )
   expect not given.was_given_in(given.comment.replace(own, other))
 }
-
-fn moment(text: Str) -> Moment { time.parse(text) else panic("that's a timestamp") }
 
 fn comment_in(time_zone: ZoneName, submitted_at: Moment) -> Text {
   mark(Policy { ..usual_policy, time_zone }, essay([]), "ann", submitted_at, 90).comment

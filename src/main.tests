@@ -8,7 +8,7 @@ import server/scenarios {
   run_command, set_peer, set_peer_behavior, start_command, wait, write_file,
 }
 import ./coursework { Comment, Coursework, Extension, Submission }
-import ./samples { due, essay, handed_in, usual_policy }
+import ./samples { due, essay, handed_in, moment, usual_policy }
 
 with scenarios
 
@@ -194,23 +194,59 @@ with Peers = School {
 // ## Running the tool
 
 const arguments = "--course bio --assignment essay --policy policy.json --scores scores.csv"
+const balances = "--course bio --policy policy.json --balances"
+
+fn arguments_for(assignment: Str) -> Text { arguments.replace("essay", assignment) }
+
+const usual_policy_json: Text = json.encode(usual_policy)
+
+const three_days =
+  `{"per_student": 3, "per_assignment": 2, "assignments": ["essay1", "essay2", "essay3"]}`
+
+// Returns the usual policy with these fields. Both arguments are JSON.
+fn policy_with(free_late_days: Str, time_zone: Str? = none) -> Text {
+  usual = `"grace_minutes": 15, "percent_per_day": 10, "cap_percent": 25, "cutoff_days": 7`
+  zone = time_zone.map(value => ", \"time_zone\": {value}") else ""
+  "\{{usual}, \"free_late_days\": {free_late_days}{zone}\}\n"
+}
+
+fn write_policy_with(free_late_days: Str, time_zone: Str? = none) {
+  write_file("policy.json", policy_with(free_late_days, time_zone))
+}
+
+fn write_zone(time_zone: Str?) { write_policy_with("null", time_zone) }
+
+fn scores_with(rows: Str) -> Text { "student,score\n{rows}\n" }
+
+fn timed_scores_with(rows: Str) -> Text { "student,score,submitted_at\n{rows}\n" }
+
+fn write_scores(rows: Str) { write_file("scores.csv", scores_with(rows)) }
+
+fn write_timed_scores(rows: Str) { write_file("scores.csv", timed_scores_with(rows)) }
 
 fn with_school(story: fn()) {
   settings: [Str] = ["LMS_URL={peer_address("lms")}", "LMS_TOKEN=placeholder-token"]
   scenarios.run(main, autostart: false, settings: settings, () => {
-    write_file("policy.json", json.encode(usual_policy))
+    write_file("policy.json", usual_policy_json)
     write_scores("ann,90\nbo,90\ncy,90")
     story()
   })
 }
 
-fn write_scores(rows: Str) { write_file("scores.csv", "student,score\n{rows}\n") }
-
-fn write_timed_scores(rows: Str) {
-  write_file("scores.csv", "student,score,submitted_at\n{rows}\n")
+// With no LMS_URL, a command whose options and files are good is refused for want of that.
+fn expect_refusal(
+  command: Str,
+  complaint: Str,
+  policy_json: Str = usual_policy_json,
+  scores_csv: Str = "student,score\nann,90\n",
+) {
+  scenarios.run(main, autostart: false, () => {
+    write_file("policy.json", policy_json)
+    write_file("scores.csv", scores_csv)
+    run = run_command(command)
+    expect run.exit_code == 2 and run.stdout == "" and run.stderr.contains(complaint)
+  })
 }
-
-fn moment(text: Str) -> Moment { time.parse(text) else panic("that's a timestamp") }
 
 // Replaces the class with these students and their times, for an essay that's due on 1 January.
 fn start_january_class(times: [(Str, Str)]) {
@@ -463,13 +499,8 @@ test "an id that can't be sent is refused before the settings are checked, even 
     (balances.replace("bio", ".."), three_days, ""),
     (arguments_for(".."), "null", "ann,90"),
   )
-  scenarios.run(main, autostart: false, () => {
-    write_policy_with(free_late_days)
-    write_scores(rows)
-    run = run_command(command)
-    expect run.exit_code == 2 and run.stdout == ""
-    expect run.stderr.contains("unusable id") and run.stderr.contains(`".."`)
-  })
+  complaint = `".." is an unusable id`
+  expect_refusal(command, complaint, policy_with(free_late_days), scores_with(rows))
 }
 
 table IdPiece   | text: Str {
@@ -554,7 +585,7 @@ test "a bad policy is refused before any call" {
       (`"cutoff_days":7`, `"cutoff_days":7,"cutoff_hours":1`),
       (`,"cutoff_days":7`, ""),
     )
-    write_file("policy.json", json.encode(usual_policy).replace(good, bad))
+    write_file("policy.json", usual_policy_json.replace(good, bad))
     since = checkpoint()
     run = run_command(arguments)
     expect run.exit_code == 2 and run.stderr.starts_with("late-sync: can't read the policy: ")
@@ -583,12 +614,7 @@ test "the scored times are checked before the settings are" {
     ("ann,90,2027-01-01T11:00:00Z\nbo,87.5,2027-01-03T04:00:00.6-05:00\ncy,80,\ndi,,", "LMS_URL"),
   )
   option = each("", "--dry-run")
-  scenarios.run(main, autostart: false, () => {
-    write_file("policy.json", json.encode(usual_policy))
-    write_timed_scores(rows)
-    run = run_command("{arguments} {option}")
-    expect run.exit_code == 2 and run.stdout == "" and run.stderr.contains(complaint)
-  })
+  expect_refusal("{arguments} {option}", complaint, scores_csv: timed_scores_with(rows))
 }
 
 test "a misspelled submitted_at heading is refused, unless the real one is there too" {
@@ -601,12 +627,7 @@ test "a misspelled submitted_at heading is refused, unless the real one is there
       "LMS_URL",
     ),
   )
-  scenarios.run(main, autostart: false, () => {
-    write_file("policy.json", json.encode(usual_policy))
-    write_file("scores.csv", scores)
-    run = run_command(arguments)
-    expect run.exit_code == 2 and run.stdout == "" and run.stderr.contains(complaint)
-  })
+  expect_refusal(arguments, complaint, scores_csv: scores)
 }
 
 test "a bad option or setting is refused before any call" {
@@ -872,8 +893,8 @@ test "any series of runs agrees with a plain model" (rounds: Rounds, delays: Sav
         submission = Peers.work.submissions[student.id]
         expect submission.grade == record.grade.map(grade => F64(grade))
         expect announced_grade(submission) == record.told.map(told => F64(told.score()))
-        expect submission.comments.count(comment => comment.author == "teacher") == record.comments
-        if submission.comments.last_where(comment => comment.author == "teacher") is some(latest) {
+        expect teachers_comments(submission).size == record.comments
+        if teachers_comments(submission).last() is some(latest) {
           told = record.told else panic("the model has counted that comment")
           told.expect_times_in(latest, due)
         }
@@ -1186,28 +1207,6 @@ test "two runs at once, against a flaky learning system, leave the right grades"
 
 // ## Free late days
 
-const three_days =
-  `{"per_student": 3, "per_assignment": 2, "assignments": ["essay1", "essay2", "essay3"]}`
-
-// Both arguments are JSON.
-fn write_policy_with(free_late_days: Str, time_zone: Str? = none) {
-  usual = `"grace_minutes": 15, "percent_per_day": 10, "cap_percent": 25, "cutoff_days": 7`
-  zone = time_zone.map(value => ", \"time_zone\": {value}") else ""
-  write_file("policy.json", "\{{usual}, \"free_late_days\": {free_late_days}{zone}\}\n")
-}
-
-fn arguments_for(assignment: Str) -> Text { arguments.replace("essay", assignment) }
-
-// With no LMS_URL, a command whose options and files are good is refused for want of that.
-fn expect_refusal(command: Str, free_late_days: Str, complaint: Str, time_zone: Str? = none) {
-  scenarios.run(main, autostart: false, () => {
-    write_policy_with(free_late_days, time_zone)
-    write_scores("ann,90")
-    run = run_command(command)
-    expect run.exit_code == 2 and run.stdout == "" and run.stderr.contains(complaint)
-  })
-}
-
 test "bad free late days are refused by name, before the settings are checked" {
   (good, bad) = each(
     (`"essay3"`, `"essay1"`),
@@ -1226,12 +1225,16 @@ test "bad free late days are refused by name, before the settings are checked" {
     (`["essay1", "essay2", "essay3"]`, "null"),
     (three_days, "3"),
   )
-  expect_refusal(arguments_for("essay1"), three_days.replace(good, bad), "free_late_days")
+  expect_refusal(
+    arguments_for("essay1"),
+    "free_late_days",
+    policy_with(three_days.replace(good, bad)),
+  )
 }
 
 test "a policy may give no free days, or allow more on one assignment than in all" {
   days = each(three_days.replace("3,", "0,").replace("2,", "5,"), "null")
-  expect_refusal(arguments_for("essay1"), days, "LMS_URL")
+  expect_refusal(arguments_for("essay1"), "LMS_URL", policy_with(days))
 }
 
 const essays: List<Text> = ["essay1", "essay2", "essay3"]
@@ -1265,8 +1268,6 @@ fn expect_marked(assignment: Str, student: Str, grade: F64?, used: Int, left: In
   expect teachers_comments(submission).last() is some(comment)
     and comment.text.ends_with(" Free late days: {used} used here, {left} left.")
 }
-
-const balances = "--course bio --policy policy.json --balances"
 
 fn expect_balances(lines: [Text]) {
   posts = Peers.posts
@@ -1406,8 +1407,8 @@ test "balances cover everyone on any listed assignment, in byte order, and are n
 }
 
 test "balances need free late days, and are checked before the settings are" {
-  (policy, complaint) = each(("null", "free_late_days"), (three_days, "LMS_URL"))
-  expect_refusal(balances, policy, complaint)
+  (days, complaint) = each(("null", "free_late_days"), (three_days, "LMS_URL"))
+  expect_refusal(balances, complaint, policy_with(days))
 }
 
 test "a policy without the field has no balances" {
@@ -1426,7 +1427,7 @@ test "an assignment and scores are needed for a sync, and refused for balances" 
     ("--balances --scores scores.csv", "--balances can't go with"),
     ("--balances --assignment essay1 --scores scores.csv", "--balances can't go with"),
   )
-  expect_refusal("--course bio --policy policy.json {options}", three_days, complaint)
+  expect_refusal("--course bio --policy policy.json {options}", complaint, policy_with(three_days))
 }
 
 test "balances that can't be printed end with 4" {
@@ -1519,8 +1520,8 @@ test "the other assignments' submissions are fetched at the rate, and a wait the
 
 // Reads the record without the syncer's own code.
 fn anns_days(assignment: Str) -> Int {
-  comments = Peers.term[assignment].submissions["ann"].comments
-  latest = comments.last_where(comment => comment.author == "teacher") else return 0
+  comments = teachers_comments(Peers.term[assignment].submissions["ann"])
+  latest = comments.last() else return 0
   words = latest.text.words().list()
   words[words.size - 5].to_int() else panic("each comment ends with the record")
 }
@@ -1777,18 +1778,16 @@ test "anything but a zone's name is refused by the field's name, before the sett
     `["UTC"]`,
   )
   command = each(arguments, "{arguments} --dry-run", balances)
-  expect_refusal(command, "null", "time_zone", time_zone)
+  expect_refusal(command, "time_zone", policy_with("null", time_zone))
 }
 
 test "a zone's name is accepted, even an old one, and so is null" {
   time_zone = each(`"America/New_York"`, `"Asia/Kolkata"`, `"US/Eastern"`, `"UTC"`, "null")
   (command, free_late_days) = each((arguments, "null"), (balances, three_days))
-  expect_refusal(command, free_late_days, "LMS_URL", time_zone)
+  expect_refusal(command, "LMS_URL", policy_with(free_late_days, time_zone))
 }
 
 const new_york = `"America/New_York"`
-
-fn write_zone(time_zone: Str?) { write_policy_with("null", time_zone) }
 
 fn latest_comment(student: Str) -> Text {
   Peers.work.submissions[student].comments.last()?.text else ""

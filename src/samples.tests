@@ -10,7 +10,9 @@ pub const usual_policy = Policy {
   cutoff_days: 7,
 }
 
-pub const due: Moment = time.parse("2027-02-01T17:00:00Z") else panic("that's a timestamp")
+pub fn moment(text: Str) -> Moment { time.parse(text) else panic("that's a timestamp") }
+
+pub const due: Moment = moment("2027-02-01T17:00:00Z")
 
 // Returns an essay that's worth 100 points.
 pub fn essay(submissions: [Submission], extensions: [Extension] = []) -> Coursework {
