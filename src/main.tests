@@ -7,7 +7,7 @@ import server/scenarios {
   Behavior, CommandResult, FakeResponse, PeerRequest, PeerResponse, Peers, checkpoint, peer_address,
   run_command, set_peer, set_peer_behavior, start_command, wait, write_file,
 }
-import ./coursework { Comment, Coursework, Extension, Submission }
+import ./coursework { Comment, Coursework, Extension, StudentId, Submission }
 import ./samples { due, essay, handed_in, moment, usual_policy }
 
 with scenarios
@@ -16,9 +16,7 @@ with scenarios
 
 shared type School {
   course: Text = "bio",
-  // This is the assignment "essay", and `term` has the course's others by their ids.
-  work: Coursework,
-  term: Map<Text, Coursework> = Map(),
+  assignments: Map<Text, Coursework>,
   closed_to_comments: Text? = none,
   closed_to_grades: Text? = none,
   comment_receipt: FakeResponse = FakeResponse { status: 201 },
@@ -69,9 +67,7 @@ School is Peers {
     [method, "courses", course, "assignments", id, ..] = request.route
       else return FakeResponse { status: 404 }
 
-    if course != @course or (id != "essay" and not @term.has(id)) {
-      return FakeResponse { status: 404 }
-    }
+    if course != @course or not @assignments.has(id) { return FakeResponse { status: 404 } }
 
     if method != "GET" {
       @posts += 1
@@ -81,7 +77,7 @@ School is Peers {
       if @broken_fetches is some((working, reply)) and @later_fetches > working { return reply }
     }
 
-    edit work = if id == "essay" { @work } else { @term[id] }
+    edit work = @assignments[id]
     match (method, request.route[5..]) {
       ("GET", []) => FakeResponse { body: json.encode(work.assignment) }
       ("GET", ["extensions"]) => page_of(work.extensions, request)
@@ -139,8 +135,7 @@ fn School.enqueue(
 
 fn School.save_queued_posts(edit self, now: Moment) {
   for queued in @queue.filter(queued => queued.until <= now) {
-    edit work = if queued.assignment == "essay" { @work } else { @term[queued.assignment] }
-    queued.post.save_to(edit work.submissions[queued.student])
+    queued.post.save_to(edit @assignments[queued.assignment].submissions[queued.student])
   }
 
   @queue.retain(queued => queued.until > now)
@@ -184,12 +179,15 @@ fn page_of<T: json.Json>(items: [T], request: PeerRequest) -> FakeResponse {
 }
 
 // Ann is inside the grace window, Bo is two days late, and Cy is one day past an extension.
-with Peers = School {
-  work: essay(
+fn usual_school() -> School {
+  work = essay(
     [handed_in("ann", 10m), handed_in("bo", 26h), handed_in("cy", 241h)],
     [Extension { student: "cy", due_at: due + 240h }],
-  ),
+  )
+  School { assignments: Map.of_pairs([("essay", work)]) }
 }
+
+with Peers = usual_school()
 
 // ## Running the tool
 
@@ -248,18 +246,43 @@ fn expect_refusal(
   })
 }
 
-// Replaces the class with these students and their times, for an essay that's due on 1 January.
-fn start_january_class(times: [(Str, Str)]) {
-  Peers.work = essay(times.map(((student, at)) => handed_in(student, moment(at) - due)))
-  Peers.work.assignment.due_at = moment("2027-01-01T12:00:00Z")
+// ## Setting up a class, and looking at it
+
+const new_year = "2027-01-01T12:00:00Z"
+
+// Adds or replaces an assignment, which these students handed in at these times.
+fn start_class(due_at: Str, times: [(Str, Str)], assignment: Str = "essay") {
+  var work = essay(times.map(((student, at)) => handed_in(student, moment(at) - due)))
+  work.assignment.due_at = moment(due_at)
+  Peers.assignments[assignment] = work
 }
 
-fn grades() -> List<F64?> {
-  Peers.work.submissions.values().map(submission => submission.grade)
+fn extend(student: StudentId, due_at: Str, assignment: Str = "essay") {
+  Peers.assignments[assignment].extensions.push(Extension { student, due_at: moment(due_at) })
 }
 
-fn comment_counts() -> List<Int> {
-  Peers.work.submissions.values().map(submission => submission.comments.size)
+fn resubmit(student: Str, at: Str, assignment: Str = "essay") {
+  Peers.assignments[assignment].submissions[student].submitted_at = moment(at)
+}
+
+fn add_comment(student: Str, comment: Comment, assignment: Str = "essay") {
+  Peers.assignments[assignment].submissions[student].comments.push(comment)
+}
+
+fn submission_of(student: Str, assignment: Str = "essay") -> Submission {
+  Peers.assignments[assignment].submissions[student]
+}
+
+fn latest_comment(student: Str, assignment: Str = "essay") -> Text {
+  submission_of(student, assignment).comments.last()?.text else ""
+}
+
+fn grades(assignment: Str = "essay") -> List<F64?> {
+  Peers.assignments[assignment].submissions.values().map(submission => submission.grade)
+}
+
+fn comment_counts(assignment: Str = "essay") -> List<Int> {
+  Peers.assignments[assignment].submissions.values().map(submission => submission.comments.size)
 }
 
 // ## Tests
@@ -323,10 +346,10 @@ test "a student can't stand in for the comment by posting a copy of it" {
   with_school(() => {
     write_scores("bo,90")
     text = run_command("{arguments} --dry-run").stdout.lines()[1].trim()
-    Peers.work.submissions["bo"].comments.push(Comment { author: "bo", text })
+    add_comment("bo", Comment { author: "bo", text })
 
     expect run_command(arguments).exit_code == 0
-    expect Peers.work.submissions["bo"].comments
+    expect submission_of("bo").comments
       == [Comment { author: "bo", text }, Comment { author: "teacher", text }]
   })
 }
@@ -335,7 +358,7 @@ test "a classmate's copy of the comment doesn't let the grade through" {
   with_school(() => {
     write_scores("bo,90")
     text = run_command("{arguments} --dry-run").stdout.lines()[1].trim()
-    Peers.work.submissions["bo"].comments.push(Comment { author: "ann", text })
+    add_comment("bo", Comment { author: "ann", text })
     Peers.closed_to_comments = "bo"
 
     expect run_command(arguments).exit_code == 1
@@ -351,11 +374,11 @@ test "a classmate can't keep a wrong comment from being corrected" {
     write_scores("bo,50")
     expect run_command(arguments).exit_code == 1
 
-    text = Peers.work.submissions["bo"].comments[0].text
-    Peers.work.submissions["bo"].comments.push(Comment { author: "ann", text })
+    text = submission_of("bo").comments[0].text
+    add_comment("bo", Comment { author: "ann", text })
     write_scores("bo,90")
     expect run_command(arguments).exit_code == 0
-    expect announced_grade(Peers.work.submissions["bo"]) == 70.0
+    expect announced_grade(submission_of("bo")) == 70.0
   })
 }
 
@@ -388,12 +411,12 @@ test "a score with no submission needs attention, and its id can't control the t
 
 test "a student who resubmits is left to the teacher, until the new work is scored" {
   with_school(() => {
-    start_january_class([("ann", "2027-01-01T11:00:00Z"), ("bo", "2027-01-01T11:00:00Z")])
+    start_class(new_year, [("ann", "2027-01-01T11:00:00Z"), ("bo", "2027-01-01T11:00:00Z")])
     write_scores("ann,90\nbo,87.5")
     expect run_command(arguments).exit_code == 0 and grades() == [90.0, 87.5]
 
-    Peers.work.submissions["ann"].submitted_at = moment("2027-01-10T09:00:00Z")
-    Peers.work.submissions["bo"].submitted_at = moment("2027-01-03T09:00:00.6Z")
+    resubmit("ann", "2027-01-10T09:00:00Z")
+    resubmit("bo", "2027-01-03T09:00:00.6Z")
     for option in ["", "--dry-run"] {
       run = run_command("{arguments} {option}")
       expect grades() == [90.0, 87.5] and comment_counts() == [1, 1]
@@ -420,11 +443,11 @@ test "a student who resubmits is left to the teacher, until the new work is scor
 
 test "a score for other work is held back even if both are on time, but a new extension isn't" {
   with_school(() => {
-    start_january_class([("ann", "2027-01-01T11:30:00Z"), ("bo", "2027-01-02T13:00:00Z")])
+    start_class(new_year, [("ann", "2027-01-01T11:30:00Z"), ("bo", "2027-01-02T13:00:00Z")])
     write_scores("bo,87.5")
     expect run_command(arguments).exit_code == 0 and grades() == [none, 67.5]
 
-    Peers.work.extensions.push(Extension { student: "bo", due_at: moment("2027-01-03T12:00:00Z") })
+    extend("bo", "2027-01-03T12:00:00Z")
     write_timed_scores("ann,90,2027-01-01T11:00:00Z\nbo,87.5,")
     run = run_command(arguments)
     expect grades() == [none, 87.5] and comment_counts() == [0, 2]
@@ -434,15 +457,14 @@ test "a score for other work is held back even if both are on time, but a new ex
 
 // The class's deadline has moved to 15 January, past the extensions to the 3rd.
 fn start_class_with_old_extensions() {
-  start_january_class([
+  start_class("2027-01-15T12:00:00Z", [
     ("ann", "2027-01-14T12:00:00Z"),
     ("bo", "2027-01-14T12:00:00Z"),
     ("cy", "2027-01-03T12:15:00Z"),
     ("di", "2027-01-14T12:00:00Z"),
   ])
-  Peers.work.assignment.due_at = moment("2027-01-15T12:00:00Z")
   for (student, day) in [("ann", "03"), ("cy", "03"), ("di", "03"), ("di", "15")] {
-    Peers.work.extensions.push(Extension { student, due_at: moment("2027-01-{day}T12:00:00Z") })
+    extend(student, "2027-01-{day}T12:00:00Z")
   }
 
   write_scores("ann,90\nbo,90\ncy,90\ndi,90")
@@ -460,7 +482,7 @@ test "a student who missed an extension that's earlier than the deadline is left
     expect run.exit_code == 1 and run.stdout.lines()[0] == old_extension_line
     expect dry_run.exit_code == 1 and dry_run.stdout.lines()[0] == old_extension_line
 
-    Peers.work.extensions.remove(0)
+    Peers.assignments["essay"].extensions.remove(0)
     expect run_command(arguments).exit_code == 0
     expect grades() == [90.0, 90.0, 90.0, 90.0] and comment_counts() == [1, 1, 1, 1]
   })
@@ -469,7 +491,7 @@ test "a student who missed an extension that's earlier than the deadline is left
 test "an odd id gets its own grade, and never another student's" {
   with_school(() => {
     id: Text = each("ann/grade?", "ann#", "%61nn", "Ann", "zoë lee", "a/b", "...")
-    Peers.work = essay([handed_in("ann", 0s), handed_in(id, 1h)])
+    Peers.assignments["essay"] = essay([handed_in("ann", 0s), handed_in(id, 1h)])
     write_scores("{id},90")
     expect run_command(arguments).exit_code == 0
     expect grades() == [none, 80.0] and comment_counts() == [0, 1]
@@ -479,7 +501,7 @@ test "an odd id gets its own grade, and never another student's" {
 test "an id that would lead to another path gets no call" {
   with_school(() => {
     id: Text = each("..", ".", "bo/../ann", "%2e", "..?", "a\u{0}")
-    Peers.work = essay([handed_in("ann", 0s), handed_in(id, 1h)])
+    Peers.assignments["essay"] = essay([handed_in("ann", 0s), handed_in(id, 1h)])
     write_scores("{id},90")
     since = checkpoint()
     expect run_command(arguments).exit_code == 2 and since.outgoing_calls("").is_empty()
@@ -556,8 +578,11 @@ test "an id either works in a dry run and a real one, or both refuse it before a
 
   with_term(() => {
     Peers.course = course
-    if not student.is_empty() { Peers.term[assignment] = essay([handed_in(student, 0s)]) }
-    Peers.term[listed] = essay([])
+    if not student.is_empty() {
+      Peers.assignments[assignment] = essay([handed_in(student, 0s)])
+    }
+
+    Peers.assignments[listed] = essay([])
     write_policy_with(three_days.replace(`"essay3"`, json.quote(listed)).replace(`"essay2", `, ""))
     write_scores("{student},90")
     options = shlex.join(["--course", course, "--assignment", assignment])
@@ -570,7 +595,7 @@ test "an id either works in a dry run and a real one, or both refuse it before a
     if is_unusable {
       expect Peers.calls == 0
     } else {
-      expect Peers.term[assignment].submissions[student].grade == 90.0
+      expect submission_of(student, assignment).grade == 90.0
     }
   })
 }
@@ -830,7 +855,7 @@ fn happen(event: Event, edit records: [Record]) {
     :rescore(student, raw) => records[Int(student)].facts.raw = raw.points
     :resubmit(student, timing) => {
       records[Int(student)].facts.minutes = timing.minutes
-      Peers.work.submissions[student.id].submitted_at = due + 1m * timing.minutes
+      Peers.assignments["essay"].submissions[student.id].submitted_at = due + 1m * timing.minutes
     }
     :resubmit_and_score(student, timing) => {
       happen(:resubmit(student, timing), edit records)
@@ -842,7 +867,7 @@ fn happen(event: Event, edit records: [Record]) {
       facts.extra_days += 1
       facts.is_extended = true
       due_at = due + 24h * facts.extra_days
-      Peers.work.extensions.insert(0, Extension { student: student.id, due_at })
+      Peers.assignments["essay"].extensions.insert(0, Extension { student: student.id, due_at })
     }
     :postpone_by_a_day => {
       for edit record in records {
@@ -850,18 +875,19 @@ fn happen(event: Event, edit records: [Record]) {
         if not record.facts.is_extended { record.facts.extra_days += 1 }
       }
 
-      Peers.work.assignment.due_at += 24h
+      Peers.assignments["essay"].assignment.due_at += 24h
     }
     :grade_by_hand(student, raw) => {
       records[Int(student)].grade = raw.points
-      Peers.work.submissions[student.id].grade = F64(raw.points)
+      Peers.assignments["essay"].submissions[student.id].grade = F64(raw.points)
     }
     :quote_the_comments(student, author) => {
-      quotes = Peers.work.submissions[student.id].comments.reversed()
+      quotes = submission_of(student.id).comments
+        .reversed()
         .map(comment => Comment { author: author.id, text: comment.text })
-      Peers.work.submissions[student.id].comments.append(quotes)
+      Peers.assignments["essay"].submissions[student.id].comments.append(quotes)
     }
-    :remark(student, remark) => Peers.work.submissions[student.id].comments.push(remark.comment())
+    :remark(student, remark) => add_comment(student.id, remark.comment())
     :set_zone(place) => {
       for edit record in records { record.facts.place = place }
       write_zone(place.time_zone())
@@ -872,7 +898,7 @@ fn happen(event: Event, edit records: [Record]) {
 test "any series of runs agrees with a plain model" (rounds: Rounds, delays: SaveDelays) {
   with_school(() => {
     Peers.delays = delays
-    Peers.work = essay([handed_in("ann", 16m), handed_in("bo", 16m)])
+    Peers.assignments["essay"] = essay([handed_in("ann", 16m), handed_in("bo", 16m)])
     var records = [Record {}, Record {}]
     for (event, ending) in rounds {
       happen(event, edit records)
@@ -890,7 +916,7 @@ test "any series of runs agrees with a plain model" (rounds: Rounds, delays: Sav
         was_graded = record.grade == record.facts.score()
         if not record.sync(student, ending) { is_complete = false }
 
-        submission = Peers.work.submissions[student.id]
+        submission = submission_of(student.id)
         expect submission.grade == record.grade.map(grade => F64(grade))
         expect announced_grade(submission) == record.told.map(told => F64(told.score()))
         expect teachers_comments(submission).size == record.comments
@@ -934,7 +960,7 @@ test "whatever fails, a change that's taken back leaves the right grade and comm
     write_scores("bo,90")
     expect run_command(arguments).exit_code == 0
     wait(1m)
-    bo = Peers.work.submissions["bo"]
+    bo = submission_of("bo")
     expect bo.grade == 70.0
     expect bo.comments.last() is some(comment) and comment.text.contains(": 70 out of 100.")
   })
@@ -954,7 +980,7 @@ test "a write that's saved late can't undo the next run" {
     write_scores("bo,90")
     expect run_command(arguments).exit_code == 0
     wait(1m)
-    expect grades() == [none, 70.0, none] and announced_grade(Peers.work.submissions["bo"]) == 70.0
+    expect grades() == [none, 70.0, none] and announced_grade(submission_of("bo")) == 70.0
   })
 }
 
@@ -1008,7 +1034,7 @@ const sign_in_page = "<html>Sign in</html>"
 
 test "a sign-in page doesn't accept a comment, but a 202 with JSON does" {
   with_school(() => {
-    start_january_class([("ann", "2027-01-02T13:00:00Z"), ("bo", "2027-01-02T13:00:00Z")])
+    start_class(new_year, [("ann", "2027-01-02T13:00:00Z"), ("bo", "2027-01-02T13:00:00Z")])
     write_scores("ann,90\nbo,87.5")
     Peers.comment_receipt = FakeResponse { status: 202, body: `{}` }
     ann = "/courses/bio/assignments/essay/submissions/ann"
@@ -1033,7 +1059,8 @@ test "a sign-in page doesn't accept a comment, but a 202 with JSON does" {
 
 test "a run whose every post gets a sign-in page stops after three students, with none posted" {
   with_school(() => {
-    Peers.work = essay(["ann", "bo", "cy", "di"].map(student => handed_in(student, 0s)))
+    Peers.assignments["essay"] =
+      essay(["ann", "bo", "cy", "di"].map(student => handed_in(student, 0s)))
     write_scores("ann,90\nbo,90\ncy,90\ndi,90")
     path = "/courses/bio/assignments/essay/submissions/"
     set_peer_behavior("lms", Behavior { path, response: :status(200), body: sign_in_page })
@@ -1047,7 +1074,7 @@ test "a run whose every post gets a sign-in page stops after three students, wit
 // Five students are two days late, and the first three's comments always get this status.
 fn start_class_with_three_failing(status: Int) {
   students: [Str] = ["ann", "bo", "cy", "di", "ed"]
-  start_january_class(students.map(student => (student, "2027-01-02T13:00:00Z")))
+  start_class(new_year, students.map(student => (student, "2027-01-02T13:00:00Z")))
   write_scores(students.map(student => "{student},90").join("\n"))
   for student in students[..3] {
     Peers.broken_posts["{student}/comments"] = FakeResponse { status }
@@ -1111,14 +1138,14 @@ test "a run goes on past any three failures that a fetch shows aren't an outage,
 ) {
   with_school(() => {
     students = List.filled_by(fates.size, number => "s{number}")
-    Peers.work = essay(students.map(student => handed_in(student, 0s)))
+    Peers.assignments["essay"] = essay(students.map(student => handed_in(student, 0s)))
     write_scores(students.map(student => "{student},90").join("\n"))
     Peers.broken_fetches = (working_fetches, FakeResponse { status: 404 })
     for number, fate in fates {
       student = students[number]
       match fate {
         :accepted => {}
-        :already_graded => Peers.work.submissions[student].grade = 90.0
+        :already_graded => Peers.assignments["essay"].submissions[student].grade = 90.0
         :comment_gets(trouble) => Peers.broken_posts["{student}/comments"] = trouble.reply()
         :grade_gets(trouble) => Peers.broken_posts["{student}/grade"] = trouble.reply()
       }
@@ -1179,7 +1206,7 @@ test "a run whose output is closed still stays for a write that may be saved lat
     write_scores("bo,90")
     expect run_command(arguments).exit_code == 0
     wait(1m)
-    expect grades() == [none, 70.0, none] and announced_grade(Peers.work.submissions["bo"]) == 70.0
+    expect grades() == [none, 70.0, none] and announced_grade(submission_of("bo")) == 70.0
     expect exit_code == 1
   })
 }
@@ -1244,13 +1271,9 @@ fn with_term(story: fn()) {
   with_school(() => {
     write_policy_with(three_days)
     write_scores("ann,90")
-    for number, lateness in [25h, 49h, 16m] {
-      due_at = moment("2027-01-01T12:00:00Z") + 240h * number
-      var work = essay([handed_in("ann", due_at + lateness - due)])
-      work.assignment.due_at = due_at
-      Peers.term[essays[number]] = work
-    }
-
+    start_class("2027-01-01T12:00:00Z", [("ann", "2027-01-02T13:00:00Z")], "essay1")
+    start_class("2027-01-11T12:00:00Z", [("ann", "2027-01-13T13:00:00Z")], "essay2")
+    start_class("2027-01-21T12:00:00Z", [("ann", "2027-01-21T12:16:00Z")], "essay3")
     story()
   })
 }
@@ -1263,7 +1286,7 @@ fn expect_line(assignment: Str, line: Str) {
 
 // Checks the student's grade, and how the teacher's last comment to them ends.
 fn expect_marked(assignment: Str, student: Str, grade: F64?, used: Int, left: Int) {
-  submission = Peers.term[assignment].submissions[student]
+  submission = submission_of(student, assignment)
   expect submission.grade == grade
   expect teachers_comments(submission).last() is some(comment)
     and comment.text.ends_with(" Free late days: {used} used here, {left} left.")
@@ -1303,8 +1326,7 @@ test "free days go to the assignment that's synced first" {
 test "an extension gives days back once its assignment is synced again" {
   with_term(() => {
     sync_in_order()
-    extension = Extension { student: "ann", due_at: moment("2027-01-03T12:00:00Z") }
-    Peers.term["essay1"].extensions.push(extension)
+    extend("ann", "2027-01-03T12:00:00Z", "essay1")
     expect_line("essay2", "ann: unchanged")
 
     expect_line("essay1", "ann: posted a corrected comment for the unchanged grade 90")
@@ -1322,8 +1344,7 @@ test "an extension gives days back once its assignment is synced again" {
 test "days stay recorded while a missed early extension waits for the teacher" {
   with_term(() => {
     expect run_on("essay1").exit_code == 0
-    extension = Extension { student: "ann", due_at: moment("2026-01-03T12:00:00Z") }
-    Peers.term["essay1"].extensions.push(extension)
+    extend("ann", "2026-01-03T12:00:00Z", "essay1")
     expect run_on("essay1").exit_code == 1 and Peers.posts == 2
     expect_balances(["ann: 1 left (essay1 2)"])
   })
@@ -1338,9 +1359,8 @@ test "days are only used where they help, and are recorded even if the grade is 
       ("ed", "2027-01-08T12:00:01Z", 0.0, 0),
       ("flo", "2027-01-02T12:00:00Z", 90.0, 1),
     ]
-    start_january_class(class.map(row => (row.0, row.1)))
-    Peers.work.submissions["flo"].grade = 90.0
-    Peers.term["essay1"] = Peers.work
+    start_class(new_year, class.map(row => (row.0, row.1)), "essay1")
+    Peers.assignments["essay1"].submissions["flo"].grade = 90.0
     write_scores(class.map(row => "{row.0},90").join("\n"))
 
     dry_run = run_command("{arguments_for("essay1")} --dry-run")
@@ -1352,7 +1372,7 @@ test "days are only used where they help, and are recorded even if the grade is 
     expect run.stdout.ends_with("flo: posted a corrected comment for the unchanged grade 90\n")
     for number, (student, _, grade, used) in class {
       expect_marked("essay1", student, grade, used, left: 3 - used)
-      comment = Peers.term["essay1"].submissions[student].comments[0]
+      comment = submission_of(student, "essay1").comments[0]
       expect dry_run.stdout.lines()[2 * number + 1] == "  {comment.text}"
     }
   })
@@ -1372,7 +1392,7 @@ test "a grade that was refused needs no second comment if only the days left hav
 
 test "an assignment whose id is blank can't be listed, but can be synced" {
   with_term(() => {
-    Peers.term["\u{a0}"] = Peers.term["essay1"]
+    Peers.assignments["\u{a0}"] = Peers.assignments["essay1"]
     expect_line("\u{a0}", "ann: posted a comment and the grade 70")
   })
 }
@@ -1390,7 +1410,7 @@ test "balances cover everyone on any listed assignment, in byte order, and are n
   with_term(() => {
     sync_in_order()
     for student in ["émile", "bo", "Zed", "a\u{1b}"] {
-      Peers.term["essay3"].submissions[student] = handed_in(student, 0s)
+      Peers.assignments["essay3"].submissions[student] = handed_in(student, 0s)
     }
 
     write_policy_with(
@@ -1450,10 +1470,10 @@ test "days are recorded once their comment is accepted, and stay while the work 
     expect_balances(["ann: 1 left (essay1 2)"])
 
     Peers.closed_to_grades = none
-    told = Peers.term["essay1"].submissions["ann"].comments[0].text
+    told = latest_comment("ann", "essay1")
     text = told.replace("2 used here, 1 left.", "0 used here, 3 left.")
-    Peers.term["essay1"].submissions["ann"].comments.push(Comment { author: "ann", text })
-    Peers.term["essay1"].submissions["ann"].submitted_at = moment("2027-01-10T09:00:00Z")
+    add_comment("ann", Comment { author: "ann", text }, "essay1")
+    resubmit("ann", "2027-01-10T09:00:00Z", "essay1")
     expect run_on("essay1").exit_code == 1 and Peers.posts == 3
 
     path = "/courses/bio/assignments/essay3/submissions"
@@ -1472,13 +1492,13 @@ test "an observer's question in the syncer's opening words hides neither the day
     expect_line("essay1", "ann: posted a comment and the grade 90")
     for question in ["why is this 90?", "80 out of 100. Why?"] {
       comment = Comment { author: "observer", text: "Grade after the late policy: {question}" }
-      Peers.term["essay1"].submissions["ann"].comments.push(comment)
+      add_comment("ann", comment, "essay1")
     }
 
     expect_balances(["ann: 1 left (essay1 2)"])
     expect_line("essay1", "ann: unchanged")
 
-    Peers.term["essay1"].submissions["ann"].submitted_at = moment("2027-01-10T09:00:00Z")
+    resubmit("ann", "2027-01-10T09:00:00Z", "essay1")
     run = run_on("essay1")
     expect run.exit_code == 1 and Peers.posts == 2
     expect run.stdout
@@ -1520,7 +1540,7 @@ test "the other assignments' submissions are fetched at the rate, and a wait the
 
 // Reads the record without the syncer's own code.
 fn anns_days(assignment: Str) -> Int {
-  comments = teachers_comments(Peers.term[assignment].submissions["ann"])
+  comments = teachers_comments(submission_of("ann", assignment))
   latest = comments.last() else return 0
   words = latest.text.words().list()
   words[words.size - 5].to_int() else panic("each comment ends with the record")
@@ -1530,7 +1550,7 @@ fn anns_days(assignment: Str) -> Int {
 fn expect_days_to_add_up() {
   expect essays.sum(assignment => anns_days(assignment)) <= 3
   for number, late_days in [2, 3, 1] {
-    grade = Peers.term[essays[number]].submissions["ann"].grade else continue
+    grade = submission_of("ann", essays[number]).grade else continue
     expect grade == F64(90 - min(10 * (late_days - anns_days(essays[number])), 25))
   }
 }
@@ -1565,7 +1585,7 @@ test "days whose comment is saved late aren't spent again by the next run" {
 
 test "days whose comment is queued aren't spent again by the next run" {
   with_term(() => {
-    Peers.term["essay2"] = Peers.term["essay1"]
+    Peers.assignments["essay2"] = Peers.assignments["essay1"]
     Peers.delays = SaveDelays { comments: 2 }
     for (assignment, grade) in [("essay1", 90), ("essay2", 80)] {
       run = run_on(assignment)
@@ -1724,12 +1744,12 @@ test "any term agrees with a plain model, and never spends more days than there 
     for (which, twist, luck) in syncs {
       available = per_student - papers.sum(paper => paper.used()) + papers[Int(which)].used()
       edit paper = papers[Int(which)]
-      var work = Peers.term[which.name]
+      var work = Peers.assignments[which.name]
       paper.undergo(twist, edit work)
       write_policy_with(json.encode(terms), paper.facts.place.time_zone())
       raw = if twist is :blank_score { "" } else { "{paper.facts.raw}" }
       write_timed_scores("ann,{raw},{paper.first_deadline(work) + 1m * paper.scored_minutes}")
-      Peers.term[which.name] = work
+      Peers.assignments[which.name] = work
       Peers.closed_to_comments = if luck is :comment_refused { "ann" } else { none }
       Peers.closed_to_grades = if luck is :grade_refused { "ann" } else { none }
       option = if luck is :dry_run { "--dry-run" } else { "" }
@@ -1749,14 +1769,14 @@ test "any term agrees with a plain model, and never spends more days than there 
 }
 
 fn expect_as_modeled(assignment: Str, paper: Paper) {
-  submission = Peers.term[assignment].submissions["ann"]
+  submission = submission_of("ann", assignment)
   expect submission.grade == paper.grade.map(grade => F64(grade))
   comments = teachers_comments(submission)
   expect comments.size == paper.comments
   if paper.told is some(told) {
     expect announced_grade(submission) == F64(told.score)
     expect_marked(assignment, "ann", submission.grade, told.used, told.left)
-    due_at = paper.first_deadline(Peers.term[assignment])
+    due_at = paper.first_deadline(Peers.assignments[assignment])
     told.facts.expect_times_in(comments[paper.comments - 1], due_at)
   }
 }
@@ -1789,15 +1809,13 @@ test "a zone's name is accepted, even an old one, and so is null" {
 
 const new_york = `"America/New_York"`
 
-fn latest_comment(student: Str) -> Text {
-  Peers.work.submissions[student].comments.last()?.text else ""
-}
-
 // The essay is due at 23:59 on 1 January in New York. Ann is late, and Bo has an extension.
 fn start_new_york_class() {
-  start_january_class([("ann", "2027-01-02T05:20:00Z"), ("bo", "2027-01-03T04:58:59Z")])
-  Peers.work.assignment.due_at = moment("2027-01-02T04:59:00Z")
-  Peers.work.extensions.push(Extension { student: "bo", due_at: moment("2027-01-04T04:59:00Z") })
+  start_class("2027-01-02T04:59:00Z", [
+    ("ann", "2027-01-02T05:20:00Z"),
+    ("bo", "2027-01-03T04:58:59Z"),
+  ])
+  extend("bo", "2027-01-04T04:59:00Z")
   write_scores("ann,90\nbo,90")
 }
 
@@ -1827,8 +1845,10 @@ test "comments give their times in the policy's zone, whatever the machine's is"
 
 test "a late day is 24 hours, even when the clocks go forward" {
   with_school(() => {
-    start_january_class([("cy", "2027-03-15T04:30:00Z"), ("di", "2027-03-15T04:59:01Z")])
-    Peers.work.assignment.due_at = moment("2027-03-14T04:59:00Z")
+    start_class("2027-03-14T04:59:00Z", [
+      ("cy", "2027-03-15T04:30:00Z"),
+      ("di", "2027-03-15T04:59:01Z"),
+    ])
     write_scores("cy,90\ndi,90")
     write_zone(new_york)
     expect run_command(arguments).exit_code == 0 and grades() == [80.0, 70.0]
@@ -1871,11 +1891,11 @@ test "a zone that's added, changed or removed only shows in the comments that ar
 
 test "a comment in a zone still records its free days" {
   with_term(() => {
-    Peers.term["essay1"].submissions["ann"].submitted_at = moment("2027-01-01T18:45:00Z")
+    resubmit("ann", "2027-01-01T18:45:00Z", "essay1")
     write_policy_with(three_days, `"Asia/Kolkata"`)
     expect run_on("essay1").exit_code == 0
     expect_marked("essay1", "ann", 90.0, used: 1, left: 2)
-    expect Peers.term["essay1"].submissions["ann"].comments[0].text.contains(
+    expect latest_comment("ann", "essay1").contains(
       "You submitted on 2027-01-02 at 00:15:00 Asia/Kolkata, "
         + "and the deadline was 2027-01-01 at 17:30:00 Asia/Kolkata."
     )
@@ -1890,7 +1910,7 @@ test "a resubmission is noticed whichever zone the policy has now, and is report
     expect run_command(arguments).exit_code == 0
 
     // In UTC, the clocks then showed the time that Ann's comment gives.
-    Peers.work.submissions["ann"].submitted_at = moment("2027-01-02T00:20:00Z")
+    resubmit("ann", "2027-01-02T00:20:00Z")
     write_zone(each(new_york, `"Asia/Kolkata"`, "null"))
     run = run_command(arguments)
     expect run.exit_code == 1 and Peers.posts == 4
@@ -1903,8 +1923,7 @@ test "a resubmission is noticed whichever zone the policy has now, and is report
 test "the two moments that the clocks show alike are never taken for one submission" {
   with_school(() => {
     (first, second) = ("2027-11-07T05:30:00Z", "2027-11-07T06:30:00Z")
-    start_january_class([("ann", first), ("bo", second)])
-    Peers.work.assignment.due_at = moment("2027-11-07T05:45:00Z")
+    start_class("2027-11-07T05:45:00Z", [("ann", first), ("bo", second)])
     write_scores("ann,90\nbo,90")
     write_zone(new_york)
     expect run_command(arguments).exit_code == 0 and grades() == [90.0, 80.0]
@@ -1914,8 +1933,8 @@ test "the two moments that the clocks show alike are never taken for one submiss
 
     expect run_command(arguments) == CommandResult { stdout: "ann: unchanged\nbo: unchanged\n" }
 
-    Peers.work.submissions["ann"].submitted_at = moment(second)
-    Peers.work.submissions["bo"].submitted_at = moment(first)
+    resubmit("ann", second)
+    resubmit("bo", first)
     run = run_command(arguments)
     expect run.exit_code == 1 and Peers.posts == 4
     expect run.stdout
@@ -1927,8 +1946,10 @@ test "the two moments that the clocks show alike are never taken for one submiss
 // The essay is due at the second 01:15 of the night. Ann's came at the first 01:50, and Bo's at the
 // second.
 fn start_class_due_in_repeated_hour() {
-  start_january_class([("ann", "2027-11-07T05:50:00Z"), ("bo", "2027-11-07T06:50:00Z")])
-  Peers.work.assignment.due_at = moment("2027-11-07T06:15:00Z")
+  start_class("2027-11-07T06:15:00Z", [
+    ("ann", "2027-11-07T05:50:00Z"),
+    ("bo", "2027-11-07T06:50:00Z"),
+  ])
   write_scores("ann,90\nbo,90")
   write_zone(new_york)
 }
@@ -1958,7 +1979,7 @@ test "a comment that lacks the deadline's sentence is only replaced if its grade
     expect run_command(arguments).exit_code == 1
     for student in ["ann", "bo"] {
       older = latest_comment(student).replace(" The deadline was after the clocks went back.", "")
-      Peers.work.submissions[student].comments[0].text = older
+      Peers.assignments["essay"].submissions[student].comments[0].text = older
     }
 
     Peers.closed_to_grades = none
@@ -1978,7 +1999,7 @@ test "a grade that's still to be posted gets a new comment just when its zone ha
     write_policy_with(days, after.time_zone())
     Peers.closed_to_grades = none
     expect run_on("essay1").exit_code == 0
-    comments = Peers.term["essay1"].submissions["ann"].comments
+    comments = submission_of("ann", "essay1").comments
     expect comments.size == if before == after { 1 } else { 2 }
     expect comments[comments.size - 1].text.count(after.zone) == 2
   })
