@@ -2,192 +2,17 @@
 import shlex
 import tasks
 import time
-import web
 import server/scenarios {
-  Behavior, CommandResult, FakeResponse, PeerRequest, PeerResponse, Peers, checkpoint, peer_address,
-  run_command, set_peer, set_peer_behavior, start_command, wait, write_file,
+  Behavior, CommandResult, FakeResponse, PeerResponse, Peers, checkpoint, peer_address, run_command,
+  set_peer, set_peer_behavior, start_command, wait, write_file,
 }
-import ./coursework { Comment, Coursework, Extension, StudentId, Submission }
+import ./coursework { Comment, Extension, StudentId, Submission }
 import ./samples { due, essay, handed_in, moment, usual_policy }
-
-with scenarios
-
-// ## The fake learning system
-
-shared type School {
-  course: Text = "bio",
-  assignments: Map<Text, Coursework>,
-  closed_to_comments: Text? = none,
-  closed_to_grades: Text? = none,
-  comment_receipt: FakeResponse = FakeResponse { status: 201 },
-  delays: SaveDelays = SaveDelays {},
-  queue: List<QueuedPost> = [],
-  last_queued_at: Moment? = none,
-  // Every post to these paths, such as "ann/grade", gets this reply, and isn't saved.
-  broken_posts: Map<Text, FakeResponse> = Map(),
-  posts: Int = 0,
-  // The GETs that came after the first post.
-  later_fetches: Int = 0,
-  // After this many of those, the rest get this reply.
-  broken_fetches: (Int, FakeResponse)? = none,
-  slow_down: SlowDown? = none,
-  calls: Int = 0,
-  quiet_until: Moment = Moment.epoch(),
+import ./whole_runs/helpers/school {
+  SaveDelays, SlowDown, Wording, announced_grade, teachers_comments, usual_school,
 }
 
-// A post that has a delay is answered with a 202, and saved that many seconds later.
-data SaveDelays { comments: SaveDelay? = none, grades: SaveDelay? = none }
-type SaveDelay = Int where 0 <= it <= 30
-
-data QueuedPost { until: Moment, assignment: Text, student: Text, post: Post }
-type Post = comment(Comment) | grade(F64)
-
-// The call with this number, counting from 0, is asked to wait for 90 seconds.
-data SlowDown { call: Int, status: Int = 429, wording: Wording = :seconds }
-
-// A date may come with a Date header, from a clock that's ahead of the teacher's by this much.
-type Wording = seconds | date | date_by_own_clock(ahead: Duration)
-
-School is Peers {
-  fn respond(edit self, request: PeerRequest) -> FakeResponse {
-    // No call ever arrives during a wait.
-    expect request.at >= @quiet_until
-
-    @save_queued_posts(request.at)
-    @calls += 1
-    if @slow_down is some(slow_down) and slow_down.call == @calls - 1 {
-      @quiet_until = Moment.from_seconds(request.at.seconds()) + 90s
-      return FakeResponse { status: slow_down.status, headers: slow_down.headers(request.at) }
-    }
-
-    if request.header("authorization") != "Bearer placeholder-token" {
-      return FakeResponse { status: 401 }
-    }
-
-    [method, "courses", course, "assignments", id, ..] = request.route
-      else return FakeResponse { status: 404 }
-
-    if course != @course or not @assignments.has(id) { return FakeResponse { status: 404 } }
-
-    if method != "GET" {
-      @posts += 1
-      if @broken_posts.get(request.route[6..].join("/")) is some(reply) { return reply }
-    } else if @posts > 0 {
-      @later_fetches += 1
-      if @broken_fetches is some((working, reply)) and @later_fetches > working { return reply }
-    }
-
-    edit work = @assignments[id]
-    match (method, request.route[5..]) {
-      ("GET", []) => FakeResponse { body: json.encode(work.assignment) }
-      ("GET", ["extensions"]) => page_of(work.extensions, request)
-      ("GET", ["submissions"]) => page_of(work.submissions.values(), request)
-      ("POST", ["submissions", student, "comments"]) => {
-        if @closed_to_comments == student { return FakeResponse { status: 422 } }
-        comment = Comment { author: "teacher", text: request.text_at("text") }
-        if @delays.comments is some(delay) {
-          return @enqueue(request.at, delay, id, student, :comment(comment))
-        }
-
-        work.submissions[student].comments.push(comment)
-        @comment_receipt
-      }
-      ("PUT", ["submissions", student, "grade"]) => {
-        if @closed_to_grades == student { return FakeResponse { status: 422 } }
-        edit submission = work.submissions[student]
-        score = json.parse(request.body).at("score").float() catch _ {
-          return FakeResponse { status: 400 }
-        }
-
-        // No grade ever arrives unless it's the one in the last comment that was accepted.
-        var told = copy submission
-        for queued in @queue {
-          if queued.assignment == id and queued.student == student {
-            queued.post.save_to(edit told)
-          }
-        }
-
-        expect announced_grade(told) == score
-        if @delays.grades is some(delay) {
-          return @enqueue(request.at, delay, id, student, :grade(score))
-        }
-
-        submission.grade = score
-        FakeResponse { status: 204 }
-      }
-      else => FakeResponse { status: 404 }
-    }
-  }
-}
-
-fn School.enqueue(
-  edit self,
-  now: Moment,
-  delay: SaveDelay,
-  assignment: Str,
-  student: Str,
-  post: Post,
-) -> FakeResponse {
-  @queue.push(QueuedPost { until: now + 1s * delay, assignment, student, post })
-  @last_queued_at = now
-  FakeResponse { status: 202, body: `{}` }
-}
-
-fn School.save_queued_posts(edit self, now: Moment) {
-  for queued in @queue.filter(queued => queued.until <= now) {
-    queued.post.save_to(edit @assignments[queued.assignment].submissions[queued.student])
-  }
-
-  @queue.retain(queued => queued.until > now)
-}
-
-fn Post.save_to(self, edit submission: Submission) {
-  match self {
-    :comment(comment) => submission.comments.push(comment)
-    :grade(score) => submission.grade = score
-  }
-}
-
-fn SlowDown.headers(self, now: Moment) -> List<(Text, Text)> {
-  match @wording {
-    :seconds => [("retry-after", "90")]
-    :date => [("retry-after", time.format_http(now + 90s))]
-    :date_by_own_clock(ahead) => [
-      ("retry-after", time.format_http(now + ahead + 90s)),
-      ("date", time.format_http(now + ahead)),
-    ]
-  }
-}
-
-fn teachers_comments(submission: Submission) -> List<Comment> {
-  submission.comments.filter(comment => comment.author == "teacher")
-}
-
-// Returns the grade in the teacher's latest comment that gives one.
-fn announced_grade(submission: Submission) -> F64? {
-  announcements = teachers_comments(submission)
-    .filter_map(comment => comment.text.strip_prefix("Grade after the late policy: "))
-  (try announcements.last()).cut_text(" out of 100.").0.to_float()
-}
-
-// Lists come two items at a time.
-fn page_of<T: json.Json>(items: [T], request: PeerRequest) -> FakeResponse {
-  start = (request.query.get("cursor") else "0").to_int() else return FakeResponse { status: 400 }
-  page = json.encode(items[start..].first_items(2))
-  next = if start + 2 < items.size { json.quote("{start + 2}") } else { "null" }
-  FakeResponse { body: "\{\"items\": {page}, \"next\": {next}\}" }
-}
-
-// Ann is inside the grace window, Bo is two days late, and Cy is one day past an extension.
-fn usual_school() -> School {
-  work = essay(
-    [handed_in("ann", 10m), handed_in("bo", 26h), handed_in("cy", 241h)],
-    [Extension { student: "cy", due_at: due + 240h }],
-  )
-  School { assignments: Map.of_pairs([("essay", work)]) }
-}
-
-with Peers = usual_school()
+with scenarios, Peers = usual_school()
 
 // ## Running the tool
 
