@@ -3,114 +3,28 @@ import shlex
 import tasks
 import time
 import server/scenarios {
-  Behavior, CommandResult, FakeResponse, PeerResponse, Peers, checkpoint, peer_address, run_command,
-  set_peer, set_peer_behavior, start_command, wait, write_file,
+  Behavior, CommandResult, FakeResponse, PeerResponse, Peers, checkpoint, run_command, set_peer,
+  set_peer_behavior, start_command, wait, write_file,
 }
-import ./coursework { Comment, Extension, StudentId, Submission }
-import ./samples { due, essay, handed_in, moment, usual_policy }
+import ./coursework { Comment, Extension }
+import ./samples { due, essay, handed_in }
+import ./whole_runs/helpers/classes {
+  add_comment, comment_counts, extend, grades, latest_comment, new_year, resubmit, start_class,
+  submission_of,
+}
+import ./whole_runs/helpers/running {
+  arguments, arguments_for, balances, expect_refusal, policy_with, run_on, scores_with, three_days,
+  timed_scores_with, usual_policy_json, with_school, write_policy_with, write_scores,
+  write_timed_scores, write_zone,
+}
 import ./whole_runs/helpers/school {
   SaveDelays, SlowDown, Wording, announced_grade, teachers_comments, usual_school,
 }
+import ./whole_runs/helpers/term {
+  anns_days, essays, expect_balances, expect_line, expect_marked, sync_in_order, with_term,
+}
 
 with scenarios, Peers = usual_school()
-
-// ## Running the tool
-
-const arguments = "--course bio --assignment essay --policy policy.json --scores scores.csv"
-const balances = "--course bio --policy policy.json --balances"
-
-fn arguments_for(assignment: Str) -> Text { arguments.replace("essay", assignment) }
-
-const usual_policy_json: Text = json.encode(usual_policy)
-
-const three_days =
-  `{"per_student": 3, "per_assignment": 2, "assignments": ["essay1", "essay2", "essay3"]}`
-
-// Returns the usual policy with these fields. Both arguments are JSON.
-fn policy_with(free_late_days: Str, time_zone: Str? = none) -> Text {
-  usual = `"grace_minutes": 15, "percent_per_day": 10, "cap_percent": 25, "cutoff_days": 7`
-  zone = time_zone.map(value => ", \"time_zone\": {value}") else ""
-  "\{{usual}, \"free_late_days\": {free_late_days}{zone}\}\n"
-}
-
-fn write_policy_with(free_late_days: Str, time_zone: Str? = none) {
-  write_file("policy.json", policy_with(free_late_days, time_zone))
-}
-
-fn write_zone(time_zone: Str?) { write_policy_with("null", time_zone) }
-
-fn scores_with(rows: Str) -> Text { "student,score\n{rows}\n" }
-
-fn timed_scores_with(rows: Str) -> Text { "student,score,submitted_at\n{rows}\n" }
-
-fn write_scores(rows: Str) { write_file("scores.csv", scores_with(rows)) }
-
-fn write_timed_scores(rows: Str) { write_file("scores.csv", timed_scores_with(rows)) }
-
-fn with_school(story: fn()) {
-  settings: [Str] = ["LMS_URL={peer_address("lms")}", "LMS_TOKEN=placeholder-token"]
-  scenarios.run(main, autostart: false, settings: settings, () => {
-    write_file("policy.json", usual_policy_json)
-    write_scores("ann,90\nbo,90\ncy,90")
-    story()
-  })
-}
-
-// With no LMS_URL, a command whose options and files are good is refused for want of that.
-fn expect_refusal(
-  command: Str,
-  complaint: Str,
-  policy_json: Str = usual_policy_json,
-  scores_csv: Str = "student,score\nann,90\n",
-) {
-  scenarios.run(main, autostart: false, () => {
-    write_file("policy.json", policy_json)
-    write_file("scores.csv", scores_csv)
-    run = run_command(command)
-    expect run.exit_code == 2 and run.stdout == "" and run.stderr.contains(complaint)
-  })
-}
-
-// ## Setting up a class, and looking at it
-
-const new_year = "2027-01-01T12:00:00Z"
-
-// Adds or replaces an assignment, which these students handed in at these times.
-fn start_class(due_at: Str, times: [(Str, Str)], assignment: Str = "essay") {
-  var work = essay(times.map(((student, at)) => handed_in(student, moment(at) - due)))
-  work.assignment.due_at = moment(due_at)
-  Peers.assignments[assignment] = work
-}
-
-fn extend(student: StudentId, due_at: Str, assignment: Str = "essay") {
-  Peers.assignments[assignment].extensions.push(Extension { student, due_at: moment(due_at) })
-}
-
-fn resubmit(student: Str, at: Str, assignment: Str = "essay") {
-  Peers.assignments[assignment].submissions[student].submitted_at = moment(at)
-}
-
-fn add_comment(student: Str, comment: Comment, assignment: Str = "essay") {
-  Peers.assignments[assignment].submissions[student].comments.push(comment)
-}
-
-fn submission_of(student: Str, assignment: Str = "essay") -> Submission {
-  Peers.assignments[assignment].submissions[student]
-}
-
-fn latest_comment(student: Str, assignment: Str = "essay") -> Text {
-  submission_of(student, assignment).comments.last()?.text else ""
-}
-
-fn grades(assignment: Str = "essay") -> List<F64?> {
-  Peers.assignments[assignment].submissions.values().map(submission => submission.grade)
-}
-
-fn comment_counts(assignment: Str = "essay") -> List<Int> {
-  Peers.assignments[assignment].submissions.values().map(submission => submission.comments.size)
-}
-
-// ## Tests
 
 test "a run posts each grade, and the next one only posts what has changed" {
   with_school(() => {
@@ -1089,44 +1003,6 @@ test "a policy may give no free days, or allow more on one assignment than in al
   expect_refusal(arguments_for("essay1"), "LMS_URL", policy_with(days))
 }
 
-const essays: List<Text> = ["essay1", "essay2", "essay3"]
-
-// The three essays are due on 1, 11 and 21 January. Ann's are 2 days, 3 days and 1 day late.
-fn with_term(story: fn()) {
-  with_school(() => {
-    write_policy_with(three_days)
-    write_scores("ann,90")
-    start_class("2027-01-01T12:00:00Z", [("ann", "2027-01-02T13:00:00Z")], "essay1")
-    start_class("2027-01-11T12:00:00Z", [("ann", "2027-01-13T13:00:00Z")], "essay2")
-    start_class("2027-01-21T12:00:00Z", [("ann", "2027-01-21T12:16:00Z")], "essay3")
-    story()
-  })
-}
-
-fn run_on(assignment: Str) -> CommandResult { run_command(arguments_for(assignment)) }
-
-fn expect_line(assignment: Str, line: Str) {
-  expect run_on(assignment) == CommandResult { stdout: "{line}\n" }
-}
-
-// Checks the student's grade, and how the teacher's last comment to them ends.
-fn expect_marked(assignment: Str, student: Str, grade: F64?, used: Int, left: Int) {
-  submission = submission_of(student, assignment)
-  expect submission.grade == grade
-  expect teachers_comments(submission).last() is some(comment)
-    and comment.text.ends_with(" Free late days: {used} used here, {left} left.")
-}
-
-fn expect_balances(lines: [Text]) {
-  posts = Peers.posts
-  expect run_command(balances) == CommandResult { stdout: "{lines.join("\n")}\n" }
-  expect Peers.posts == posts
-}
-
-fn sync_in_order() {
-  for assignment in essays { expect run_on(assignment).exit_code == 0 }
-}
-
 test "free days are used until they run out" {
   with_term(() => {
     sync_in_order()
@@ -1361,14 +1237,6 @@ test "the other assignments' submissions are fetched at the rate, and a wait the
     expect calls.size == fetches + 1
     for i in 1..calls.size { expect calls[i].at - calls[i - 1].at >= 1000 }
   })
-}
-
-// Reads the record without the syncer's own code.
-fn anns_days(assignment: Str) -> Int {
-  comments = teachers_comments(submission_of("ann", assignment))
-  latest = comments.last() else return 0
-  words = latest.text.words().list()
-  words[words.size - 5].to_int() else panic("each comment ends with the record")
 }
 
 // Ann's grade is one that her recorded days pay for, and she has no more than three in all.
