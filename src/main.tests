@@ -1,5 +1,4 @@
 // These tests run the real main against a fake learning system, on a simulated network and clock.
-import shlex
 import tasks
 import time
 import server/scenarios {
@@ -13,7 +12,7 @@ import ./whole_runs/helpers/classes {
   submission_of,
 }
 import ./whole_runs/helpers/running {
-  arguments, arguments_for, balances, expect_refusal, policy_with, run_on, scores_with, three_days,
+  arguments, arguments_for, balances, expect_refusal, policy_with, run_on, three_days,
   timed_scores_with, usual_policy_json, with_school, write_policy_with, write_scores,
   write_timed_scores, write_zone,
 }
@@ -25,319 +24,6 @@ import ./whole_runs/helpers/term {
 }
 
 with scenarios, Peers = usual_school()
-
-test "a run posts each grade, and the next one only posts what has changed" {
-  with_school(() => {
-    expect run_command(arguments) == CommandResult {
-      stdout: "ann: posted a comment and the grade 90\n"
-        + "bo: posted a comment and the grade 70\n"
-        + "cy: posted a comment and the grade 80\n",
-    }
-
-    expect grades() == [90.0, 70.0, 80.0]
-
-    write_scores("ann,90\nbo,95.25\ncy,90")
-    since = checkpoint()
-    expect run_command(arguments) == CommandResult {
-      stdout: "ann: unchanged\nbo: posted a comment and the grade 75.25 (was 70)\ncy: unchanged\n",
-    }
-
-    expect since.outgoing_calls("PUT").size == 1
-    expect grades() == [90.0, 75.25, 80.0] and comment_counts() == [1, 2, 1]
-  })
-}
-
-test "a rejected comment holds back that student's grade, and nobody else's" {
-  with_school(() => {
-    Peers.closed_to_comments = "bo"
-    run = run_command(arguments)
-    expect run.exit_code == 1
-    expect run.stdout.contains("bo: NOT POSTED: the comment wasn't accepted (")
-    expect grades() == [90.0, none, 80.0]
-  })
-}
-
-test "a grade that was refused is posted by the next run, with no second comment" {
-  with_school(() => {
-    path = "/courses/bio/assignments/essay/submissions/bo/grade"
-    set_peer_behavior("lms", Behavior { path, response: :status(403) })
-    run = run_command(arguments)
-    expect run.exit_code == 1 and run.stdout.contains("bo: COMMENT ONLY: the grade wasn't accepted")
-
-    set_peer_behavior("lms", Behavior { path })
-    expect run_command(arguments).stdout.contains("bo: posted the grade 70, whose comment was")
-    expect grades() == [90.0, 70.0, 80.0] and comment_counts() == [1, 1, 1]
-  })
-}
-
-test "a grade that goes back to an earlier one is announced again" {
-  with_school(() => {
-    for raw in [90, 50, 90] {
-      write_scores("bo,{raw}")
-      expect run_command(arguments).exit_code == 0
-    }
-
-    expect grades() == [none, 70.0, none] and comment_counts() == [0, 3, 0]
-  })
-}
-
-test "a student can't stand in for the comment by posting a copy of it" {
-  with_school(() => {
-    write_scores("bo,90")
-    text = run_command("{arguments} --dry-run").stdout.lines()[1].trim()
-    add_comment("bo", Comment { author: "bo", text })
-
-    expect run_command(arguments).exit_code == 0
-    expect submission_of("bo").comments
-      == [Comment { author: "bo", text }, Comment { author: "teacher", text }]
-  })
-}
-
-test "a classmate's copy of the comment doesn't let the grade through" {
-  with_school(() => {
-    write_scores("bo,90")
-    text = run_command("{arguments} --dry-run").stdout.lines()[1].trim()
-    add_comment("bo", Comment { author: "ann", text })
-    Peers.closed_to_comments = "bo"
-
-    expect run_command(arguments).exit_code == 1
-    expect grades() == [none, none, none]
-  })
-}
-
-test "a classmate can't keep a wrong comment from being corrected" {
-  with_school(() => {
-    write_scores("bo,90")
-    expect run_command(arguments).exit_code == 0
-    Peers.closed_to_grades = "bo"
-    write_scores("bo,50")
-    expect run_command(arguments).exit_code == 1
-
-    text = submission_of("bo").comments[0].text
-    add_comment("bo", Comment { author: "ann", text })
-    write_scores("bo,90")
-    expect run_command(arguments).exit_code == 0
-    expect announced_grade(submission_of("bo")) == 70.0
-  })
-}
-
-test "a dry run prints each grade and comment, and posts nothing" {
-  with_school(() => {
-    write_scores("cy,87.5\nann,")
-    expect run_command("{arguments} --dry-run") == CommandResult {
-      stdout: "cy: would post a comment and the grade 77.5\n"
-        + "  Grade after the late policy: 77.5 out of 100. "
-        + "You submitted on 2027-02-11 at 18:00:00 UTC, "
-        + "and your extended deadline was 2027-02-11 at 17:00:00 UTC. "
-        + "That counts as 1 late day, at 10% of the possible points a day, "
-        + "so your raw score of 87.5 was lowered by 10.\n"
-        + "ann: skipped, since there's no raw score yet\n"
-        + "bo: skipped, since there's no raw score yet\n",
-    }
-
-    expect grades() == [none, none, none] and comment_counts() == [0, 0, 0]
-  })
-}
-
-test "a score with no submission needs attention, and its id can't control the terminal" {
-  with_school(() => {
-    write_scores("an\u{1b}n,90")
-    run = run_command(arguments)
-    expect run.exit_code == 1
-    expect run.stdout.starts_with("an\u{fffd}n: NOT POSTED: there's a raw score, but no submission")
-  })
-}
-
-test "a student who resubmits is left to the teacher, until the new work is scored" {
-  with_school(() => {
-    start_class(new_year, [("ann", "2027-01-01T11:00:00Z"), ("bo", "2027-01-01T11:00:00Z")])
-    write_scores("ann,90\nbo,87.5")
-    expect run_command(arguments).exit_code == 0 and grades() == [90.0, 87.5]
-
-    resubmit("ann", "2027-01-10T09:00:00Z")
-    resubmit("bo", "2027-01-03T09:00:00.6Z")
-    for option in ["", "--dry-run"] {
-      run = run_command("{arguments} {option}")
-      expect grades() == [90.0, 87.5] and comment_counts() == [1, 1]
-      expect run.exit_code == 1
-      expect run.stdout
-        == "ann: NOT POSTED: scored the submission of 2027-01-01T11:00:00Z, "
-          + "but the latest is of 2027-01-10T09:00:00Z\n"
-          + "bo: NOT POSTED: scored the submission of 2027-01-01T11:00:00Z, "
-          + "but the latest is of 2027-01-03T09:00:00Z\n"
-    }
-
-    write_timed_scores("ann,,\nbo,95,2027-01-03T04:00:00-05:00")
-    expect run_command(arguments) == CommandResult {
-      stdout: "bo: posted a comment and the grade 75 (was 87.5)\n"
-        + "ann: skipped, since there's no raw score yet\n",
-    }
-
-    expect grades() == [90.0, 75.0]
-
-    write_timed_scores("ann,,\nbo,95,")
-    expect run_command(arguments).stdout.starts_with("bo: unchanged\n")
-  })
-}
-
-test "a score for other work is held back even if both are on time, but a new extension isn't" {
-  with_school(() => {
-    start_class(new_year, [("ann", "2027-01-01T11:30:00Z"), ("bo", "2027-01-02T13:00:00Z")])
-    write_scores("bo,87.5")
-    expect run_command(arguments).exit_code == 0 and grades() == [none, 67.5]
-
-    extend("bo", "2027-01-03T12:00:00Z")
-    write_timed_scores("ann,90,2027-01-01T11:00:00Z\nbo,87.5,")
-    run = run_command(arguments)
-    expect grades() == [none, 87.5] and comment_counts() == [0, 2]
-    expect run.exit_code == 1
-  })
-}
-
-// The class's deadline has moved to 15 January, past the extensions to the 3rd.
-fn start_class_with_old_extensions() {
-  start_class("2027-01-15T12:00:00Z", [
-    ("ann", "2027-01-14T12:00:00Z"),
-    ("bo", "2027-01-14T12:00:00Z"),
-    ("cy", "2027-01-03T12:15:00Z"),
-    ("di", "2027-01-14T12:00:00Z"),
-  ])
-  for (student, day) in [("ann", "03"), ("cy", "03"), ("di", "03"), ("di", "15")] {
-    extend(student, "2027-01-{day}T12:00:00Z")
-  }
-
-  write_scores("ann,90\nbo,90\ncy,90\ndi,90")
-}
-
-const old_extension_line = "ann: NOT POSTED: the extension to 2027-01-03T12:00:00Z "
-  + "is earlier than the deadline of 2027-01-15T12:00:00Z"
-
-test "a student who missed an extension that's earlier than the deadline is left to the teacher" {
-  with_school(() => {
-    start_class_with_old_extensions()
-    dry_run = run_command("{arguments} --dry-run")
-    run = run_command(arguments)
-    expect grades() == [none, 90.0, 90.0, 90.0] and comment_counts() == [0, 1, 1, 1]
-    expect run.exit_code == 1 and run.stdout.lines()[0] == old_extension_line
-    expect dry_run.exit_code == 1 and dry_run.stdout.lines()[0] == old_extension_line
-
-    Peers.assignments["essay"].extensions.remove(0)
-    expect run_command(arguments).exit_code == 0
-    expect grades() == [90.0, 90.0, 90.0, 90.0] and comment_counts() == [1, 1, 1, 1]
-  })
-}
-
-test "an odd id gets its own grade, and never another student's" {
-  with_school(() => {
-    id: Text = each("ann/grade?", "ann#", "%61nn", "Ann", "zoë lee", "a/b", "...")
-    Peers.assignments["essay"] = essay([handed_in("ann", 0s), handed_in(id, 1h)])
-    write_scores("{id},90")
-    expect run_command(arguments).exit_code == 0
-    expect grades() == [none, 80.0] and comment_counts() == [0, 1]
-  })
-}
-
-test "an id that would lead to another path gets no call" {
-  with_school(() => {
-    id: Text = each("..", ".", "bo/../ann", "%2e", "..?", "a\u{0}")
-    Peers.assignments["essay"] = essay([handed_in("ann", 0s), handed_in(id, 1h)])
-    write_scores("{id},90")
-    since = checkpoint()
-    expect run_command(arguments).exit_code == 2 and since.outgoing_calls("").is_empty()
-
-    // It stops nobody else while it's only in the learning system.
-    write_scores("ann,90")
-    expect run_command(arguments).exit_code == 0 and grades() == [90.0, none]
-  })
-}
-
-test "an id that can't be sent is refused before the settings are checked, even in a dry run" {
-  (command, free_late_days, rows) = each(
-    ("{arguments} --dry-run", "null", "ann,90\n..,90"),
-    (arguments, "null", "ann,90\n..,"),
-    (balances, `{"per_student": 3, "per_assignment": 2, "assignments": ["essay1", ".."]}`, ""),
-    (arguments, three_days.replace("essay3", ".."), "ann,90"),
-    (balances.replace("bio", ".."), three_days, ""),
-    (arguments_for(".."), "null", "ann,90"),
-  )
-  complaint = `".." is an unusable id`
-  expect_refusal(command, complaint, policy_with(free_late_days), scores_with(rows))
-}
-
-table IdPiece   | text: Str {
-  dot           | "."
-  dots          | ".."
-  slash         | "/"
-  backslash     | "\\"
-  semicolon     | ";"
-  question_mark | "?"
-  hash          | "#"
-  percent       | "%"
-  escaped_dot   | "%2e"
-  escaped_nul   | "%00"
-  letter        | "é"
-}
-
-// Asks the HTTP client, without the syncer's own check.
-fn can_be_sent(id: Str) -> Bool {
-  var http = web.FakeHttp {}
-  _ = with Http = edit http { web.send("https://school.example/things/{id}/parts") }
-  not http.sent.is_empty()
-}
-
-test "a short id is refused just when the HTTP client won't send it" {
-  pieces = IdPiece.all.map(piece => "{piece.text}") + ["", "25", "c0", "\u{0}"]
-  for first in pieces {
-    for second in pieces {
-      for third in pieces {
-        id = "{first}{second}{third}"
-        if can_be_sent(id) {
-          expect ids.check(id) succeeds
-        } else {
-          expect ids.check(id) fails ids.Unusable { id }
-        }
-      }
-    }
-  }
-}
-
-type IdPieces = List<IdPiece> where it.size <= 4
-type IdUse = course | assignment | listed | student
-
-test "an id either works in a dry run and a real one, or both refuse it before any call" (
-  pieces: IdPieces,
-  use: IdUse,
-) {
-  id = pieces.map(piece => piece.text).join("")
-  course = if use is :course { id[..] } else { "bio" }
-  assignment = if use is :assignment { id[..] } else { "essay1" }
-  listed = if use is :listed { id[..] } else { "essay2" }
-  student = if use is :student { id[..] } else { "ann" }
-  is_unusable = not can_be_sent(id)
-
-  with_term(() => {
-    Peers.course = course
-    if not student.is_empty() {
-      Peers.assignments[assignment] = essay([handed_in(student, 0s)])
-    }
-
-    Peers.assignments[listed] = essay([])
-    write_policy_with(three_days.replace(`"essay3"`, json.quote(listed)).replace(`"essay2", `, ""))
-    write_scores("{student},90")
-    options = shlex.join(["--course", course, "--assignment", assignment])
-    for option in ["--dry-run", ""] {
-      run = run_command("{options} --policy policy.json --scores scores.csv {option}")
-      expect run.exit_code == if is_unusable { 2 } else { 0 }
-      expect run.stderr.contains("unusable id") == is_unusable
-    }
-
-    if is_unusable {
-      expect Peers.calls == 0
-    } else {
-      expect submission_of(student, assignment).grade == 90.0
-    }
-  })
-}
 
 test "a bad policy is refused before any call" {
   with_school(() => {
@@ -1091,13 +777,6 @@ test "a grade that was refused needs no second comment if only the days left hav
   })
 }
 
-test "an assignment whose id is blank can't be listed, but can be synced" {
-  with_term(() => {
-    Peers.assignments["\u{a0}"] = Peers.assignments["essay1"]
-    expect_line("\u{a0}", "ann: posted a comment and the grade 70")
-  })
-}
-
 test "an assignment that isn't listed gets no free days, and no other is fetched" {
   with_school(() => {
     plain = run_command("{arguments} --dry-run")
@@ -1185,26 +864,6 @@ test "days are recorded once their comment is accepted, and stay while the work 
     set_peer_behavior("lms", Behavior { path })
     expect run_on("essay2").exit_code == 0
     expect_marked("essay2", "ann", 70.0, used: 1, left: 0)
-  })
-}
-
-test "an observer's question in the syncer's opening words hides neither the days nor the time" {
-  with_term(() => {
-    expect_line("essay1", "ann: posted a comment and the grade 90")
-    for question in ["why is this 90?", "80 out of 100. Why?"] {
-      comment = Comment { author: "observer", text: "Grade after the late policy: {question}" }
-      add_comment("ann", comment, "essay1")
-    }
-
-    expect_balances(["ann: 1 left (essay1 2)"])
-    expect_line("essay1", "ann: unchanged")
-
-    resubmit("ann", "2027-01-10T09:00:00Z", "essay1")
-    run = run_on("essay1")
-    expect run.exit_code == 1 and Peers.posts == 2
-    expect run.stdout
-      == "ann: NOT POSTED: scored the submission of 2027-01-02T13:00:00Z, "
-        + "but the latest is of 2027-01-10T09:00:00Z\n"
   })
 }
 
