@@ -6,6 +6,8 @@ import server/scenarios { FakeResponse, PeerRequest, Peers }
 import /src/coursework { Comment, Coursework, Extension, Submission }
 import /src/samples { due, essay, handed_in }
 
+pub const sign_in_page = "<html>Sign in</html>"
+
 pub shared type School {
   pub course: Text = "bio",
   pub assignments: Map<Text, Coursework>,
