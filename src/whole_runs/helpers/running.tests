@@ -30,6 +30,18 @@ pub fn write_policy_with(free_late_days: Str, time_zone: Str? = none) {
   write_file("policy.json", policy_with(free_late_days, time_zone))
 }
 
+// The zones that tests switch between. `hours` is how far ahead of UTC the clocks are in
+// January and February.
+pub table Place | zone: Str          | hours: Int {
+  nowhere       | "UTC"              | 0
+  new_york      | "America/New_York" | -5
+  tokyo         | "Asia/Tokyo"       | 9
+}
+
+pub fn Place.time_zone(self) -> Text? {
+  if self is :nowhere { none } else { json.quote(@zone) }
+}
+
 pub fn write_zone(time_zone: Str?) { write_policy_with("null", time_zone) }
 
 pub fn scores_with(rows: Str) -> Text { "student,score\n{rows}\n" }
