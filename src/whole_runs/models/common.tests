@@ -1,5 +1,8 @@
 // What the two plain models have in common. Like them, it shares no code with the syncer or with
 // its claims.
+//
+// Each model has its own `Lateness`, `Event` and `Ending`, with just the cases that it needs, so
+// that generated rounds often overlap. Its `Paper` is what it expects one submission to hold.
 import time
 import /src/coursework { Comment }
 import /src/whole_runs/helpers/running { Place }

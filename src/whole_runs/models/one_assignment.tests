@@ -2,9 +2,9 @@
 // README.md and NOTES.md, and shares no code with the syncer or with its claims.
 import time
 import server/scenarios { Peers, checkpoint, run_command }
-import /src/coursework { Comment, Extension }
+import /src/coursework { Comment, Coursework, Extension }
 import /src/samples { due, essay, handed_in }
-import /src/whole_runs/helpers/classes { add_comment, resubmit, submission_of }
+import /src/whole_runs/helpers/classes { submission_of }
 import /src/whole_runs/helpers/running {
   Place, arguments, with_school, write_timed_scores, write_zone,
 }
@@ -20,19 +20,19 @@ table Student | id: Text {
   bo          | "bo"
 }
 
-table Timing  | minutes: Int {
-  in_grace    | 15
-  day_one     | 16
-  capped      | 4000
-  past_cutoff | 10_081
+table Lateness | minutes: Int {
+  in_grace     | 15
+  one_day      | 16
+  three_days   | 4000
+  past_cutoff  | 10_081
 }
 
 type Event =
   | nothing
   | rescore(Student, Raw)
-  | resubmit(Student, Timing)
-  | resubmit_and_score(Student, Timing)
-  | set_scored_time(Student, Timing?)
+  | resubmit(Student, Lateness)
+  | resubmit_and_score(Student, Lateness)
+  | set_scored_time(Student, Lateness?)
   | extend_by_a_day(Student)
   | postpone_by_a_day
   | grade_by_hand(Student, Raw)
@@ -46,7 +46,7 @@ type Ending = usual | dry_run | comment_refused(Student) | grade_refused(Student
 type Rounds = List<(Event, Ending)> where it.size <= 8
 
 // `scored_minutes` is what the scores file gives as the time of the work that was scored.
-data Record {
+data Paper {
   facts: Facts = Facts {},
   class_days: Int = 0,
   scored_minutes: Int? = none,
@@ -55,13 +55,13 @@ data Record {
   comments: Int = 0,
 }
 
-fn Record.row(self, student: Student) -> Text {
+fn Paper.row(self, student: Student) -> Text {
   scored_at = @scored_minutes.map(minutes => time.format(due + 1m * minutes)) else ""
   "{student.id},{@facts.raw},{scored_at}"
 }
 
 // Returns false if the student needs attention.
-fn Record.sync(edit self, student: Student, ending: Ending) -> Bool {
+fn Paper.sync(edit self, student: Student, ending: Ending) -> Bool {
   if (@scored_minutes else @told?.minutes) is some(scored) and scored != @facts.minutes {
     return false
   }
@@ -88,47 +88,46 @@ fn Record.sync(edit self, student: Student, ending: Ending) -> Bool {
 }
 
 // Makes the event happen in both the model and the fake.
-fn happen(event: Event, edit records: [Record]) {
+fn happen(event: Event, edit papers: [Paper], edit work: Coursework) {
   match event {
     :nothing => {}
-    :rescore(student, raw) => records[Int(student)].facts.raw = raw.points
-    :resubmit(student, timing) => {
-      records[Int(student)].facts.minutes = timing.minutes
-      Peers.assignments["essay"].submissions[student.id].submitted_at = due + 1m * timing.minutes
+    :rescore(student, raw) => papers[Int(student)].facts.raw = raw.points
+    :resubmit(student, lateness) => {
+      papers[Int(student)].facts.minutes = lateness.minutes
+      work.submissions[student.id].submitted_at = due + 1m * lateness.minutes
     }
-    :resubmit_and_score(student, timing) => {
-      happen(:resubmit(student, timing), edit records)
-      happen(:set_scored_time(student, timing), edit records)
+    :resubmit_and_score(student, lateness) => {
+      happen(:resubmit(student, lateness), edit papers, edit work)
+      happen(:set_scored_time(student, lateness), edit papers, edit work)
     }
-    :set_scored_time(student, timing) => records[Int(student)].scored_minutes = timing?.minutes
+    :set_scored_time(student, lateness) => papers[Int(student)].scored_minutes = lateness?.minutes
     :extend_by_a_day(student) => {
-      edit facts = records[Int(student)].facts
+      edit facts = papers[Int(student)].facts
       facts.extra_days += 1
       facts.is_extended = true
       due_at = due + 24h * facts.extra_days
-      Peers.assignments["essay"].extensions.insert(0, Extension { student: student.id, due_at })
+      work.extensions.insert(0, Extension { student: student.id, due_at })
     }
     :postpone_by_a_day => {
-      for edit record in records {
-        record.class_days += 1
-        if not record.facts.is_extended { record.facts.extra_days += 1 }
+      for edit paper in papers {
+        paper.class_days += 1
+        if not paper.facts.is_extended { paper.facts.extra_days += 1 }
       }
 
-      Peers.assignments["essay"].assignment.due_at += 24h
+      work.assignment.due_at += 24h
     }
     :grade_by_hand(student, raw) => {
-      records[Int(student)].grade = raw.points
-      Peers.assignments["essay"].submissions[student.id].grade = F64(raw.points)
+      papers[Int(student)].grade = raw.points
+      work.submissions[student.id].grade = F64(raw.points)
     }
     :quote_the_comments(student, author) => {
-      quotes = submission_of(student.id).comments
-        .reversed()
+      quotes = work.submissions[student.id].comments.reversed()
         .map(comment => Comment { author: author.id, text: comment.text })
-      Peers.assignments["essay"].submissions[student.id].comments.append(quotes)
+      work.submissions[student.id].comments.append(quotes)
     }
-    :remark(student, remark) => add_comment(student.id, remark.comment())
+    :remark(student, remark) => work.submissions[student.id].comments.push(remark.comment())
     :set_zone(place) => {
-      for edit record in records { record.facts.place = place }
+      for edit paper in papers { paper.facts.place = place }
       write_zone(place.time_zone())
     }
   }
@@ -138,10 +137,12 @@ test "any series of runs agrees with a plain model" (rounds: Rounds, delays: Sav
   with_school(() => {
     Peers.delays = delays
     Peers.assignments["essay"] = essay([handed_in("ann", 16m), handed_in("bo", 16m)])
-    var records = [Record {}, Record {}]
+    var papers = [Paper {}, Paper {}]
     for (event, ending) in rounds {
-      happen(event, edit records)
-      write_timed_scores("{records[0].row(:ann)}\n{records[1].row(:bo)}")
+      var work = Peers.assignments["essay"]
+      happen(event, edit papers, edit work)
+      Peers.assignments["essay"] = work
+      write_timed_scores("{papers[0].row(:ann)}\n{papers[1].row(:bo)}")
       Peers.closed_to_comments = if ending is :comment_refused(student) { student.id } else { none }
       Peers.closed_to_grades = if ending is :grade_refused(student) { student.id } else { none }
       since = checkpoint()
@@ -151,16 +152,16 @@ test "any series of runs agrees with a plain model" (rounds: Rounds, delays: Sav
       Peers.save_queued_posts(Clock.now())
       var is_complete = true
       for student in Student.all {
-        edit record = records[Int(student)]
-        was_graded = record.grade == record.facts.score()
-        if not record.sync(student, ending) { is_complete = false }
+        edit paper = papers[Int(student)]
+        was_graded = paper.grade == paper.facts.score()
+        if not paper.sync(student, ending) { is_complete = false }
 
         submission = submission_of(student.id)
-        expect submission.grade == record.grade.map(grade => F64(grade))
-        expect announced_grade(submission) == record.told.map(told => F64(told.score()))
-        expect teachers_comments(submission).size == record.comments
+        expect submission.grade == paper.grade.map(grade => F64(grade))
+        expect announced_grade(submission) == paper.told.map(told => F64(told.score()))
+        expect teachers_comments(submission).size == paper.comments
         if teachers_comments(submission).last() is some(latest) {
-          told = record.told else panic("the model has counted that comment")
+          told = paper.told else panic("the model has counted that comment")
           told.expect_times_in(latest, due)
         }
 

@@ -4,7 +4,7 @@ import json
 import server/scenarios { Peers, run_command }
 import /src/coursework { Coursework, Extension }
 import /src/policy { FreeLateDays }
-import /src/whole_runs/helpers/classes { resubmit, submission_of }
+import /src/whole_runs/helpers/classes { submission_of }
 import /src/whole_runs/helpers/running {
   Place, arguments_for, balances, write_policy_with, write_timed_scores,
 }
@@ -27,8 +27,7 @@ table Lateness | minutes: Int {
   past_cutoff  | 10_081
 }
 
-// Each of these happens to the essay that's synced next.
-type Twist =
+type Event =
   | nothing
   | rescore(Raw)
   | blank_score
@@ -41,8 +40,10 @@ type Twist =
   | delete_comments
   | set_zone(Place)
 
-type Luck = usual | dry_run | comment_refused | grade_refused
-type Syncs = List<(Essay, Twist, Luck)> where it.size <= 10
+type Ending = usual | dry_run | comment_refused | grade_refused
+
+// In each round something happens to one essay, and then the teacher syncs it.
+type Rounds = List<(Essay, Event, Ending)> where it.size <= 10
 type FewDays = Int where 0 <= it <= 4
 
 // What the latest comment says of the work, and the days that it records.
@@ -80,10 +81,10 @@ fn Facts.told_with(self, available: Int, per_assignment: Int) -> Told {
 }
 
 // Returns false if Ann needs attention.
-fn Paper.sync(edit self, news: Told, luck: Luck) -> Bool {
+fn Paper.sync(edit self, news: Told, ending: Ending) -> Bool {
   if @scored_minutes != @facts.minutes { return false }
   if @facts.missed_early_extension(@class_days) { return false }
-  if luck is :dry_run { return true }
+  if ending is :dry_run { return true }
 
   needs_comment = if @grade == news.score {
     @used() != news.used or (@told is some(told) and told.score != news.score)
@@ -92,56 +93,59 @@ fn Paper.sync(edit self, news: Told, luck: Luck) -> Bool {
   }
 
   if needs_comment {
-    if luck is :comment_refused { return false }
+    if ending is :comment_refused { return false }
     @told = news
     @comments += 1
   }
 
-  if @grade != news.score and luck is :grade_refused { return false }
+  if @grade != news.score and ending is :grade_refused { return false }
   @grade = news.score
   true
 }
 
-// Makes the twist happen in both the model and the fake.
-fn Paper.undergo(edit self, twist: Twist, edit work: Coursework) {
-  due_at = @first_deadline(work)
-  match twist {
+// Makes the event happen in both the model and the fake.
+fn happen(event: Event, edit paper: Paper, edit work: Coursework) {
+  due_at = paper.first_deadline(work)
+  match event {
     :nothing | :blank_score => {}
-    :set_zone(place) => @facts.place = place
-    :rescore(raw) => @facts.raw = raw.points
+    :set_zone(place) => paper.facts.place = place
+    :rescore(raw) => paper.facts.raw = raw.points
     :resubmit(lateness) => {
-      @facts.minutes = lateness.minutes
+      paper.facts.minutes = lateness.minutes
       work.submissions["ann"].submitted_at = due_at + 1m * lateness.minutes
     }
     :resubmit_and_score(lateness) => {
-      @undergo(:resubmit(lateness), edit work)
-      @scored_minutes = lateness.minutes
+      happen(:resubmit(lateness), edit paper, edit work)
+      paper.scored_minutes = lateness.minutes
     }
     :extend_by_a_day => {
-      @facts.extra_days += 1
-      @facts.is_extended = true
-      work.extensions.push(Extension { student: "ann", due_at: due_at + 24h * @facts.extra_days })
+      paper.facts.extra_days += 1
+      paper.facts.is_extended = true
+      work.extensions.push(Extension {
+        student: "ann",
+        due_at: due_at + 24h * paper.facts.extra_days,
+      })
     }
     :postpone_by_two_days => {
-      @class_days += 2
-      if not @facts.is_extended { @facts.extra_days += 2 }
+      paper.class_days += 2
+      if not paper.facts.is_extended { paper.facts.extra_days += 2 }
       work.assignment.due_at += 48h
     }
     :grade_by_hand(raw) => {
-      @grade = raw.points
+      paper.grade = raw.points
       work.submissions["ann"].grade = F64(raw.points)
     }
     :remark(remark) => work.submissions["ann"].comments.push(remark.comment())
     :delete_comments => {
-      @told = none
-      @comments = 0
+      paper.told = none
+      paper.comments = 0
       work.submissions["ann"].comments.clear()
     }
   }
 }
 
 test "any term agrees with a plain model, and never spends more days than there are" (
-  syncs: Syncs,
+  rounds: Rounds,
   per_student: FewDays,
   per_assignment: FewDays,
   delays: SaveDelays,
@@ -157,23 +161,23 @@ test "any term agrees with a plain model, and never spends more days than there 
     write_policy_with(json.encode(terms))
     var papers =
       [1500, 2940, 16].map(minutes => Paper { facts: Facts { minutes }, scored_minutes: minutes })
-    for (which, twist, luck) in syncs {
+    for (which, event, ending) in rounds {
       available = per_student - papers.sum(paper => paper.used()) + papers[Int(which)].used()
       edit paper = papers[Int(which)]
       var work = Peers.assignments[which.name]
-      paper.undergo(twist, edit work)
+      happen(event, edit paper, edit work)
       write_policy_with(json.encode(terms), paper.facts.place.time_zone())
-      raw = if twist is :blank_score { "" } else { "{paper.facts.raw}" }
+      raw = if event is :blank_score { "" } else { "{paper.facts.raw}" }
       write_timed_scores("ann,{raw},{paper.first_deadline(work) + 1m * paper.scored_minutes}")
       Peers.assignments[which.name] = work
-      Peers.closed_to_comments = if luck is :comment_refused { "ann" } else { none }
-      Peers.closed_to_grades = if luck is :grade_refused { "ann" } else { none }
-      option = if luck is :dry_run { "--dry-run" } else { "" }
+      Peers.closed_to_comments = if ending is :comment_refused { "ann" } else { none }
+      Peers.closed_to_grades = if ending is :grade_refused { "ann" } else { none }
+      option = if ending is :dry_run { "--dry-run" } else { "" }
       run = run_command("{arguments_for(which.name)} {option}")
       Peers.save_queued_posts(Clock.now())
 
-      is_complete =
-        twist is :blank_score or paper.sync(paper.facts.told_with(available, per_assignment), luck)
+      is_complete = event is :blank_score
+        or paper.sync(paper.facts.told_with(available, per_assignment), ending)
       expect run.exit_code == if is_complete { 0 } else { 1 }
       for number, assignment in essays { expect_as_modeled(assignment, papers[number]) }
       expect essays.sum(assignment => anns_days(assignment)) <= per_student
