@@ -2,14 +2,34 @@
 // fake learning system, are in whole_runs/.
 import server/scenarios { CommandResult, Peers, checkpoint, run_command, write_file }
 import ./whole_runs/helpers/running {
-  arguments, arguments_for, balances, expect_refusal, policy_with, three_days, timed_scores_with,
-  usual_policy_json, with_school, write_scores,
+  arguments, arguments_for, balances, expect_refusal, policy_with, scores_with, three_days,
+  timed_scores_with, usual_policy_json, with_school, write_scores,
 }
 import ./whole_runs/helpers/school { usual_school }
 
 with scenarios, Peers = usual_school()
 
 // ## Options and settings
+
+const help = """
+  usage: late-sync [options]
+  Applies late penalties to raw scores, and posts the grades. Set LMS_URL and LMS_TOKEN first.
+  Give --assignment and --scores, or else --balances.
+    --course ID      the course's id in the learning system (required)
+    --assignment ID  the assignment's id
+    --policy PATH    the course's late policy, as JSON (required)
+    --scores PATH    the raw scores, as CSV: student, score, and optionally submitted_at
+    --dry-run        print what would change, and post nothing
+    --balances       print each student's free late days, in place of a sync
+    --rate N         make at most N calls a second (1 to 1000) (5 by default)
+    -h, --help
+  """
+
+test "the help lists every option" {
+  with_school(() => {
+    expect run_command("--help") == CommandResult { stdout: "{help}\n" }
+  })
+}
 
 test "a bad option or setting is refused before any call" {
   with_school(() => {
@@ -31,7 +51,23 @@ test "an assignment and scores are needed for a sync, and refused for balances" 
   expect_refusal("--course bio --policy policy.json {options}", complaint, policy_with(three_days))
 }
 
+test "an unusable course is refused before the policy is read" {
+  expect_refusal(balances.replace("bio", "a/../b"), "unusable", "\{\}\n")
+}
+
 // ## The policy
+
+test "the grace window may end at the cutoff, but not after it" {
+  (minutes, complaint) = each((1440, "LMS_URL"), (1441, "cutoff"))
+  rest = `"percent_per_day": 10, "cap_percent": 25, "cutoff_days": 1`
+  export = "\u{feff}name,score,student\r\n\"Lee, Ann\", 104.25 , ann\r\nBo,,007\r\n"
+  expect_refusal(
+    "{arguments} --rate 1000",
+    complaint,
+    "\{\"grace_minutes\": {minutes}, {rest}\}",
+    export,
+  )
+}
 
 test "a bad policy is refused before any call" {
   with_school(() => {
@@ -119,6 +155,10 @@ test "a zone's name is accepted, even an old one, and so is null" {
 }
 
 // ## The scores
+
+test "a student can't be listed twice, even if one of the scores is blank" {
+  expect_refusal(arguments, "once", scores_csv: scores_with("ann,\nbo,80\nann,90"))
+}
 
 test "bad scores are refused before any call" {
   with_school(() => {

@@ -3,8 +3,10 @@ import server/scenarios {
   Behavior, CommandResult, Peers, checkpoint, run_command, set_peer_behavior,
 }
 import /src/coursework { Comment }
-import ./helpers/classes { add_comment, comment_counts, grades, resubmit, submission_of }
-import ./helpers/running { arguments, run_on, with_school, write_scores }
+import ./helpers/classes {
+  add_comment, comment_counts, extend, grades, latest_comment, resubmit, start_class, submission_of,
+}
+import ./helpers/running { arguments, run_on, with_school, write_scores, write_timed_scores }
 import ./helpers/school { announced_grade, usual_school }
 import ./helpers/term { expect_balances, expect_line, with_term }
 
@@ -28,6 +30,38 @@ test "a run posts each grade, and the next one only posts what has changed" {
 
     expect since.outgoing_calls("PUT").size == 1
     expect grades() == [90.0, 75.25, 80.0] and comment_counts() == [1, 2, 1]
+  })
+}
+
+test "each student gets a line that says what happened, and those who need attention are counted" {
+  with_school(() => {
+    students: [Str] = ["ann", "bo", "cy", "di", "ed", "flo", "gus", "hal"]
+    start_class("2027-01-15T12:00:00Z", students.map(student => (student, "2027-01-14T12:00:00Z")))
+    write_timed_scores(
+      "ann,90,\nbo,90,\ncy,90,\ndi,90,2027-01-14T12:00:00Z\ned,90,\nflo,,\ngus,90,\nhal,90,"
+    )
+    Peers.assignments["essay"].submissions["ann"].grade = 90.0
+    resubmit("bo", "2027-01-16T13:00:00Z")
+    Peers.assignments["essay"].submissions["cy"].submitted_at = none
+    resubmit("di", "2027-01-15T09:00:00Z")
+    for student in ["di", "ed"] { extend(student, "2027-01-03T12:00:00Z") }
+    Peers.closed_to_comments = "gus"
+    Peers.closed_to_grades = "hal"
+
+    expect run_command(arguments) == CommandResult {
+      exit_code: 1,
+      stdout: "ann: unchanged\n"
+        + "bo: posted a comment and the grade 70\n"
+        + "cy: NOT POSTED: there's a raw score, but no submission\n"
+        + "di: NOT POSTED: scored the submission of 2027-01-14T12:00:00Z, "
+        + "but the latest is of 2027-01-15T09:00:00Z\n"
+        + "ed: NOT POSTED: the extension to 2027-01-03T12:00:00Z "
+        + "is earlier than the deadline of 2027-01-15T12:00:00Z\n"
+        + "gus: NOT POSTED: the comment wasn't accepted (answered 422)\n"
+        + "hal: COMMENT ONLY: the grade wasn't accepted (answered 422)\n"
+        + "flo: skipped, since there's no raw score yet\n",
+      stderr: "late-sync: students who need attention: 5\n",
+    }
   })
 }
 
@@ -142,5 +176,21 @@ test "an observer's question in the syncer's opening words hides neither the day
     expect run.stdout
       == "ann: NOT POSTED: scored the submission of 2027-01-02T13:00:00Z, "
         + "but the latest is of 2027-01-10T09:00:00Z\n"
+  })
+}
+
+test "a comment that now begins differently doesn't count, but an observer's full copy does" {
+  with_term(() => {
+    expect_line("essay1", "ann: posted a comment and the grade 90")
+    edited = "Nice work! {latest_comment("ann", "essay1")}"
+    Peers.assignments["essay1"].submissions["ann"].comments[0].text = edited
+    expect_balances(["ann: 3 left"])
+
+    expect_line("essay1", "ann: posted a corrected comment for the unchanged grade 90")
+    expect_balances(["ann: 1 left (essay1 2)"])
+
+    text = latest_comment("ann", "essay1").replace("2 used here, 1 left.", "1 used here, 2 left.")
+    add_comment("ann", Comment { author: "observer", text }, "essay1")
+    expect_balances(["ann: 2 left (essay1 1)"])
   })
 }
