@@ -1,8 +1,7 @@
 // What the learning system knows about one assignment.
 import json { Json }
+import ./ids { StudentId }
 import ./policy { Points }
-
-pub type StudentId = Text where not it.is_empty(), "can't be blank, which is an unusable id"
 
 pub data Assignment is Json { due_at: Moment, points_possible: Points }
 

@@ -1,6 +1,7 @@
 // Counts the free late days that the syncer's comments record on a course's assignments.
-import ./coursework { StudentId, Submissions }
+import ./coursework { Submissions }
 import ./feedback { Allowance }
+import ./ids { StudentId }
 import ./policy { Count, FreeLateDays }
 import ./rules
 

@@ -10,12 +10,12 @@ import json
 import web
 import ./coursework { Coursework }
 import ./gradebook { Gradebook }
-import ./ids
+import ./ids { AssignmentId }
 import ./ledger { Ledger, Page }
 import ./lms
 import ./pacing { CallsPerSecond, Pace }
 import ./plan
-import ./policy { AssignmentId, Policy }
+import ./policy { Policy }
 import ./report
 import ./rules
 import ./scores { RawScores }
@@ -212,7 +212,6 @@ spec fn were_fetched(pages: [Page], course: Str, assignments: [AssignmentId]) ->
 fn print_balances(options: Options) {
   claim before web.Client.send(_, _, request) { request.method == "GET" }
 
-  check_id("--course", options.course)
   terms = read_policy(options.policy).free_late_days
     else fail Failure.bad_input("--balances needs a policy that has free_late_days")
   pages = fetch_pages(read_settings(), options.course, terms.assignments)
@@ -275,8 +274,6 @@ fn run(options: Options, assignment: Str, scores_file: cli.File) {
         })
   }
 
-  check_id("--course", options.course)
-  check_id("--assignment", assignment)
   late_policy = read_policy(options.policy)
   raw_scores = read_scores(scores_file)
   school = lms.Client { api: read_settings(), course: options.course, assignment }
@@ -341,6 +338,8 @@ spec fn is_in_place(
 // Returns the exit code.
 fn run_and_report(options: Options) -> u8 {
   {
+    check_id("--course", options.course)
+    if options.assignment is some(assignment) { check_id("--assignment", assignment) }
     match (options.assignment, options.scores) {
       (some(assignment), some(scores_file)) => run(options, assignment, scores_file)
       else => print_balances(options)

@@ -1,7 +1,8 @@
 // Decides what a run has to post for each student.
 import ./clocks { ZoneName }
-import ./coursework { Coursework, StudentId, Submission }
+import ./coursework { Coursework, Submission }
 import ./feedback { Mark }
+import ./ids { StudentId }
 import ./ledger { Ledger }
 import ./policy { Policy }
 import ./rules

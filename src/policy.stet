@@ -1,6 +1,7 @@
 // A course's late policy, and the score that it gives to one piece of work.
 import json { Json }
 import ./clocks { ZoneName }
+import ./ids { AssignmentId }
 
 pub type Points = Hundredths where it >= 0
 pub type Percent = Hundredths where 0 <= it <= 100
@@ -22,7 +23,6 @@ pub data Policy is Json {
 pub data FreeLateDays is Json { per_student: Count, per_assignment: Count, assignments: Listed }
 
 pub type Listed = List<AssignmentId> where Set.of(it).size == it.size, "can't repeat an id"
-pub type AssignmentId = Text where not it.is_blank(), "can't be blank, which is an unusable id"
 
 pub fn Policy.grace(self) -> Duration { 1m * @grace_minutes }
 

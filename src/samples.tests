@@ -1,6 +1,7 @@
 // An assignment and a policy that several modules' tests share.
 import time
-import ./coursework { Assignment, Coursework, Extension, StudentId, Submission }
+import ./coursework { Assignment, Coursework, Extension, Submission }
+import ./ids { StudentId }
 import ./policy { Policy }
 
 pub const usual_policy = Policy {

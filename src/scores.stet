@@ -1,8 +1,7 @@
 // Reads the teacher's raw scores from a spreadsheet that was saved as CSV.
 import csv
 import time
-import ./coursework { StudentId }
-import ./ids
+import ./ids { StudentId }
 import ./policy { Points }
 
 pub type RawScores = Map<StudentId, RawScore>

@@ -1,6 +1,7 @@
 // Sets up a class in the fake learning system, and looks at what it holds after a run.
 import server/scenarios { Peers }
-import /src/coursework { Comment, Extension, StudentId, Submission }
+import /src/coursework { Comment, Extension, Submission }
+import /src/ids { StudentId }
 import /src/samples { due, essay, handed_in, moment }
 import ./school { usual_school }
 
