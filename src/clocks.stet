@@ -20,20 +20,22 @@ const utc = "UTC"
 // Reads UTC's clocks if no zone is given, or if the zone's year wouldn't have four digits.
 pub fn read(moment: Moment, time_zone: ZoneName?) -> Reading uses nothing {
   claim if time_zone is some(name)
-      and tzdata.load(name) is some(rules)
-      and has_four_digit_year(moment.ms() + 1000 * rules.offset_at(moment).seconds) {
-    result.zone_name == name and result.ms() == moment.ms() + 1000 * rules.offset_at(moment).seconds
+      and tzdata.load(name) is some(zone_rules)
+      and has_four_digit_year(moment.ms() + 1000 * zone_rules.offset_at(moment).seconds) {
+    result.zone_name == name
+      and result.ms() == moment.ms() + 1000 * zone_rules.offset_at(moment).seconds
   } else {
     result.zone_name == "UTC" and if has_four_digit_year(moment.ms()) { result.ms() == moment.ms() }
   }
 
   name = time_zone else return reading_of(moment, utc)
-  rules = tzdata.load(name) else panic("a ZoneName is in the database")
-  shown = moment + 1s * rules.offset_at(moment).seconds
+  zone_rules = tzdata.load(name) else panic("a ZoneName is in the database")
+  shown = moment + 1s * zone_rules.offset_at(moment).seconds
   if not (time.min_millis <= shown.ms() <= time.max_millis) { return reading_of(moment, utc) }
 
   reading = reading_of(shown, name)
-  is_repeat = rules.to_moment(reading.local_time()) is :ambiguous(_, second) and moment >= second
+  is_repeat =
+    zone_rules.to_moment(reading.local_time()) is :ambiguous(_, second) and moment >= second
   Reading { ..reading, is_repeat }
 }
 
@@ -51,8 +53,8 @@ fn Reading.local_time(self) -> LocalTime { LocalTime { date: @date, time: @time 
 // Returns none if there's no such zone, or if its clocks skipped that time.
 pub fn Reading.moment(self) -> Moment? {
   if @zone_name == utc { return @date.at(@time) }
-  rules = try tzdata.load(@zone_name)
-  match rules.to_moment(@local_time()) {
+  zone_rules = try tzdata.load(@zone_name)
+  match zone_rules.to_moment(@local_time()) {
     :unique(moment) => moment
     :ambiguous(first, second) => if @is_repeat { second } else { first }
     :skipped(_, _) => none

@@ -167,9 +167,9 @@ test "a comment in any zone gives back its submission's time" {
 
 test "a comment gives back its submission's time around each change of any zone's clocks" {
   for name in tzdata.names() {
-    rules = tzdata.load(name) else panic("that's a zone's name")
+    zone_rules = tzdata.load(name) else panic("that's a zone's name")
     var change = moment("2010-01-01T00:00:00Z")
-    while rules.next_change(change) is some(next) and next < moment("2030-01-01T00:00:00Z") {
+    while zone_rules.next_change(change) is some(next) and next < moment("2030-01-01T00:00:00Z") {
       change = next
       for gap in [-1h, -1ms, 0s, 1h - 1ms, 1h] {
         expect submission_time(comment_in(name, change + gap + 999us)) == change + gap
@@ -180,10 +180,13 @@ test "a comment gives back its submission's time around each change of any zone'
 
 // Reads the time that follows `lead` as a student would, without the syncer's own code. `note` has
 // to be there just when that's the second time that the clocks showed it.
-fn moment_after(lead: Str, note: Str, comment: Str, rules: zone.Zone) -> Moment {
+fn moment_after(lead: Str, note: Str, comment: Str, zone_rules: zone.Zone) -> Moment {
   (_, some(rest)) = comment.cut_text(lead) else panic("each comment gives both times")
   shown = moment("{rest[..10]}T{rest[14..22]}Z")
-  match rules.to_moment(zone.LocalTime { date: time.date(shown), time: time.time_of_day(shown) }) {
+  match zone_rules.to_moment(zone.LocalTime {
+    date: time.date(shown),
+    time: time.time_of_day(shown),
+  }) {
     :ambiguous(first, second) => if comment.contains(note) { second } else { first }
     :unique(only) if not comment.contains(note) => only
     else => panic("the clocks never showed that")
@@ -193,9 +196,9 @@ fn moment_after(lead: Str, note: Str, comment: Str, rules: zone.Zone) -> Moment 
 test "a student can work out both moments from a comment, around each change of any zone's clocks" {
   gaps = [-1h, -1s, 0s, 1h - 1s, 1h]
   for time_zone in tzdata.names() {
-    rules = tzdata.load(time_zone) else panic("that's a zone's name")
+    zone_rules = tzdata.load(time_zone) else panic("that's a zone's name")
     var change = moment("2027-01-01T00:00:00Z")
-    while rules.next_change(change) is some(next) and next < moment("2028-01-01T00:00:00Z") {
+    while zone_rules.next_change(change) is some(next) and next < moment("2028-01-01T00:00:00Z") {
       change = next
       for due_at in gaps.map(gap => change + gap) {
         var work = essay([], [Extension { student: "bo", due_at }])
@@ -203,9 +206,10 @@ test "a student can work out both moments from a comment, around each change of 
         for (student, submitted_at) in [("ann", change - 1s), ("ann", change), ("bo", change)] {
           comment =
             mark(Policy { ..usual_policy, time_zone }, work, student, submitted_at, 90).comment
-          expect moment_after("submitted on ", "You submitted after", comment, rules)
+          expect moment_after("submitted on ", "You submitted after", comment, zone_rules)
             == submitted_at
-          expect moment_after("deadline was ", "The deadline was after", comment, rules) == due_at
+          expect moment_after("deadline was ", "The deadline was after", comment, zone_rules)
+            == due_at
           expect submission_time(comment) == submitted_at
         }
       }

@@ -5,13 +5,13 @@ import ./ids { StudentId }
 import ./policy { Count, FreeLateDays }
 import ./rules
 
-// `pages` are in the policy's order. A run that syncs an assignment leaves out that one's, since it
-// works out those days afresh.
-pub data Ledger { terms: FreeLateDays, pages: List<Page> }
+// `assignments` are in the policy's order. A run that syncs an assignment leaves out that one's,
+// since it works out those days afresh.
+pub data Ledger { terms: FreeLateDays, assignments: List<ListedAssignment> }
 
-pub data Page { assignment: Text, submissions: Submissions }
+pub data ListedAssignment { id: Text, submissions: Submissions }
 
-pub fn Page.days_recorded(self, student: Str) -> Count {
+pub fn ListedAssignment.days_recorded(self, student: Str) -> Count {
   claim result == rules.days_on(self, student)
 
   submission = @submissions.get(student) else return 0
@@ -22,7 +22,7 @@ pub fn Ledger.days_left(self, student: Str) -> Count {
   claim result == max(@terms.per_student - rules.days_in(self, student), 0)
 
   var left: Count = @terms.per_student
-  for page in @pages { left -= min(page.days_recorded(student), left) }
+  for assignment in @assignments { left -= min(assignment.days_recorded(student), left) }
   left
 }
 
@@ -33,12 +33,12 @@ pub fn Ledger.allowance(self, student: Str) -> Allowance {
   Allowance { available: @days_left(student), per_assignment: @terms.per_assignment }
 }
 
-// Returns everyone who's listed on any page, in byte order.
+// Returns everyone who's in any assignment's submissions, in byte order.
 pub fn Ledger.students(self) -> List<StudentId> {
   claim result.is_sorted()
-  claim every page in @pages {
-    every student, _ in page.submissions { result.has(student) }
+  claim every assignment in @assignments {
+    every student, _ in assignment.submissions { result.has(student) }
   }
 
-  Set.of(@pages.flat_map(page => page.submissions.keys())).keys().sorted()
+  Set.of(@assignments.flat_map(assignment => assignment.submissions.keys())).keys().sorted()
 }

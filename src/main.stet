@@ -11,7 +11,7 @@ import web
 import ./coursework { Coursework }
 import ./gradebook { Gradebook }
 import ./ids { AssignmentId }
-import ./ledger { Ledger, Page }
+import ./ledger { Ledger, ListedAssignment }
 import ./lms
 import ./pacing { CallsPerSecond, Pace }
 import ./plan
@@ -159,7 +159,7 @@ fn fetch_others(school: lms.Client, late_policy: Policy) -> Ledger? {
       result is some(ledger)
         and ledger.terms == terms
         and were_fetched(
-          ledger.pages,
+          ledger.assignments,
           school.course,
           terms.assignments.filter(assignment => assignment != school.assignment),
         )
@@ -171,41 +171,34 @@ fn fetch_others(school: lms.Client, late_policy: Policy) -> Ledger? {
   terms = try late_policy.free_late_days
   if not terms.assignments.any(assignment => assignment == school.assignment) { return none }
   others = terms.assignments.filter(assignment => assignment != school.assignment)
-  Ledger { terms, pages: fetch_pages(school.api, school.course, others) }
+  Ledger { terms, assignments: fetch_listed(school.api, school.course, others) }
 }
 
-fn fetch_pages(api: web.Client, course: Str, assignments: [AssignmentId]) -> List<Page> {
+fn fetch_listed(api: web.Client, course: Str, wanted: [AssignmentId]) -> List<ListedAssignment> {
   claim before web.Client.send(_, _, request) { request.method == "GET" }
-  claim if succeeds {
-    were_fetched(result, course, assignments)
-  } else {
-    fails Failure.cannot_fetch(_)
-  }
+  claim if succeeds { were_fetched(result, course, wanted) } else { fails Failure.cannot_fetch(_) }
 
-  var pages = List<Page>()
-  for assignment in assignments {
-    source = lms.Client { api: copy api, course, assignment }
+  var fetched = List<ListedAssignment>()
+  for id in wanted {
+    source = lms.Client { api: copy api, course, assignment: id }
     submissions = source.fetch_submissions() catch e {
-      fail Failure.cannot_fetch(
-        "can't fetch the submissions of {assignment}, so nothing was posted: {e}"
-      )
+      fail Failure.cannot_fetch("can't fetch the submissions of {id}, so nothing was posted: {e}")
     }
 
-    pages.push(Page { assignment, submissions })
+    fetched.push(ListedAssignment { id, submissions })
   }
 
-  pages
+  fetched
 }
 
-// There's a page for each of the assignments, which holds that one's own submissions.
-spec fn were_fetched(pages: [Page], course: Str, assignments: [AssignmentId]) -> Bool {
-  pages.size == assignments.size and every at, page in pages {
-    page.assignment == assignments[at]
-      and any lms.Client.fetch_submissions(source) returned submissions {
-        source.course == course
-          and source.assignment == page.assignment
-          and identical(submissions, page.submissions)
-      }
+// Each of the wanted assignments is there, with its own submissions.
+spec fn were_fetched(fetched: [ListedAssignment], course: Str, wanted: [AssignmentId]) -> Bool {
+  fetched.size == wanted.size and every at, assignment in fetched {
+    assignment.id == wanted[at] and any lms.Client.fetch_submissions(source) returned submissions {
+      source.course == course
+        and source.assignment == assignment.id
+        and identical(submissions, assignment.submissions)
+    }
   }
 }
 
@@ -214,8 +207,8 @@ fn print_balances(options: Options) {
 
   terms = read_policy(options.policy).free_late_days
     else fail Failure.bad_input("--balances needs a policy that has free_late_days")
-  pages = fetch_pages(read_settings(), options.course, terms.assignments)
-  io.write_stdout(report.balances(Ledger { terms, pages })) catch e {
+  assignments = fetch_listed(read_settings(), options.course, terms.assignments)
+  io.write_stdout(report.balances(Ledger { terms, assignments })) catch e {
     Log.line("can't print the balances: {e}")
     fail Failure.report_lost
   }

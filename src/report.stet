@@ -31,9 +31,9 @@ pub fn line(student: Str, outcome: Outcome) -> Text {
 pub fn balances(ledger: Ledger) -> Text {
   var lines = ""
   for student in ledger.students() {
-    uses = ledger.pages.filter_map(page => {
-      days = page.days_recorded(student)
-      if days > 0 { some("{page.assignment} {days}") } else { none }
+    uses = ledger.assignments.filter_map(assignment => {
+      days = assignment.days_recorded(student)
+      if days > 0 { some("{assignment.id} {days}") } else { none }
     })
 
     details = if uses.is_empty() { "" } else { " ({uses.join(", ")})" }

@@ -4,7 +4,7 @@ import json
 import web
 import ./coursework { Coursework, Submission, Submissions }
 import ./feedback { Mark }
-import ./ledger { Ledger, Page }
+import ./ledger { Ledger, ListedAssignment }
 import ./policy { Points, Policy }
 import ./scores { RawScores }
 
@@ -117,13 +117,13 @@ pub spec fn days_recorded(class: Submissions, submission: Submission) -> Int {
   record.used
 }
 
-pub spec fn days_on(page: Page, student: Str) -> Int {
-  submission = page.submissions.get(student) else return 0
-  days_recorded(page.submissions, submission)
+pub spec fn days_on(assignment: ListedAssignment, student: Str) -> Int {
+  submission = assignment.submissions.get(student) else return 0
+  days_recorded(assignment.submissions, submission)
 }
 
 pub spec fn days_in(ledger: Ledger, student: Str) -> Int {
-  ledger.pages.sum(page => days_on(page, student))
+  ledger.assignments.sum(assignment => days_on(assignment, student))
 }
 
 spec fn is_latest_feedback(class: Submissions, submission: Submission, at: Int) -> Bool {
