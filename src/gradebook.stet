@@ -1,6 +1,7 @@
 // Publishes one student's change: first the comment, and then the grade.
 import ./plan { Change }
 import ./policy { Points }
+import ./replies { Problem }
 
 // The learning system's two writes for one assignment, and a read that shows whether it's working.
 // Its provider limits each attempt's time.
@@ -10,20 +11,14 @@ pub port Gradebook {
   check_health() within forever -> up | down
 }
 
-// `is_in_doubt` means that the write may have been saved anyway. `is_outage` means that the cause
-// isn't this student's, so the next write will probably fail too. `is_server_error` means that the
-// last try got a 5xx that isn't a slow-down, which looks like an outage but may be just this
-// student's.
-pub data Problem { reason: Text, is_in_doubt: Bool, is_outage: Bool, is_server_error: Bool = false }
-
 pub type NotPosted = comment(Problem) | grade(Problem)
 
 pub table NotPosted.problem(self) -> Problem { :comment(problem) or :grade(problem) => problem }
 
 const interrupted = Problem {
   reason: "the call was interrupted",
+  cause: :outage,
   is_in_doubt: true,
-  is_outage: true,
 }
 
 pub fn publish(student: Str, change: Change) {

@@ -12,7 +12,7 @@ Agreeable is Gradebook {
 
 with Gradebook = Agreeable {}
 
-const refusal = Problem { reason: "no", is_in_doubt: false, is_outage: false }
+const refusal = Problem { reason: "no", cause: :rejection, is_in_doubt: false }
 
 fn publish_for_ann(posts: Posts) {
   mark = Mark { score: 80, deadline: due, comment: "Late." }

@@ -4,9 +4,10 @@ import json { Json }
 import rate_limit
 import web
 import ./coursework { Assignment, Coursework, Extension, Submission, Submissions }
-import ./gradebook { Gradebook, Problem }
+import ./gradebook { Gradebook }
 import ./pacing
 import ./policy { Points }
+import ./replies { Problem }
 import ./rules
 
 // A client for one assignment.
@@ -126,7 +127,7 @@ fn Client.write(self, method: Str, path: Url, body: Str) -> Problem? {
 
   // A 2xx that accepts nothing leaves the write in doubt, and the next will probably get the same.
   claim if result is some(problem) and last web.Client.send returned sent and rules.is_2xx(sent) {
-    problem.is_in_doubt and problem.is_outage
+    problem.is_in_doubt and problem.cause is :outage
   }
 
   // A 500 is never taken as proof that the learning system is down. A turn is only refused to a
@@ -135,30 +136,10 @@ fn Client.write(self, method: Str, path: Url, body: Str) -> Problem? {
       and last web.Client.send returned sent
       and sent.status() == 500
       and rate_limit.wait_for_turn never failed {
-    problem.is_server_error
+    problem.cause is :server_error
   }
 
   request = web.Request { method, body: :json(body), truncate_body: true }
   attempts = pacing.send(@api, path, request)
-  sent = attempts.latest
-  if pacing.is_accepted(sent) { return none }
-  if pacing.is_2xx(sent) {
-    detail = if sent is :response(_) { ", but not with JSON" } else { "" }
-    return Problem { reason: "{sent.describe()}{detail}", is_in_doubt: true, is_outage: true }
-  }
-
-  Problem {
-    reason: sent.describe(),
-    is_in_doubt: attempts.may_be_done,
-    is_outage: sent.status() == 401 or pacing.is_temporary_failure(request, sent),
-    is_server_error: is_server_error(sent),
-  }
-}
-
-// A 503 with Retry-After is a slow-down, and not an error.
-fn is_server_error(sent: web.SendResult) -> Bool {
-  is_slow_down = sent is :response(response)
-    and response.status == 503
-    and response.header("retry-after") is not none
-  sent.status() is some(500..=599) and not is_slow_down
+  replies.problem_with(request, attempts.latest, attempts.may_be_done)
 }

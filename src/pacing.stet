@@ -1,9 +1,8 @@
 // Sends calls no faster than the learning system wants them, and tries again where that's safe.
 import backoff
-import json
 import rate_limit
-import time
 import web
+import ./replies
 import ./rules
 import ./settling { Settling }
 
@@ -71,7 +70,7 @@ pub fn send(api: web.Client, path: Url, request: web.Request) -> Attempts {
 
     sent = api.send(path, request)
     attempts += 1
-    if requested_wait(sent, Clock.now()) is some(wait) {
+    if replies.requested_wait(sent, Clock.now()) is some(wait) {
       Log.line("the learning system asked for a wait of {wait}")
       Pace.pause(wait)
       Settling.hold_for(wait)
@@ -79,61 +78,23 @@ pub fn send(api: web.Client, path: Url, request: web.Request) -> Attempts {
 
     if not sent.shows_not_done() {
       may_be_done = true
-      if request.is_write() and not is_saved(sent) { Settling.hold_for(longest_write_delay) }
+      if request.is_write() and not replies.is_saved(sent) {
+        Settling.hold_for(longest_write_delay)
+      }
     }
 
     so_far = Attempts { latest: sent, may_be_done }
-    if not is_temporary_failure(request, sent) { return so_far }
+    if not replies.is_temporary_failure(request, sent) { return so_far }
     Pace.pause(backoff.delay_after(attempts, first: 1s, longest: 30s))
-    if attempts == max_attempts or not is_safe_to_repeat(request, sent) { return so_far }
+    if attempts == max_attempts or not replies.is_safe_to_repeat(request, sent) { return so_far }
   }
 }
 
 spec fn has_kept_every_wait() -> Bool {
   after web.Client.send returned sent {
-    any requested_wait(given, _) returned asked {
+    any replies.requested_wait(given, _) returned asked {
       identical(given, sent)
         and if asked is some(wait) { Pace.pause(wait) called and Settling.hold_for(wait) called }
     }
   }
-}
-
-// A date in Retry-After is on the learning system's clock, so it's measured from the reply's own
-// date if there is one. From a clock that runs fast, the wait would be cut short.
-fn requested_wait(sent: web.SendResult, now: Moment) -> Duration? {
-  :response(response) = sent else return none
-  their_now = time.parse_http(response.header("date") else "", now) else now
-  response.retry_after(their_now, limit: forever)
-}
-
-pub fn is_temporary_failure(request: web.Request, sent: web.SendResult) -> Bool {
-  match web.verdict(request, sent) {
-    :retry(_) | :busy(_) | :outcome_unknown(_) => true
-    :done(_) | :give_up(_, _) => false
-  }
-}
-
-// Only a whole 2xx reply that's empty or JSON confirms a write, since a sign-in page may come as a
-// 200, or behind a redirect.
-pub fn is_accepted(sent: web.SendResult) -> Bool {
-  :response(response) = sent else return false
-  is_2xx(sent) and not response.truncated and (response.body.is_empty() or is_json(response.body))
-}
-
-// A 202 accepts a write, but has only queued it.
-fn is_saved(sent: web.SendResult) -> Bool { is_accepted(sent) and sent.status() != 202 }
-
-pub fn is_2xx(sent: web.SendResult) -> Bool { sent.status() is some(200..=299) }
-
-fn is_json(body: [u8]) -> Bool {
-  any_json = json.Options { allow_duplicates: true, keep_deeper_raw: true }
-  _ = json.parse_with(body, any_json) catch _ { return false }
-  true
-}
-
-// A POST that may have been saved isn't sent again, or the student could get a comment twice. Nor
-// is any write that got a 2xx.
-fn is_safe_to_repeat(request: web.Request, sent: web.SendResult) -> Bool {
-  if request.is_write() and is_2xx(sent) { return false }
-  request.method != "POST" or sent.shows_not_done()
 }

@@ -2,9 +2,10 @@
 import printf
 import time
 import ./feedback
-import ./gradebook { NotPosted, Problem }
+import ./gradebook { NotPosted }
 import ./ledger { Ledger }
 import ./plan { Change, EarlyExtension, Mismatch }
+import ./replies { Problem }
 
 pub type Outcome =
   | unchanged

@@ -1,7 +1,8 @@
 // Carries out a plan, and prints what happens for each student.
 import io
-import ./gradebook { Gradebook, Problem }
+import ./gradebook { Gradebook }
 import ./plan { Change, Entry }
+import ./replies { Problem }
 import ./report { Outcome }
 
 // After this many students in a row, it's kinder to leave a failing learning system alone.
@@ -43,7 +44,7 @@ pub fn run(entries: [Entry], is_dry_run: Bool) -> Summary {
   for entry in entries {
     invariant if has_given_up or not outages_in_a_row.is_empty() { gradebook.publish failed _ }
     invariant has_seemed_down()
-      or (not has_given_up and every outage in outages_in_a_row { outage.is_server_error })
+      or (not has_given_up and every outage in outages_in_a_row { outage.cause is :server_error })
 
     outcome: Outcome = match entry.verdict {
       :unchanged => :unchanged
@@ -55,7 +56,7 @@ pub fn run(entries: [Entry], is_dry_run: Bool) -> Summary {
       :change(_) if has_given_up => :not_tried
       :change(change) => {
         posted = post(entry.student, change)
-        if posted is :failed(failure) and failure.problem().is_outage {
+        if posted is :failed(failure) and failure.problem().cause is not :rejection {
           outages_in_a_row.push(failure.problem())
         } else {
           outages_in_a_row.clear()
@@ -97,14 +98,12 @@ spec fn is_done(entry: Entry, is_dry_run: Bool) -> Bool {
 
 spec fn has_seemed_down() -> Bool {
   any Gradebook.check_health returned health { health is not :up }
-    or any gradebook.publish failed failure {
-      failure.problem().is_outage and not failure.problem().is_server_error
-    }
+    or any gradebook.publish failed failure { failure.problem().cause is :outage }
 }
 
 // Server errors may be those students' own, so the learning system is asked whether it's still up.
 fn can_go_on_after(outages: [Problem]) -> Bool {
-  outages.any(outage => outage.is_server_error) and Gradebook.check_health() is :up
+  outages.any(outage => outage.cause is :server_error) and Gradebook.check_health() is :up
 }
 
 fn post(student: Str, change: Change) -> Outcome {
