@@ -1,6 +1,7 @@
 import tzdata
 import zone
 import ./coursework { Extension }
+import ./marking { Allowance, mark, mark_with }
 import ./samples { due, essay, moment, usual_policy }
 
 fn comment_after(lateness: Duration, raw: Points = 87.5) -> Text {
@@ -26,17 +27,6 @@ test "each standing has its own explanation" {
 
 test "the comment gives the points that were really lost" {
   expect comment_after(1h, raw: 4).ends_with("your raw score of 4 was lowered by 4.")
-}
-
-test "an extension moves the grace window, the late days and the cutoff" {
-  extended = due + 240h
-  work = essay([], [Extension { student: "ann", due_at: extended }])
-  expect mark(usual_policy, work, "ann", extended + 15m, 90).score == 90
-  expect mark(usual_policy, work, "bo", extended + 15m, 90).score == 0
-
-  late = mark(usual_policy, work, "ann", extended + 1h, 90)
-  expect late.score == 80
-  expect late.comment.contains("your extended deadline was 2027-02-11 at 17:00:00 UTC")
 }
 
 test "a comment announces its own score and no other" (raw: Points, other: Points, hours: u8) {
@@ -71,11 +61,6 @@ test "a comment that was posted before gives its submission's time" {
 test "a comment that was reworded gives no time" {
   rest = each("", "You submitted on time.", "You submitted on Monday at 11:00:00 UTC.")
   expect submission_time("Grade after the late policy: 90 out of 100. {rest}") is none
-}
-
-fn mark_with(available: Count, lateness: Duration, raw: Points = 90) -> Mark {
-  allowance = Allowance { available, per_assignment: 2 }
-  mark(usual_policy, essay([]), "ann", due + lateness, raw, allowance)
 }
 
 test "a student is told which late days were free, which were charged and how many are left" {
@@ -122,19 +107,6 @@ test "a sentence that the syncer couldn't have written records nothing" {
   used = each("", "two", "-1", "+1", "1.5", "99999999999999999999")
   expect day_record("Free late days: {used} used here, 1 left.") is none
   expect day_record(each("Free late days: 2", "2 used here, 1 left.")) is none
-}
-
-test "only the days left may differ in a comment that stands for a mark" {
-  given = mark_with(3, 97h)
-  expect given.was_given_in(mark_with(each(3, 0, 10), 97h).comment)
-
-  (own, other) = each(
-    ("0 used", "1 used"),
-    ("UTC", "GMT"),
-    (", 3 left.", ""),
-    (" Free late days: 0 used here, 3 left.", ""),
-  )
-  expect not given.was_given_in(given.comment.replace(own, other))
 }
 
 fn comment_in(time_zone: ZoneName, submitted_at: Moment) -> Text {

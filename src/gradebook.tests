@@ -1,4 +1,4 @@
-import ./feedback { Mark }
+import ./marking { Mark }
 import ./plan { Posts }
 import ./samples { due }
 

@@ -1,7 +1,8 @@
 // Counts the free late days that the syncer's comments record on a course's assignments.
 import ./coursework { Submissions }
-import ./feedback { Allowance }
+import ./history
 import ./ids { StudentId }
+import ./marking { Allowance }
 import ./policy { Count, FreeLateDays }
 import ./rules
 
@@ -15,7 +16,7 @@ pub fn ListedAssignment.days_recorded(self, student: Str) -> Count {
   claim result == rules.days_on(self, student)
 
   submission = @submissions.get(student) else return 0
-  feedback.days_recorded(@submissions, submission)
+  history.days_recorded(@submissions, submission)
 }
 
 pub fn Ledger.days_left(self, student: Str) -> Count {

@@ -1,9 +1,11 @@
 // Decides what a run has to post for each student.
 import ./clocks { ZoneName }
 import ./coursework { Coursework, Submission }
-import ./feedback { Mark }
+import ./feedback
+import ./history
 import ./ids { StudentId }
 import ./ledger { Ledger }
+import ./marking { Mark }
 import ./policy { Policy }
 import ./rules
 import ./scores { RawScore, RawScores }
@@ -130,7 +132,7 @@ fn decide(
   }
 
   allowance = others.map(ledger => ledger.allowance(student))
-  mark = feedback.mark(policy, work, student, submitted_at, raw.points, allowance)
+  mark = marking.mark(policy, work, student, submitted_at, raw.points, allowance)
   due_at = work.assignment.due_at
   if mark.deadline < due_at and submitted_at - mark.deadline > policy.grace() {
     return :early_extension(EarlyExtension { extended_to: mark.deadline, due_at })
@@ -155,7 +157,7 @@ pub proof fn a_new_zone_is_not_news(
 
 // Returns the time of the submission that the raw score is for, if that's known.
 fn scored_time(work: Coursework, submission: Submission, raw: RawScore) -> Moment? {
-  raw.submitted_at else feedback.submission_time(try feedback.latest(work.submissions, submission))
+  raw.submitted_at else feedback.submission_time(try history.latest(work.submissions, submission))
 }
 
 fn posts_for(work: Coursework, submission: Submission, mark: Mark) -> Posts? {
@@ -172,14 +174,14 @@ fn posts_for(work: Coursework, submission: Submission, mark: Mark) -> Posts? {
     == (rules.holds_grade(submission, mark.score)
       and rules.needs_correction(work, submission, mark))
 
-  latest = feedback.latest(work.submissions, submission)
+  latest = history.latest(work.submissions, submission)
   if not submission.has_grade(mark.score) {
-    was_told = latest is some(comment) and mark.was_given_in(comment)
+    was_told = latest is some(comment) and history.stands_for(comment, mark)
     return if was_told { :grade_only } else { :comment_and_grade }
   }
 
   if mark.record is some(record)
-      and record.used != feedback.days_recorded(work.submissions, submission) {
+      and record.used != history.days_recorded(work.submissions, submission) {
     return :comment_only
   }
 

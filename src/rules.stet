@@ -3,8 +3,10 @@
 import json
 import web
 import ./coursework { Coursework, Submission, Submissions }
-import ./feedback { Mark }
+import ./feedback
+import ./history
 import ./ledger { Ledger, ListedAssignment }
+import ./marking { Mark }
 import ./policy { Points, Policy }
 import ./scores { RawScores }
 
@@ -22,8 +24,8 @@ pub spec fn earned(
   submitted_at = try submission.submitted_at
   match others {
     some(ledger) =>
-      feedback.mark(policy, work, student, submitted_at, raw.points, ledger.allowance(student))
-    none => feedback.mark(policy, work, student, submitted_at, raw.points)
+      marking.mark(policy, work, student, submitted_at, raw.points, ledger.allowance(student))
+    none => marking.mark(policy, work, student, submitted_at, raw.points)
   }
 }
 
@@ -92,7 +94,7 @@ pub spec fn holds_grade(submission: Submission, score: Points) -> Bool {
 // The syncer's latest comment on this submission is this mark's, apart from the free days left.
 pub spec fn was_told(work: Coursework, submission: Submission, mark: Mark) -> Bool {
   any at, comment in submission.comments {
-    is_latest_feedback(work.submissions, submission, at) and mark.was_given_in(comment.text)
+    is_latest_feedback(work.submissions, submission, at) and history.stands_for(comment.text, mark)
   }
 }
 
