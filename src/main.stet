@@ -60,8 +60,7 @@ claim before lms.Client.post_grade(school, student, score) {
     and identical(source, school)
     and last fetch_others returned others
     and rules.earned(late_policy, work, raw_scores, others, student) is some(mark)
-    and not rules.scored_other_work(work, raw_scores, student)
-    and not rules.missed_early_extension(late_policy, work, student)
+    and not rules.is_held_back(late_policy, work, raw_scores, student)
     and score == mark.score
     and rules.is_no_lower_for_extensions(late_policy, work, raw_scores, others, student, score)
     and not rules.holds_grade(work.submissions[student], score)
@@ -83,8 +82,7 @@ claim before lms.Client.post_comment(school, student, text) {
     and identical(source, school)
     and last fetch_others returned others
     and rules.earned(late_policy, work, raw_scores, others, student) is some(mark)
-    and not rules.scored_other_work(work, raw_scores, student)
-    and not rules.missed_early_extension(late_policy, work, student)
+    and not rules.is_held_back(late_policy, work, raw_scores, student)
     and text == mark.comment
     and rules.is_no_lower_for_extensions(late_policy, work, raw_scores, others, student, mark.score)
     and rules.records_days_in_hand(mark, others, student)
@@ -240,30 +238,25 @@ fn run(options: Options, assignment: Str, scores_file: cli.File) {
       }
   }
 
-  // A score for other work, or for work that missed an early extension, is never passed over, even
-  // in a dry run or if its grade is in place.
+  // A student who's held back is never passed over, even in a dry run or if their grade is in
+  // place.
   claim if succeeds or fails Failure.report_lost {
     last read_policy returned late_policy
       and last read_scores returned raw_scores
       and last lms.Client.fetch returned work
       and every student, _ in raw_scores {
-        not rules.scored_other_work(work, raw_scores, student)
-          and not rules.missed_early_extension(late_policy, work, student)
+        not rules.is_held_back(late_policy, work, raw_scores, student)
       }
   }
 
-  // Students only need attention if a post failed, or a raw score has no submission, is for another
-  // or is for work that missed an early extension.
+  // Students only need attention if a post failed, or one of them is held back.
   claim if fails Failure.needs_attention(_) {
     gradebook.publish failed _
       or (last read_policy returned late_policy
         and last read_scores returned raw_scores
         and last lms.Client.fetch returned work
-        and last fetch_others returned others
         and any student, _ in raw_scores {
-          rules.earned(late_policy, work, raw_scores, others, student) is none
-            or rules.scored_other_work(work, raw_scores, student)
-            or rules.missed_early_extension(late_policy, work, student)
+          rules.is_held_back(late_policy, work, raw_scores, student)
         })
   }
 
@@ -283,9 +276,7 @@ fn run(options: Options, assignment: Str, scores_file: cli.File) {
   }
 
   // The plan is right for each student, and all of it was accepted.
-  prove every entry in entries {
-    entry.verdict is not :no_submission | :other_work(_) | :early_extension(_)
-  }
+  prove every entry in entries { entry.verdict is not :skip(:held(_)) }
 
   prove every entry in entries {
     if not options.dry_run

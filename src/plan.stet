@@ -12,13 +12,13 @@ import ./scores { RawScore, RawScores }
 
 pub data Entry { student: StudentId, verdict: Verdict }
 
-pub type Verdict =
-  | change(Change)
-  | unchanged
-  | not_scored
-  | no_submission
-  | other_work(Mismatch)
-  | early_extension(EarlyExtension)
+pub type Verdict = change(Change) | skip(Skip)
+
+// Why nothing is posted for a student.
+pub type Skip = unchanged | not_scored | held(Hold)
+
+// Why a student who has a raw score is held back, and needs the teacher's attention.
+pub type Hold = no_submission | other_work(Mismatch) | early_extension(EarlyExtension)
 
 // The times of the submission that the teacher scored, and of the one in the learning system.
 pub data Mismatch { scored: Moment, latest: Moment }
@@ -64,12 +64,13 @@ pub fn make(
   })
 
   prove every entry in scored {
-    (entry.verdict is :other_work(_)) == rules.scored_other_work(work, scores, entry.student)
+    (entry.verdict is :skip(:held(:other_work(_))))
+      == rules.scored_other_work(work, scores, entry.student)
   }
 
   prove every entry in scored {
-    entry.verdict is :other_work(_)
-      or (entry.verdict is :early_extension(_))
+    entry.verdict is :skip(:held(:other_work(_)))
+      or (entry.verdict is :skip(:held(:early_extension(_))))
         == rules.missed_early_extension(policy, work, entry.student)
   }
 
@@ -78,7 +79,7 @@ pub fn make(
   waiting = work.submissions.keys().filter(
     student => work.submissions[student].submitted_at is not none and not scores.has(student)
   )
-  scored + waiting.map(student => Entry { student, verdict: :not_scored })
+  scored + waiting.map(student => Entry { student, verdict: :skip(:not_scored) })
 }
 
 pub spec fn has_each_student_once(entries: [Entry]) -> Bool {
@@ -95,20 +96,23 @@ pub spec fn is_right(
   scores: RawScores,
   others: Ledger?,
 ) -> Bool {
-  if not scores.has(entry.student) { return entry.verdict is :not_scored }
+  if not scores.has(entry.student) { return entry.verdict is :skip(:not_scored) }
   mark = rules.earned(policy, work, scores, others, entry.student)
-    else return entry.verdict is :no_submission
-  if rules.scored_other_work(work, scores, entry.student) { return entry.verdict is :other_work(_) }
+    else return entry.verdict is :skip(:held(:no_submission))
+  if rules.scored_other_work(work, scores, entry.student) {
+    return entry.verdict is :skip(:held(:other_work(_)))
+  }
+
   if rules.missed_early_extension(policy, work, entry.student) {
-    return entry.verdict is :early_extension(_)
+    return entry.verdict is :skip(:held(:early_extension(_)))
   }
 
   if not rules.records_days_in_hand(mark, others, entry.student) { return false }
   submission = work.submissions[entry.student]
   is_graded = rules.holds_grade(submission, mark.score)
   match entry.verdict {
-    :not_scored | :no_submission | :other_work(_) | :early_extension(_) => false
-    :unchanged => is_graded and not rules.needs_correction(work, submission, mark)
+    :skip(:not_scored | :held(_)) => false
+    :skip(:unchanged) => is_graded and not rules.needs_correction(work, submission, mark)
     :change(change) => change.mark == mark and match change.posts {
       :comment_and_grade => not is_graded and not rules.was_told(work, submission, mark)
       :grade_only => not is_graded and rules.was_told(work, submission, mark)
@@ -124,21 +128,21 @@ fn decide(
   raw: RawScore,
   others: Ledger? = none,
 ) -> Verdict {
-  submission = work.submissions.get(student) else return :no_submission
-  submitted_at = submission.submitted_at else return :no_submission
+  submission = work.submissions.get(student) else return :skip(:held(:no_submission))
+  submitted_at = submission.submitted_at else return :skip(:held(:no_submission))
   if scored_time(work, submission, raw) is some(scored)
       and scored.seconds() != submitted_at.seconds() {
-    return :other_work(Mismatch { scored, latest: submitted_at })
+    return :skip(:held(:other_work(Mismatch { scored, latest: submitted_at })))
   }
 
   allowance = others.map(ledger => ledger.allowance(student))
   mark = marking.mark(policy, work, student, submitted_at, raw.points, allowance)
   due_at = work.assignment.due_at
   if mark.deadline < due_at and submitted_at - mark.deadline > policy.grace() {
-    return :early_extension(EarlyExtension { extended_to: mark.deadline, due_at })
+    return :skip(:held(:early_extension(EarlyExtension { extended_to: mark.deadline, due_at })))
   }
 
-  posts = posts_for(work, submission, mark) else return :unchanged
+  posts = posts_for(work, submission, mark) else return :skip(:unchanged)
   :change(Change { previous_grade: submission.grade, mark, posts })
 }
 
@@ -151,8 +155,8 @@ pub proof fn a_new_zone_is_not_news(
   raw: RawScore,
   others: Ledger?,
 ) {
-  claim (decide(policy, work, student, raw, others) is :unchanged)
-    == (decide(Policy { ..policy, time_zone }, work, student, raw, others) is :unchanged)
+  claim (decide(policy, work, student, raw, others) is :skip(:unchanged))
+    == (decide(Policy { ..policy, time_zone }, work, student, raw, others) is :skip(:unchanged))
 }
 
 // Returns the time of the submission that the raw score is for, if that's known.

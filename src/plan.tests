@@ -12,9 +12,8 @@ fn posts_for_raw_90(grade: F64?, comments: [Comment]) -> Posts? {
   work = essay([Submission { ..handed_in("ann", 1h), grade, comments }])
   match decide(usual_policy, work, "ann", RawScore { points: 90 }) {
     :change(change) => change.posts
-    :unchanged => none
-    :not_scored | :no_submission | :other_work(_) | :early_extension(_) =>
-      panic("Ann has a score for her submission, and no extension")
+    :skip(:unchanged) => none
+    :skip(:not_scored | :held(_)) => panic("Ann has a score for her submission, and no extension")
   }
 }
 
@@ -59,9 +58,9 @@ test "nothing is posted for a student who lacks a score or a submission" {
     Submission { ..handed_in("cy", 0s), submitted_at: none },
   ])
   expect make(usual_policy, work, scores.parse("student,score\nbo,90\ntypo,90\n")) == [
-    Entry { student: "bo", verdict: :no_submission },
-    Entry { student: "typo", verdict: :no_submission },
-    Entry { student: "ann", verdict: :not_scored },
+    Entry { student: "bo", verdict: :skip(:held(:no_submission)) },
+    Entry { student: "typo", verdict: :skip(:held(:no_submission)) },
+    Entry { student: "ann", verdict: :skip(:not_scored) },
   ]
 }
 
@@ -69,7 +68,7 @@ test "nothing is posted for a student who lacks a score or a submission" {
 fn other_time(submission: Submission, given: Moment? = none) -> Moment? {
   work = essay([submission, handed_in("bo", 0s)])
   raw = RawScore { points: 90, submitted_at: given }
-  :other_work(times) = decide(usual_policy, work, "ann", raw) else return none
+  :skip(:held(:other_work(times))) = decide(usual_policy, work, "ann", raw) else return none
   expect times.latest == submission.submitted_at
   times.scored
 }
@@ -109,7 +108,7 @@ test "the scored time is unknown if the syncer's latest comment gives none" {
 test "a submission that's gone is missing, whichever was scored" {
   work = essay([Submission { ..handed_in("ann", 0s), submitted_at: none }])
   raw = RawScore { points: 90, submitted_at: due }
-  expect decide(usual_policy, work, "ann", raw) == :no_submission
+  expect decide(usual_policy, work, "ann", raw) == :skip(:held(:no_submission))
 }
 
 // Each of Ann's extensions is this long after the deadline.
@@ -123,7 +122,7 @@ test "work past an early extension's grace window is held back, even if its grad
   lateness = each(-48h + 15m + 1us, 0s, 1h, 1000h)
   submission = Submission { ..handed_in("ann", lateness), grade: each(none, 0.0, 70.0, 80.0, 90.0) }
   expect verdict_with([-72h, -48h, -96h], submission)
-    == :early_extension(EarlyExtension { extended_to: due - 48h, due_at: due })
+    == :skip(:held(:early_extension(EarlyExtension { extended_to: due - 48h, due_at: due })))
 }
 
 test "an extension is only early if it's before the deadline, and only matters if it's missed" {
@@ -135,7 +134,8 @@ test "an extension is only early if it's before the deadline, and only matters i
 
 test "a blank score, missing work and a resubmission each outrank an early extension" {
   submission = handed_in("ann", 0s)
-  expect verdict_with([-48h], submission, "ann,,") == :not_scored
-  expect verdict_with([-48h], Submission { ..submission, submitted_at: none }) == :no_submission
-  expect verdict_with([-48h], submission, "ann,90,{due - 48h}") is :other_work(_)
+  expect verdict_with([-48h], submission, "ann,,") == :skip(:not_scored)
+  expect verdict_with([-48h], Submission { ..submission, submitted_at: none })
+    == :skip(:held(:no_submission))
+  expect verdict_with([-48h], submission, "ann,90,{due - 48h}") is :skip(:held(:other_work(_)))
 }

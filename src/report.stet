@@ -4,23 +4,19 @@ import time
 import ./feedback
 import ./gradebook { NotPosted }
 import ./ledger { Ledger }
-import ./plan { Change, EarlyExtension, Mismatch }
+import ./plan { Change, Hold, Skip }
 import ./replies { Problem }
 
 pub type Outcome =
-  | unchanged
-  | not_scored
-  | no_submission
-  | other_work(Mismatch)
-  | early_extension(EarlyExtension)
+  | skipped(Skip)
   | would_post(Change)
   | posted(Change)
   | failed(NotPosted)
   | not_tried
 
 pub table Outcome.needs_attention(self) -> Bool {
-  :unchanged or :not_scored or :would_post(_) or :posted(_)                           => false
-  :no_submission or :other_work(_) or :early_extension(_) or :failed(_) or :not_tried => true
+  :skipped(:unchanged) or :skipped(:not_scored) or :would_post(_) or :posted(_) => false
+  :skipped(:held(_)) or :failed(_) or :not_tried                                => true
 }
 
 // The student's id comes from outside, so it's made safe to show in a terminal.
@@ -47,23 +43,29 @@ pub fn balances(ledger: Ledger) -> Text {
 
 fn describe(outcome: Outcome) -> Text {
   match outcome {
-    :unchanged => "unchanged"
-    :not_scored => "skipped, since there's no raw score yet"
-    :no_submission => "NOT POSTED: there's a raw score, but no submission"
-    :other_work(times) => {
-      scored = "scored the submission of {describe_time(times.scored)}"
-      "NOT POSTED: {scored}, but the latest is of {describe_time(times.latest)}"
-    }
-    :early_extension(times) => {
-      extension = "the extension to {describe_time(times.extended_to)}"
-      "NOT POSTED: {extension} is earlier than the deadline of {describe_time(times.due_at)}"
-    }
+    :skipped(:unchanged) => "unchanged"
+    :skipped(:not_scored) => "skipped, since there's no raw score yet"
+    :skipped(:held(hold)) => "NOT POSTED: {describe_hold(hold)}"
     :would_post(change) if change.posts is :grade_only => "would post {describe_change(change)}"
     :would_post(change) => "would post {describe_change(change)}\n  {change.mark.comment}"
     :posted(change) => "posted {describe_change(change)}"
     :not_tried => "NOT POSTED: not tried, since the learning system kept failing"
     :failed(:comment(problem)) => "NOT POSTED: the comment {describe_problem(problem)}"
     :failed(:grade(problem)) => "COMMENT ONLY: the grade {describe_problem(problem)}"
+  }
+}
+
+fn describe_hold(hold: Hold) -> Text {
+  match hold {
+    :no_submission => "there's a raw score, but no submission"
+    :other_work(times) => {
+      scored = "scored the submission of {describe_time(times.scored)}"
+      "{scored}, but the latest is of {describe_time(times.latest)}"
+    }
+    :early_extension(times) => {
+      extension = "the extension to {describe_time(times.extended_to)}"
+      "{extension} is earlier than the deadline of {describe_time(times.due_at)}"
+    }
   }
 }
 

@@ -60,6 +60,18 @@ pub spec fn records_days_in_hand(mark: Mark, others: Ledger?, student: Str) -> B
     and (record.used == 0 or record.used + days_in(ledger, student) <= ledger.terms.per_student)
 }
 
+// The student has no submission for their raw score, or one that the teacher has to look at first.
+pub spec fn is_held_back(
+  policy: Policy,
+  work: Coursework,
+  scores: RawScores,
+  student: Str,
+) -> Bool {
+  work.submissions.get(student)?.submitted_at is none
+    or scored_other_work(work, scores, student)
+    or missed_early_extension(policy, work, student)
+}
+
 // The student's raw score is known to be for work that's from another second than their submission.
 pub spec fn scored_other_work(work: Coursework, scores: RawScores, student: Str) -> Bool {
   raw = scores.get(student) else return false

@@ -29,8 +29,7 @@ pub fn run(entries: [Entry], is_dry_run: Bool) -> Summary {
 
   // Nobody needs attention without a cause.
   claim if result.needing_attention > 0 {
-    entries.any(entry => entry.verdict is :no_submission | :other_work(_) | :early_extension(_))
-      or gradebook.publish failed _
+    entries.any(entry => entry.verdict is :skip(:held(_))) or gradebook.publish failed _
   }
 
   // While the learning system is up, server errors and rejections never keep a student from their
@@ -47,11 +46,7 @@ pub fn run(entries: [Entry], is_dry_run: Bool) -> Summary {
       or (not has_given_up and every outage in outages_in_a_row { outage.cause is :server_error })
 
     outcome: Outcome = match entry.verdict {
-      :unchanged => :unchanged
-      :not_scored => :not_scored
-      :no_submission => :no_submission
-      :other_work(times) => :other_work(times)
-      :early_extension(times) => :early_extension(times)
+      :skip(reason) => :skipped(reason)
       :change(change) if is_dry_run => :would_post(change)
       :change(_) if has_given_up => :not_tried
       :change(change) => {
@@ -86,8 +81,7 @@ pub fn run(entries: [Entry], is_dry_run: Bool) -> Summary {
 // All that the entry calls for has been accepted, or in a dry run has been worked out.
 spec fn is_done(entry: Entry, is_dry_run: Bool) -> Bool {
   match entry.verdict {
-    :unchanged | :not_scored => true
-    :no_submission | :other_work(_) | :early_extension(_) => false
+    :skip(reason) => reason is not :held(_)
     :change(_) if is_dry_run => true
     :change(change) => (change.posts is :grade_only
         or Gradebook.post_comment(entry.student, change.mark.comment) returned :accepted)
