@@ -1,11 +1,11 @@
 import tzdata
 import zone
 import ./coursework { Extension }
-import ./marking { Allowance, mark, mark_with }
+import ./marking { Allowance, mark_student, mark_with }
 import ./samples { due, essay, moment, usual_policy }
 
 fn comment_after(lateness: Duration, raw: Points = 87.5) -> Text {
-  mark(usual_policy, essay([]), "ann", due + lateness, raw).comment
+  mark_student(usual_policy, essay([]), "ann", due + lateness, raw).comment
 }
 
 test "a late student is told the times, the days and the deduction" {
@@ -30,7 +30,7 @@ test "the comment gives the points that were really lost" {
 }
 
 test "a comment announces its own score and no other" (raw: Points, other: Points, hours: u8) {
-  given = mark(usual_policy, essay([]), "ann", due + 1h * hours, raw)
+  given = mark_student(usual_policy, essay([]), "ann", due + 1h * hours, raw)
   expect is_from_syncer(given.comment) and announces(given.comment, given.score)
   expect announces(given.comment, other) == (other == given.score)
 }
@@ -45,7 +45,7 @@ test "a comment gives back its submission's time" (
 ) {
   whole_ms = Moment.from_ms(time.min_millis + ms.floor_mod(time.max_millis - time.min_millis + 1))
   work = essay([], if is_extended { [Extension { student: "ann", due_at: due + 24h }] } else { [] })
-  comment = mark(usual_policy, work, "ann", whole_ms + 1us * (micros % 1000), raw).comment
+  comment = mark_student(usual_policy, work, "ann", whole_ms + 1us * (micros % 1000), raw).comment
   expect submission_time(comment) == whole_ms
 }
 
@@ -91,7 +91,8 @@ test "a comment gives back its record, beside its score and its time" (
   raw: Points,
 ) {
   time_zone: ZoneName? = each(none, some("America/New_York"))
-  given = mark(Policy { ..policy, time_zone }, essay([]), "ann", due + 1h * hours, raw, allowance)
+  given =
+    mark_student(Policy { ..policy, time_zone }, essay([]), "ann", due + 1h * hours, raw, allowance)
   expect day_record(given.comment) == given.record
   expect announces(given.comment, given.score)
   expect submission_time(given.comment) == due + 1h * hours
@@ -110,7 +111,7 @@ test "a sentence that the syncer couldn't have written records nothing" {
 }
 
 fn comment_in(time_zone: ZoneName, submitted_at: Moment) -> Text {
-  mark(Policy { ..usual_policy, time_zone }, essay([]), "ann", submitted_at, 90).comment
+  mark_student(Policy { ..usual_policy, time_zone }, essay([]), "ann", submitted_at, 90).comment
 }
 
 test "a comment gives what the zone's clocks showed, and gives the moment back" {
@@ -176,8 +177,13 @@ test "a student can work out both moments from a comment, around each change of 
         var work = essay([], [Extension { student: "bo", due_at }])
         work.assignment.due_at = due_at
         for (student, submitted_at) in [("ann", change - 1s), ("ann", change), ("bo", change)] {
-          comment =
-            mark(Policy { ..usual_policy, time_zone }, work, student, submitted_at, 90).comment
+          comment = mark_student(
+            Policy { ..usual_policy, time_zone },
+            work,
+            student,
+            submitted_at,
+            90,
+          ).comment
           expect moment_after("submitted on ", "You submitted after", comment, zone_rules)
             == submitted_at
           expect moment_after("deadline was ", "The deadline was after", comment, zone_rules)

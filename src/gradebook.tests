@@ -1,6 +1,5 @@
 import ./marking { Mark }
 import ./plan { Posts }
-import ./samples { due }
 
 data Agreeable {}
 
@@ -15,7 +14,7 @@ with Gradebook = Agreeable {}
 const refusal = Problem { reason: "no", cause: :rejection, is_in_doubt: false }
 
 fn publish_for_ann(posts: Posts) {
-  mark = Mark { score: 80, deadline: due, comment: "Late." }
+  mark = Mark { score: 80, comment: "Late." }
   publish("ann", Change { previous_grade: none, mark, posts })
 }
 

@@ -1,31 +1,32 @@
 // Marks one submission: its score, the free days that it uses and the comment that explains both.
 import ./clocks { ZoneName }
-import ./coursework { Coursework }
+import ./coursework { Assignment, Coursework, Deadline }
 import ./feedback { DayRecord }
 import ./policy { Count, Points, Policy, waiting_never_pays }
 
-// A score, with the student's own deadline and the comment that explains it. On an assignment that
-// has free late days, the comment ends with `record`.
-pub data Mark { score: Points, deadline: Moment, comment: Text, record: DayRecord? = none }
+// A score, with the comment that explains it. On an assignment that has free late days, the comment
+// ends with `record`.
+pub data Mark { score: Points, comment: Text, record: DayRecord? = none }
 
 // A student's free late days for one assignment. `available` is what the others have left them.
 pub data Allowance { available: Count, per_assignment: Count }
 
+// `deadline` is the student's own.
 pub fn mark(
   policy: Policy,
-  work: Coursework,
-  student: Str,
+  assignment: Assignment,
+  deadline: Deadline,
   submitted_at: Moment,
   raw: Points,
   allowance: Allowance? = none,
 ) -> Mark {
   // The score and the record come from one assessment.
-  spec points = work.assignment.points_possible
+  spec points = assignment.points_possible
   spec usable = if allowance is some(days) { min(days.available, days.per_assignment) } else { 0 }
-  spec lateness = submitted_at - work.deadline_for(student).at
+  spec lateness = submitted_at - deadline.at
   spec assessed = policy.assess(raw, points, lateness, usable)
 
-  claim result.score == assessed.score and result.deadline == work.deadline_for(student).at
+  claim result.score == assessed.score
   claim if allowance is some(days) {
     result.record is some(record)
       and record.used == assessed.free_days()
@@ -35,15 +36,10 @@ pub fn mark(
     result.record is none
   }
 
-  // A student who meets any extension that they were given loses nothing.
-  claim every extension in work.extensions {
-    if extension.student == student and submitted_at <= extension.due_at { result.score == raw }
-  }
-
   // Only a missed extension that's earlier than the assignment's deadline can lower the score.
-  spec unextended = submitted_at - work.assignment.due_at
+  spec unextended = submitted_at - assignment.due_at
   claim result.score >= policy.assess(raw, points, unextended, usable).score
-      or (result.deadline < work.assignment.due_at and lateness > policy.grace()) by {
+      or (deadline.at < assignment.due_at and lateness > policy.grace()) by {
     if lateness <= unextended {
       waiting_never_pays(policy, raw, points, lateness, unextended, usable)
     }
@@ -55,12 +51,9 @@ pub fn mark(
   // It gives this submission's time and this student's deadline, by the clocks of the policy's
   // zone.
   claim result.comment.contains(feedback.describe_time(clocks.read(submitted_at, policy.time_zone)))
-  claim result.comment.contains(
-    feedback.describe_time(clocks.read(work.deadline_for(student).at, policy.time_zone))
-  )
+  claim result.comment.contains(feedback.describe_time(clocks.read(deadline.at, policy.time_zone)))
 
-  deadline = work.deadline_for(student)
-  possible = work.assignment.points_possible
+  possible = assignment.points_possible
   max_free_days = allowance.map(days => min(days.available, days.per_assignment)) else 0
   assessment = policy.assess(raw, possible, submitted_at - deadline.at, max_free_days)
   sentences = [
@@ -68,7 +61,7 @@ pub fn mark(
     feedback.describe_timing(submitted_at, deadline, policy.time_zone),
     feedback.describe_penalty(policy, raw, assessment, has_free_days: allowance is not none),
   ]
-  plain = Mark { score: assessment.score, deadline: deadline.at, comment: sentences.join(" ") }
+  plain = Mark { score: assessment.score, comment: sentences.join(" ") }
   days = allowance else return plain
 
   used = assessment.free_days()
@@ -76,17 +69,34 @@ pub fn mark(
   Mark { ..plain, comment: "{plain.comment} {feedback.describe_record(record)}", record }
 }
 
-// No student's score or free days would be different in another time zone, or in none.
-pub proof fn the_zone_only_changes_words(
+// A student who meets any extension that they were given loses nothing.
+pub proof fn a_met_extension_costs_nothing(
   policy: Policy,
-  time_zone: ZoneName?,
   work: Coursework,
   student: Str,
   submitted_at: Moment,
   raw: Points,
   allowance: Allowance?,
 ) {
-  spec here = mark(policy, work, student, submitted_at, raw, allowance)
-  spec there = mark(Policy { ..policy, time_zone }, work, student, submitted_at, raw, allowance)
+  spec given =
+    mark(policy, work.assignment, work.deadline_for(student), submitted_at, raw, allowance)
+  claim every extension in work.extensions {
+    if extension.student == student and submitted_at <= extension.due_at { given.score == raw }
+  }
+}
+
+// No student's score or free days would be different in another time zone, or in none.
+pub proof fn the_zone_only_changes_words(
+  policy: Policy,
+  time_zone: ZoneName?,
+  assignment: Assignment,
+  deadline: Deadline,
+  submitted_at: Moment,
+  raw: Points,
+  allowance: Allowance?,
+) {
+  spec here = mark(policy, assignment, deadline, submitted_at, raw, allowance)
+  spec there =
+    mark(Policy { ..policy, time_zone }, assignment, deadline, submitted_at, raw, allowance)
   claim here.score == there.score and here.record == there.record
 }

@@ -135,13 +135,16 @@ fn decide(
     return :skip(:held(:other_work(Mismatch { scored, latest: submitted_at })))
   }
 
-  allowance = others.map(ledger => ledger.allowance(student))
-  mark = marking.mark(policy, work, student, submitted_at, raw.points, allowance)
+  // An extension that's earlier than the deadline is probably out of date or mistyped. Work that
+  // missed it could score less than with no extension at all, so it isn't marked.
+  deadline = work.deadline_for(student)
   due_at = work.assignment.due_at
-  if mark.deadline < due_at and submitted_at - mark.deadline > policy.grace() {
-    return :skip(:held(:early_extension(EarlyExtension { extended_to: mark.deadline, due_at })))
+  if deadline.at < due_at and submitted_at - deadline.at > policy.grace() {
+    return :skip(:held(:early_extension(EarlyExtension { extended_to: deadline.at, due_at })))
   }
 
+  allowance = others.map(ledger => ledger.allowance(student))
+  mark = marking.mark(policy, work.assignment, deadline, submitted_at, raw.points, allowance)
   posts = posts_for(work, submission, mark) else return :skip(:unchanged)
   :change(Change { previous_grade: submission.grade, mark, posts })
 }

@@ -5,7 +5,10 @@ import ./samples { due, essay, handed_in, usual_policy }
 
 // Ann's work is an hour late in these tests, so it loses 10 points.
 fn comment_for(raw: Points, author: Str = "teacher") -> Comment {
-  Comment { author, text: marking.mark(usual_policy, essay([]), "ann", due + 1h, raw).comment }
+  Comment {
+    author,
+    text: marking.mark_student(usual_policy, essay([]), "ann", due + 1h, raw).comment,
+  }
 }
 
 fn posts_for_raw_90(grade: F64?, comments: [Comment]) -> Posts? {
@@ -94,7 +97,7 @@ test "the time in the scores outranks the one in a comment" {
 }
 
 test "a student can't move the scored time by writing a comment" {
-  text = marking.mark(usual_policy, essay([]), "ann", due + 2h, 90).comment
+  text = marking.mark_student(usual_policy, essay([]), "ann", due + 2h, 90).comment
   comments = [comment_for(90), Comment { author: each("ann", "bo"), text }]
   expect other_time(Submission { ..handed_in("ann", 2h), comments }) == due + 1h
 }

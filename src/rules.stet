@@ -22,10 +22,17 @@ pub spec fn earned(
   raw = try scores.get(student)
   submission = try work.submissions.get(student)
   submitted_at = try submission.submitted_at
+  deadline = work.deadline_for(student)
   match others {
-    some(ledger) =>
-      marking.mark(policy, work, student, submitted_at, raw.points, ledger.allowance(student))
-    none => marking.mark(policy, work, student, submitted_at, raw.points)
+    some(ledger) => marking.mark(
+      policy,
+      work.assignment,
+      deadline,
+      submitted_at,
+      raw.points,
+      ledger.allowance(student),
+    )
+    none => marking.mark(policy, work.assignment, deadline, submitted_at, raw.points)
   }
 }
 
