@@ -2,16 +2,9 @@
 import io
 import ./gradebook { Gradebook }
 import ./plan { Change, Entry }
-import ./replies { Problem }
+import ./replies { Cause }
 import ./report { Outcome }
 
-// After this many students in a row, it's kinder to leave a failing learning system alone.
-const max_outages_in_a_row = 3
-
-// `needing_attention` is the number of students who need the teacher's attention.
-pub data Summary { needing_attention: Int, is_report_lost: Bool }
-
-// Carries on if a line can't be printed, since the students still need their grades.
 pub fn run(entries: [Entry], is_dry_run: Bool) -> Summary {
   proved require plan.has_each_student_once(entries)
 
@@ -38,44 +31,32 @@ pub fn run(entries: [Entry], is_dry_run: Bool) -> Summary {
     entry.verdict is not :change(_) or gradebook.publish(entry.student, _) called
   }
 
-  var needing_attention = 0, is_report_lost = false
-  var outages_in_a_row = List<Problem>(), has_given_up = false
+  var summary = Summary {}, outages = Outages {}
   for entry in entries {
-    invariant if has_given_up or not outages_in_a_row.is_empty() { gradebook.publish failed _ }
+    invariant if outages.has_given_up or not outages.in_a_row.is_empty() {
+      gradebook.publish failed _
+    }
+
     invariant has_seemed_down()
-      or (not has_given_up and every outage in outages_in_a_row { outage.cause is :server_error })
+      or (not outages.has_given_up and every cause in outages.in_a_row { cause is :server_error })
 
     outcome: Outcome = match entry.verdict {
       :skip(reason) => :skipped(reason)
       :change(change) if is_dry_run => :would_post(change)
-      :change(_) if has_given_up => :not_tried
-      :change(change) => {
-        posted = post(entry.student, change)
-        if posted is :failed(failure) and failure.problem().cause is not :rejection {
-          outages_in_a_row.push(failure.problem())
-        } else {
-          outages_in_a_row.clear()
-        }
-
-        posted
-      }
+      :change(_) if outages.has_given_up => :not_tried
+      :change(change) => post(entry.student, change)
     }
 
-    if outcome.needs_attention() { needing_attention += 1 }
-    if not is_report_lost {
-      io.write_stdout("{report.line(entry.student, outcome)}\n") catch e {
-        Log.line("can't print the report, so the run goes on without it: {e}")
-        is_report_lost = true
-      }
-    }
-
-    if outages_in_a_row.size == max_outages_in_a_row {
-      has_given_up = not can_go_on_after(outages_in_a_row)
-      outages_in_a_row.clear()
-    }
+    summary.tell(entry.student, outcome)
+    outages.count(outcome)
   }
 
-  Summary { needing_attention, is_report_lost }
+  summary
+}
+
+fn post(student: Str, change: Change) -> Outcome {
+  gradebook.publish(student, change) catch failure { return :failed(failure) }
+  :posted(change)
 }
 
 // All that the entry calls for has been accepted, or in a dry run has been worked out.
@@ -95,12 +76,44 @@ spec fn has_seemed_down() -> Bool {
     or any gradebook.publish failed failure { failure.problem().cause is :outage }
 }
 
-// Server errors may be those students' own, so the learning system is asked whether it's still up.
-fn can_go_on_after(outages: [Problem]) -> Bool {
-  outages.any(outage => outage.cause is :server_error) and Gradebook.check_health() is :up
+// ## Telling the teacher
+
+// `needing_attention` is the number of students who need the teacher's attention.
+pub data Summary { needing_attention: Int = 0, is_report_lost: Bool = false }
+
+// Carries on if the line can't be printed, since the students still need their grades.
+fn Summary.tell(edit self, student: Str, outcome: Outcome) {
+  if outcome.needs_attention() { @needing_attention += 1 }
+  if @is_report_lost { return }
+  io.write_stdout("{report.line(student, outcome)}\n") catch e {
+    Log.line("can't print the report, so the run goes on without it: {e}")
+    @is_report_lost = true
+  }
 }
 
-fn post(student: Str, change: Change) -> Outcome {
-  gradebook.publish(student, change) catch failure { return :failed(failure) }
-  :posted(change)
+// ## Knowing when to stop
+
+// After this many students in a row, it's kinder to leave a failing learning system alone.
+const max_outages_in_a_row = 3
+
+// `in_a_row` has the causes of the latest posts that failed as they would in an outage.
+type Outages { in_a_row: List<Cause> = [], has_given_up: Bool = false }
+
+fn Outages.count(edit self, outcome: Outcome) {
+  match outcome {
+    :skipped(_) | :would_post(_) | :not_tried => {}
+    :failed(failure) if failure.problem().cause is not :rejection =>
+      @in_a_row.push(failure.problem().cause)
+    :failed(_) | :posted(_) => @in_a_row.clear()
+  }
+
+  if @in_a_row.size == max_outages_in_a_row {
+    @has_given_up = not can_go_on_after(@in_a_row)
+    @in_a_row.clear()
+  }
+}
+
+// Server errors may be those students' own, so the learning system is asked whether it's still up.
+fn can_go_on_after(causes: [Cause]) -> Bool {
+  causes.has(:server_error) and Gradebook.check_health() is :up
 }
