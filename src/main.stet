@@ -6,12 +6,13 @@
 // teacher's token for it.
 import cli
 import io
-import json
 import web
 import ./coursework { Coursework }
+import ./failure { Failure }
+import ./fetching
 import ./gradebook { Gradebook }
-import ./ids { AssignmentId }
-import ./ledger { Ledger, ListedAssignment }
+import ./inputs
+import ./ledger { Ledger }
 import ./lms
 import ./pacing { CallsPerSecond, Pace }
 import ./plan
@@ -54,11 +55,11 @@ claim before gradebook.publish(student, _) { gradebook.publish(student, _) never
 // only once its comment is the last that they were told. A score for other work is never used. Any
 // free days behind the grade are on record first, and no extension has lowered it.
 claim before lms.Client.post_grade(school, student, score) {
-  last read_policy returned late_policy
-    and last read_scores returned raw_scores
+  last inputs.read_policy returned late_policy
+    and last inputs.read_scores returned raw_scores
     and last lms.Client.fetch(source) returned work
     and identical(source, school)
-    and last fetch_others returned others
+    and last fetching.fetch_others returned others
     and rules.earned(late_policy, work, raw_scores, others, student) is some(mark)
     and not rules.is_held_back(late_policy, work, raw_scores, student)
     and score == mark.score
@@ -76,11 +77,11 @@ claim before lms.Client.post_grade(school, student, score) {
 // A student only ever gets the comment for the grade that they earned, and only if it's news. It
 // never records a free day that they don't have, or announces a grade that an extension lowered.
 claim before lms.Client.post_comment(school, student, text) {
-  last read_policy returned late_policy
-    and last read_scores returned raw_scores
+  last inputs.read_policy returned late_policy
+    and last inputs.read_scores returned raw_scores
     and last lms.Client.fetch(source) returned work
     and identical(source, school)
-    and last fetch_others returned others
+    and last fetching.fetch_others returned others
     and rules.earned(late_policy, work, raw_scores, others, student) is some(mark)
     and not rules.is_held_back(late_policy, work, raw_scores, student)
     and text == mark.comment
@@ -111,101 +112,12 @@ data Options {
 
 Options is cli.Cli { course as "--course ID", assignment as "--assignment ID" }
 
-type Failure = needs_attention(LogLine) | bad_input(LogLine) | cannot_fetch(LogLine) | report_lost
-
-fn check_id(source: LogLine, id: Str) {
-  claim if fails { fails Failure.bad_input(_) }
-
-  ids.check(id) catch e { fail Failure.bad_input("{source}: {e}") }
-}
-
-fn read_policy(file: cli.File) -> Policy {
-  claim if fails { fails Failure.bad_input(_) }
-
-  late_policy = json.decode_strict<Policy>(io.read(file.path())) catch e {
-    fail Failure.bad_input("can't read the policy: {e}")
-  }
-
-  if late_policy.free_late_days is some(terms) {
-    for assignment in terms.assignments { check_id("the policy's free_late_days", assignment) }
-  }
-
-  late_policy
-}
-
-fn read_scores(file: cli.File) -> RawScores {
-  claim if fails { fails Failure.bad_input(_) }
-
-  scores.parse(io.read_text(file.path())) catch e {
-    fail Failure.bad_input("can't read the scores: {e}")
-  }
-}
-
-fn read_settings() -> web.Client {
-  claim if succeeds { result.retry is none } else { fails Failure.bad_input(_) }
-
-  web.from_env(url: "LMS_URL", bearer: "LMS_TOKEN") catch e { fail Failure.bad_input("{e}") }
-}
-
-// Returns the other assignments that this one shares free late days with, or none if it isn't
-// listed.
-fn fetch_others(school: lms.Client, late_policy: Policy) -> Ledger? {
-  claim if fails { fails Failure.cannot_fetch(_) }
-  claim if late_policy.free_late_days is some(terms)
-      and any assignment in terms.assignments { assignment == school.assignment } {
-    if succeeds {
-      result is some(ledger)
-        and ledger.terms == terms
-        and were_fetched(
-          ledger.assignments,
-          school.course,
-          terms.assignments.filter(assignment => assignment != school.assignment),
-        )
-    }
-  } else {
-    succeeds and result is none and web.Client.send never called
-  }
-
-  terms = try late_policy.free_late_days
-  if not terms.assignments.any(assignment => assignment == school.assignment) { return none }
-  others = terms.assignments.filter(assignment => assignment != school.assignment)
-  Ledger { terms, assignments: fetch_listed(school.api, school.course, others) }
-}
-
-fn fetch_listed(api: web.Client, course: Str, wanted: [AssignmentId]) -> List<ListedAssignment> {
-  claim before web.Client.send(_, _, request) { request.method == "GET" }
-  claim if succeeds { were_fetched(result, course, wanted) } else { fails Failure.cannot_fetch(_) }
-
-  var fetched = List<ListedAssignment>()
-  for id in wanted {
-    source = lms.Client { api: copy api, course, assignment: id }
-    submissions = source.fetch_submissions() catch e {
-      fail Failure.cannot_fetch("can't fetch the submissions of {id}, so nothing was posted: {e}")
-    }
-
-    fetched.push(ListedAssignment { id, submissions })
-  }
-
-  fetched
-}
-
-// Each of the wanted assignments is there, with its own submissions.
-spec fn were_fetched(fetched: [ListedAssignment], course: Str, wanted: [AssignmentId]) -> Bool {
-  fetched.size == wanted.size and every at, assignment in fetched {
-    assignment.id == wanted[at] and any lms.Client.fetch_submissions(source) returned submissions {
-      source.course == course
-        and source.assignment == assignment.id
-        and identical(submissions, assignment.submissions)
-    }
-  }
-}
-
 fn print_balances(options: Options) {
   claim before web.Client.send(_, _, request) { request.method == "GET" }
 
-  terms = read_policy(options.policy).free_late_days
+  terms = inputs.read_policy(options.policy).free_late_days
     else fail Failure.bad_input("--balances needs a policy that has free_late_days")
-  assignments = fetch_listed(read_settings(), options.course, terms.assignments)
+  assignments = fetching.fetch_listed(inputs.read_settings(), options.course, terms.assignments)
   io.write_stdout(report.balances(Ledger { terms, assignments })) catch e {
     Log.line("can't print the balances: {e}")
     fail Failure.report_lost
@@ -220,19 +132,19 @@ fn run(options: Options, assignment: Str, scores_file: cli.File) {
   // A run posts only to its own assignment, with the free days that the policy gives that one.
   claim before lms.Client.post_comment(school, _, _) { is_for(school, options.course, assignment) }
   claim before lms.Client.post_grade(school, _, _) { is_for(school, options.course, assignment) }
-  claim before fetch_others(school, given) {
+  claim before fetching.fetch_others(school, given) {
     is_for(school, options.course, assignment)
-      and last read_policy returned late_policy
+      and last inputs.read_policy returned late_policy
       and given == late_policy
   }
 
   // A real run succeeds, or just loses its report, only if every raw score's grade is in place, and
   // no comment is left to say otherwise.
   claim if (succeeds or fails Failure.report_lost) and not options.dry_run {
-    last read_policy returned late_policy
-      and last read_scores returned raw_scores
+    last inputs.read_policy returned late_policy
+      and last inputs.read_scores returned raw_scores
       and last lms.Client.fetch returned work
-      and last fetch_others returned others
+      and last fetching.fetch_others returned others
       and every student, _ in raw_scores {
         is_in_place(late_policy, work, raw_scores, others, student)
       }
@@ -241,8 +153,8 @@ fn run(options: Options, assignment: Str, scores_file: cli.File) {
   // A student who's held back is never passed over, even in a dry run or if their grade is in
   // place.
   claim if succeeds or fails Failure.report_lost {
-    last read_policy returned late_policy
-      and last read_scores returned raw_scores
+    last inputs.read_policy returned late_policy
+      and last inputs.read_scores returned raw_scores
       and last lms.Client.fetch returned work
       and every student, _ in raw_scores {
         not rules.is_held_back(late_policy, work, raw_scores, student)
@@ -252,23 +164,23 @@ fn run(options: Options, assignment: Str, scores_file: cli.File) {
   // Students only need attention if a post failed, or one of them is held back.
   claim if fails Failure.needs_attention(_) {
     gradebook.publish failed _
-      or (last read_policy returned late_policy
-        and last read_scores returned raw_scores
+      or (last inputs.read_policy returned late_policy
+        and last inputs.read_scores returned raw_scores
         and last lms.Client.fetch returned work
         and any student, _ in raw_scores {
           rules.is_held_back(late_policy, work, raw_scores, student)
         })
   }
 
-  late_policy = read_policy(options.policy)
-  raw_scores = read_scores(scores_file)
-  school = lms.Client { api: read_settings(), course: options.course, assignment }
+  late_policy = inputs.read_policy(options.policy)
+  raw_scores = inputs.read_scores(scores_file)
+  school = lms.Client { api: inputs.read_settings(), course: options.course, assignment }
 
   work = school.fetch() catch e {
     fail Failure.cannot_fetch("can't fetch the assignment, so nothing was posted: {e}")
   }
 
-  others = fetch_others(school, late_policy)
+  others = fetching.fetch_others(school, late_policy)
   entries = plan.make(late_policy, work, raw_scores, others)
   summary = with Gradebook = school { sync.run(entries, options.dry_run) }
   if summary.needing_attention > 0 {
@@ -322,14 +234,14 @@ spec fn is_in_place(
 // Returns the exit code.
 fn run_and_report(options: Options) -> u8 {
   {
-    check_id("--course", options.course)
-    if options.assignment is some(assignment) { check_id("--assignment", assignment) }
+    inputs.check_id("--course", options.course)
+    if options.assignment is some(assignment) { inputs.check_id("--assignment", assignment) }
     match (options.assignment, options.scores) {
       (some(assignment), some(scores_file)) => run(options, assignment, scores_file)
       else => print_balances(options)
     }
-  } catch failure {
-    return match failure {
+  } catch e {
+    return match e {
       :needs_attention(message) => io.report(1, "late-sync: {message}")
       :bad_input(message) => io.report(2, "late-sync: {message}")
       :cannot_fetch(message) => io.report(3, "late-sync: {message}")
