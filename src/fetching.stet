@@ -5,10 +5,41 @@ import ./ids { AssignmentId }
 import ./ledger { Ledger, ListedAssignment }
 import ./lms
 import ./policy { Policy }
+import ./scores { RawScores }
+import ./snapshot { Snapshot }
+
+pub fn fetch_snapshot(
+  school: lms.Client,
+  take late_policy: Policy,
+  take raw_scores: RawScores,
+) -> Snapshot {
+  claim before web.Client.send(_, _, request) { request.method == "GET" }
+
+  // The free days are those that this policy gives this assignment.
+  claim before fetch_others(source, given) { identical(source, school) and given == late_policy }
+  claim if succeeds {
+    result.policy == late_policy
+      and identical(result.scores, raw_scores)
+      and last lms.Client.fetch(source) returned work
+      and identical(source, school)
+      and identical(result.work, work)
+      and last fetch_others returned others
+      and identical(result.others, others)
+  } else {
+    fails Failure.cannot_fetch(_)
+  }
+
+  work = school.fetch() catch e {
+    fail Failure.cannot_fetch("can't fetch the assignment, so nothing was posted: {e}")
+  }
+
+  others = fetch_others(school, late_policy)
+  Snapshot { policy: late_policy, scores: raw_scores, work, others }
+}
 
 // Returns the other assignments that this one shares free late days with, or none if it isn't
 // listed.
-pub fn fetch_others(school: lms.Client, late_policy: Policy) -> Ledger? {
+fn fetch_others(school: lms.Client, late_policy: Policy) -> Ledger? {
   claim if fails { fails Failure.cannot_fetch(_) }
   claim if late_policy.free_late_days is some(terms)
       and any assignment in terms.assignments { assignment == school.assignment } {

@@ -7,7 +7,6 @@
 import cli
 import io
 import web
-import ./coursework { Coursework }
 import ./failure { Failure }
 import ./fetching
 import ./gradebook { Gradebook }
@@ -15,13 +14,11 @@ import ./inputs
 import ./ledger { Ledger }
 import ./lms
 import ./pacing { CallsPerSecond, Pace }
-import ./plan
-import ./policy { Policy }
+import ./plan { Entry }
 import ./report
 import ./rules
-import ./scores { RawScores }
 import ./settling
-import ./sync
+import ./sync { Summary }
 
 // Every grade goes through the function that posts its comment first, and every call is paced.
 claim never uses Gradebook except [gradebook.publish, Gradebook.check_health]
@@ -51,47 +48,26 @@ claim never uses Stdout except [io.write_stdout, cli.read, cli.report]
 // No student is posted to twice in the whole run.
 claim before gradebook.publish(student, _) { gradebook.publish(student, _) never called }
 
-// A student is only ever given the grade that they earned, only if they don't have it already, and
-// only once its comment is the last that they were told. A score for other work is never used. Any
-// free days behind the grade are on record first, and no extension has lowered it.
+// A student only ever gets the grade that they earned, after its comment, and only if it's news.
 claim before lms.Client.post_grade(school, student, score) {
-  last inputs.read_policy returned late_policy
-    and last inputs.read_scores returned raw_scores
-    and last lms.Client.fetch(source) returned work
+  last fetching.fetch_snapshot(source) returned seen
     and identical(source, school)
-    and last fetching.fetch_others returned others
-    and rules.earned(late_policy, work, raw_scores, others, student) is some(mark)
-    and not rules.is_held_back(late_policy, work, raw_scores, student)
-    and score == mark.score
-    and rules.is_no_lower_for_extensions(late_policy, work, raw_scores, others, student, score)
-    and not rules.holds_grade(work.submissions[student], score)
-    and (rules.was_told(work, work.submissions[student], mark)
-      or lms.Client.post_comment(_, student, mark.comment) returned :accepted)
-    and rules.records_days_in_hand(mark, others, student)
-    and if mark.record is some(record) {
-      rules.days_recorded(work.submissions, work.submissions[student]) == record.used
-        or lms.Client.post_comment(_, student, mark.comment) returned :accepted
-    }
+    and rules.may_post_grade(seen, student, score)
 }
 
-// A student only ever gets the comment for the grade that they earned, and only if it's news. It
-// never records a free day that they don't have, or announces a grade that an extension lowered.
+// They only ever get the comment for that grade, and only if it's news too.
 claim before lms.Client.post_comment(school, student, text) {
-  last inputs.read_policy returned late_policy
-    and last inputs.read_scores returned raw_scores
-    and last lms.Client.fetch(source) returned work
+  last fetching.fetch_snapshot(source) returned seen
     and identical(source, school)
-    and last fetching.fetch_others returned others
-    and rules.earned(late_policy, work, raw_scores, others, student) is some(mark)
-    and not rules.is_held_back(late_policy, work, raw_scores, student)
-    and text == mark.comment
-    and rules.is_no_lower_for_extensions(late_policy, work, raw_scores, others, student, mark.score)
-    and rules.records_days_in_hand(mark, others, student)
-    and if rules.holds_grade(work.submissions[student], mark.score) {
-      rules.needs_correction(work, work.submissions[student], mark)
-    } else {
-      not rules.was_told(work, work.submissions[student], mark)
-    }
+    and rules.may_post_comment(seen, student, text)
+}
+
+// What they earned goes by the teacher's own policy and scores.
+claim before fetching.fetch_snapshot(_, given_policy, given_scores) {
+  last inputs.read_policy returned late_policy
+    and given_policy == late_policy
+    and last inputs.read_scores returned raw_scores
+    and identical(given_scores, raw_scores)
 }
 
 // Applies late penalties to raw scores, and posts the grades. Set LMS_URL and LMS_TOKEN first.
@@ -132,103 +108,51 @@ fn run(options: Options, assignment: Str, scores_file: cli.File) {
   // A run posts only to its own assignment, with the free days that the policy gives that one.
   claim before lms.Client.post_comment(school, _, _) { is_for(school, options.course, assignment) }
   claim before lms.Client.post_grade(school, _, _) { is_for(school, options.course, assignment) }
-  claim before fetching.fetch_others(school, given) {
-    is_for(school, options.course, assignment)
-      and last inputs.read_policy returned late_policy
-      and given == late_policy
-  }
+  claim before fetching.fetch_snapshot(school, _, _) { is_for(school, options.course, assignment) }
 
-  // A real run succeeds, or just loses its report, only if every raw score's grade is in place, and
-  // no comment is left to say otherwise.
-  claim if (succeeds or fails Failure.report_lost) and not options.dry_run {
-    last inputs.read_policy returned late_policy
-      and last inputs.read_scores returned raw_scores
-      and last lms.Client.fetch returned work
-      and last fetching.fetch_others returned others
-      and every student, _ in raw_scores {
-        is_in_place(late_policy, work, raw_scores, others, student)
-      }
-  }
-
-  // A student who's held back is never passed over, even in a dry run or if their grade is in
-  // place.
+  // A run succeeds, or just loses its report, only if nobody is held back. After a real one, every
+  // raw score's grade is in place.
   claim if succeeds or fails Failure.report_lost {
-    last inputs.read_policy returned late_policy
-      and last inputs.read_scores returned raw_scores
-      and last lms.Client.fetch returned work
-      and every student, _ in raw_scores {
-        not rules.is_held_back(late_policy, work, raw_scores, student)
-      }
+    last fetching.fetch_snapshot returned seen and every student, _ in seen.scores {
+      not rules.is_held_back(seen, student)
+        and (options.dry_run or rules.is_in_place(seen, student))
+    }
   }
 
   // Students only need attention if a post failed, or one of them is held back.
   claim if fails Failure.needs_attention(_) {
     gradebook.publish failed _
-      or (last inputs.read_policy returned late_policy
-        and last inputs.read_scores returned raw_scores
-        and last lms.Client.fetch returned work
-        and any student, _ in raw_scores {
-          rules.is_held_back(late_policy, work, raw_scores, student)
-        })
+      or (last fetching.fetch_snapshot returned seen
+        and any student, _ in seen.scores { rules.is_held_back(seen, student) })
   }
 
   late_policy = inputs.read_policy(options.policy)
   raw_scores = inputs.read_scores(scores_file)
   school = lms.Client { api: inputs.read_settings(), course: options.course, assignment }
-
-  work = school.fetch() catch e {
-    fail Failure.cannot_fetch("can't fetch the assignment, so nothing was posted: {e}")
-  }
-
-  others = fetching.fetch_others(school, late_policy)
-  entries = plan.make(late_policy, work, raw_scores, others)
-  summary = with Gradebook = school { sync.run(entries, options.dry_run) }
+  seen = fetching.fetch_snapshot(school, late_policy, raw_scores)
+  summary = carry_out(school, plan.make(seen), options.dry_run)
   if summary.needing_attention > 0 {
     fail Failure.needs_attention("students who need attention: {summary.needing_attention}")
   }
 
-  // The plan is right for each student, and all of it was accepted.
-  prove every entry in entries { entry.verdict is not :skip(:held(_)) }
-
-  prove every entry in entries {
-    if not options.dry_run
-        and entry.verdict is :change(change)
-        and change.posts is not :grade_only {
-      lms.Client.post_comment(_, entry.student, change.mark.comment) returned :accepted
-    }
-  }
-
-  prove every entry in entries {
-    if not options.dry_run
-        and entry.verdict is :change(change)
-        and change.posts is not :comment_only {
-      lms.Client.post_grade(_, entry.student, change.mark.score) returned :accepted
-    }
-  }
-
-  prove every entry in entries { plan.is_right(entry, late_policy, work, raw_scores, others) }
-
   if summary.is_report_lost { fail Failure.report_lost }
+}
+
+fn carry_out(school: lms.Client, entries: [Entry], is_dry_run: Bool) -> Summary {
+  proved require plan.has_each_student_once(entries)
+
+  // sync.run claims this of any Gradebook, and the claims above need it of the learning system.
+  claim if result.needing_attention == 0 and not is_dry_run {
+    every entry in entries {
+      if entry.verdict is :change(change) { rules.was_carried_out(entry.student, change) }
+    }
+  }
+
+  with Gradebook = school { sync.run(entries, is_dry_run) }
 }
 
 spec fn is_for(school: lms.Client, course: Str, assignment: Str) -> Bool {
   school.course == course and school.assignment == assignment
-}
-
-spec fn is_in_place(
-  late_policy: Policy,
-  work: Coursework,
-  raw_scores: RawScores,
-  others: Ledger?,
-  student: Str,
-) -> Bool {
-  rules.earned(late_policy, work, raw_scores, others, student) is some(mark)
-    and if rules.holds_grade(work.submissions[student], mark.score) {
-      not rules.needs_correction(work, work.submissions[student], mark)
-        or lms.Client.post_comment(_, student, mark.comment) returned :accepted
-    } else {
-      lms.Client.post_grade(_, student, mark.score) returned :accepted
-    }
 }
 
 // Returns the exit code.

@@ -8,7 +8,8 @@ import ./ledger { Ledger }
 import ./marking { Mark }
 import ./policy { Policy }
 import ./rules
-import ./scores { RawScore, RawScores }
+import ./scores { RawScore }
+import ./snapshot { Snapshot }
 
 pub data Entry { student: StudentId, verdict: Verdict }
 
@@ -34,16 +35,10 @@ pub data Change { previous_grade: F64?, mark: Mark, posts: Posts }
 pub type Posts = comment_and_grade | grade_only | comment_only
 
 // Returns an entry for each student who has a raw score, in their order, and then for each one who
-// has submitted work that isn't scored yet. `others` has the assignments that this one shares free
-// late days with, and is none if it gets no such days.
-pub fn make(
-  policy: Policy,
-  work: Coursework,
-  scores: RawScores,
-  others: Ledger? = none,
-) -> List<Entry> {
-  claim every entry in result { is_right(entry, policy, work, scores, others) }
-  claim every student, _ in scores {
+// has submitted work that isn't scored yet.
+pub fn make(seen: Snapshot) -> List<Entry> {
+  claim every entry in result { is_right(entry, seen) }
+  claim every student, _ in seen.scores {
     any entry in result { entry.student == student }
   }
 
@@ -52,32 +47,30 @@ pub fn make(
   // An extension never costs a student anything.
   claim every entry in result {
     if entry.verdict is :change(change) {
-      rules.is_no_lower_for_extensions(
-        policy, work, scores, others, entry.student, change.mark.score,
-      )
+      rules.is_no_lower_for_extensions(seen, entry.student, change.mark.score)
     }
   }
 
-  scored = scores.map((student, raw) => Entry {
+  scored = seen.scores.map((student, raw) => Entry {
     student,
-    verdict: decide(policy, work, student, raw, others),
+    verdict: decide(seen.policy, seen.work, student, raw, seen.others),
   })
 
   prove every entry in scored {
-    (entry.verdict is :skip(:held(:other_work(_))))
-      == rules.scored_other_work(work, scores, entry.student)
+    (entry.verdict is :skip(:held(:other_work(_)))) == rules.scored_other_work(seen, entry.student)
   }
 
   prove every entry in scored {
     entry.verdict is :skip(:held(:other_work(_)))
       or (entry.verdict is :skip(:held(:early_extension(_))))
-        == rules.missed_early_extension(policy, work, entry.student)
+        == rules.missed_early_extension(seen, entry.student)
   }
 
-  prove every entry in scored { is_right(entry, policy, work, scores, others) }
+  prove every entry in scored { is_right(entry, seen) }
 
-  waiting = work.submissions.keys().filter(
-    student => work.submissions[student].submitted_at is not none and not scores.has(student)
+  waiting = seen.work.submissions.keys().filter(
+    student => seen.work.submissions[student].submitted_at is not none
+      and not seen.scores.has(student)
   )
   scored + waiting.map(student => Entry { student, verdict: :skip(:not_scored) })
 }
@@ -89,34 +82,29 @@ pub spec fn has_each_student_once(entries: [Entry]) -> Bool {
 }
 
 // The verdict follows from this student's own score and submission.
-pub spec fn is_right(
-  entry: Entry,
-  policy: Policy,
-  work: Coursework,
-  scores: RawScores,
-  others: Ledger?,
-) -> Bool {
-  if not scores.has(entry.student) { return entry.verdict is :skip(:not_scored) }
-  mark = rules.earned(policy, work, scores, others, entry.student)
-    else return entry.verdict is :skip(:held(:no_submission))
-  if rules.scored_other_work(work, scores, entry.student) {
+pub spec fn is_right(entry: Entry, seen: Snapshot) -> Bool {
+  if not seen.scores.has(entry.student) { return entry.verdict is :skip(:not_scored) }
+  mark = rules.earned(seen, entry.student) else return entry.verdict is :skip(:held(:no_submission))
+  if rules.scored_other_work(seen, entry.student) {
     return entry.verdict is :skip(:held(:other_work(_)))
   }
 
-  if rules.missed_early_extension(policy, work, entry.student) {
+  if rules.missed_early_extension(seen, entry.student) {
     return entry.verdict is :skip(:held(:early_extension(_)))
   }
 
-  if not rules.records_days_in_hand(mark, others, entry.student) { return false }
-  submission = work.submissions[entry.student]
+  if not rules.records_days_in_hand(mark, seen.others, entry.student) { return false }
+  submission = seen.work.submissions[entry.student]
   is_graded = rules.holds_grade(submission, mark.score)
   match entry.verdict {
     :skip(:not_scored | :held(_)) => false
-    :skip(:unchanged) => is_graded and not rules.needs_correction(work, submission, mark)
+    :skip(:unchanged) => is_graded and not rules.needs_correction(seen.work, submission, mark)
     :change(change) => change.mark == mark and match change.posts {
-      :comment_and_grade => not is_graded and not rules.was_told(work, submission, mark)
-      :grade_only => not is_graded and rules.was_told(work, submission, mark)
-      :comment_only => is_graded and rules.needs_correction(work, submission, mark)
+      :comment_and_grade => not is_graded and not rules.was_told(seen.work, submission, mark)
+      :grade_only => not is_graded
+        and rules.was_told(seen.work, submission, mark)
+        and rules.has_days_on_record(seen.work, submission, mark)
+      :comment_only => is_graded and rules.needs_correction(seen.work, submission, mark)
     }
   }
 }
@@ -174,6 +162,7 @@ fn posts_for(work: Coursework, submission: Submission, mark: Mark) -> Posts? {
     == not rules.holds_grade(submission, mark.score)
   claim (result == :grade_only)
     == (not rules.holds_grade(submission, mark.score) and rules.was_told(work, submission, mark))
+  claim if result == :grade_only { rules.has_days_on_record(work, submission, mark) }
 
   // A comment goes alone just when the grade is right, and the student was last told another or
   // has other free days recorded.

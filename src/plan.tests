@@ -60,7 +60,8 @@ test "nothing is posted for a student who lacks a score or a submission" {
     Submission { ..handed_in("bo", 0s), submitted_at: none },
     Submission { ..handed_in("cy", 0s), submitted_at: none },
   ])
-  expect make(usual_policy, work, scores.parse("student,score\nbo,90\ntypo,90\n")) == [
+  raw_scores = scores.parse("student,score\nbo,90\ntypo,90\n")
+  expect make(Snapshot { policy: usual_policy, scores: raw_scores, work }) == [
     Entry { student: "bo", verdict: :skip(:held(:no_submission)) },
     Entry { student: "typo", verdict: :skip(:held(:no_submission)) },
     Entry { student: "ann", verdict: :skip(:not_scored) },
@@ -118,7 +119,8 @@ test "a submission that's gone is missing, whichever was scored" {
 fn verdict_with(extensions: [Duration], submission: Submission, row: Str = "ann,90,") -> Verdict {
   granted = extensions.map(extra => Extension { student: "ann", due_at: due + extra })
   raw_scores = scores.parse("student,score,submitted_at\n{row}\n")
-  make(usual_policy, essay([submission], granted), raw_scores)[0].verdict
+  work = essay([submission], granted)
+  make(Snapshot { policy: usual_policy, scores: raw_scores, work })[0].verdict
 }
 
 test "work past an early extension's grace window is held back, even if its grade is there" {

@@ -9,6 +9,7 @@ import ./pacing { Pace }
 import ./samples { essay, handed_in, usual_policy }
 import ./scores { RawScore, RawScores }
 import ./settling { Settling }
+import ./snapshot { Snapshot }
 
 with fake_net,
   Stdout = system.FakeStdout.new(),
@@ -73,7 +74,7 @@ fn Transcript.gap_before(self, call: Int) -> Duration {
 fn sync_with(script: [Answer], students: [Text] = ["ann", "bo"]) -> Transcript {
   work = essay(students.map(student => handed_in(student, 1h)))
   raw_scores: RawScores = Map.of(students, student => (student, RawScore { points: 90 }))
-  entries = plan.make(usual_policy, work, raw_scores)
+  entries = plan.make(Snapshot { policy: usual_policy, scores: raw_scores, work })
   var transcript = Transcript {}
   outcome = with_peers(
     72h,
