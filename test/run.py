@@ -1,8 +1,6 @@
 #!/usr/bin/env python3
-# Runs the built program, $PROGRAM, over real sockets, for a class of 2,000 students. The learning
-# system asks it to slow down once, and rejects one student's comment. Then some scores change, and
-# change back. Some students resubmit, three get a 500 and one gets a sign-in page. Then the class
-# shares its free late days between two more essays. Last, the policy gets a time zone.
+# Runs the built program, $PROGRAM, over real sockets, for a class of 2,000 students. The steps at
+# the end run in order, and each starts with the learning system as the one before left it.
 import copy
 import datetime
 import http.server
@@ -23,6 +21,19 @@ DUE = datetime.datetime(2027, 2, 1, 17, tzinfo=datetime.timezone.utc)
 # The hours after the original deadline, the days of extension, and the grade for a raw 87.5.
 CASES = [(-1, 0, 87.5), (0.25, 0, 87.5), (26, 0, 67.5), (100, 0, 62.5), (169, 0, 0), (241, 10, 77.5)]
 
+# For each of CASES, the grades for essay2 and essay3 with free late days, and the balance after both.
+TERM = [
+    (87.5, 87.5, "3 left"),
+    (87.5, 87.5, "3 left"),
+    (87.5, 77.5, "0 left (essay2 2, essay3 1)"),
+    (62.5, 62.5, "3 left"),
+    (0, 0, "3 left"),
+    (87.5, 87.5, "1 left (essay2 1, essay3 1)"),
+]
+
+POLICY = {"grace_minutes": 15, "percent_per_day": 10, "cap_percent": 25, "cutoff_days": 7}
+FREE_LATE_DAYS = {"per_student": 3, "per_assignment": 2, "assignments": ["essay1", "essay2", "essay3"]}
+
 submissions, extensions, expected = {}, [], {}
 for number in range(CLASS_SIZE):
     student = f"student {number}"
@@ -32,8 +43,11 @@ for number in range(CLASS_SIZE):
     if extra_days:
         extensions.append({"student": student, "due_at": (DUE + datetime.timedelta(days=extra_days)).isoformat()})
 
+outcomes = {student: TERM[number % len(TERM)] for number, student in enumerate(submissions)}
+rescored = [student for student in submissions if expected[student] > 0][:50]
+
 course = {"essay1": submissions, "essay2": copy.deepcopy(submissions), "essay3": copy.deepcopy(submissions)}
-closed_to_comments = {"student 7"}
+closed_to_comments = set()
 broken_comments = {}
 write_times = []
 graded_without_comment = []
@@ -62,7 +76,7 @@ class LearningSystem(http.server.BaseHTTPRequestHandler):
 
     def do_POST(self):
         submission, body = self.read_write()
-        if len(write_times) == 1:
+        if len(write_times) == 1:  # The very first post is asked to slow down.
             return self.reply(429, {}, retry_after="2")
         if submission["student"] in closed_to_comments:
             return self.reply(422, {})
@@ -108,6 +122,10 @@ def run_program(*options, exit_code):
     return run.stdout
 
 
+def write_policy(**fields):
+    pathlib.Path("policy.json").write_text(json.dumps({**POLICY, **fields}))
+
+
 def write_scores(students, raw):
     pathlib.Path("scores.csv").write_text("student,score\n" + "".join(f"{student},{raw}\n" for student in students))
 
@@ -116,85 +134,99 @@ def grades(assignment="essay1"):
     return {student: submission["grade"] for student, submission in course[assignment].items()}
 
 
+def check_balances():
+    balances = run_program("--balances", exit_code=0).splitlines()
+    assert balances == [f"{student}: {outcomes[student][2]}" for student in sorted(outcomes)]
+
+
+def a_dry_run_posts_nothing():
+    write_policy()
+    write_scores(submissions, 87.5)
+    assert sync("--dry-run", exit_code=0).count(": would post ") == CLASS_SIZE
+    assert not write_times
+
+
+def a_run_keeps_a_wait_and_goes_on_past_a_rejected_comment():
+    closed_to_comments.add("student 7")
+    assert "student 7: NOT POSTED" in sync(exit_code=1)
+    assert write_times[1] - write_times[0] >= 2
+    assert grades() == {**expected, "student 7": None}
+    closed_to_comments.clear()
+
+
+def the_next_run_only_posts_what_was_left():
+    writes_before = len(write_times)
+    assert sync(exit_code=0).count(": unchanged") == CLASS_SIZE - 1
+    assert len(write_times) == writes_before + 2
+    assert grades() == expected
+    assert all(len(submission["comments"]) == 1 for submission in submissions.values())
+
+
+def scores_that_change_and_change_back_get_a_comment_each_time():
+    write_scores(rescored, 97.5)
+    sync(exit_code=0)
+    assert grades() == {**expected, **{student: expected[student] + 10 for student in rescored}}
+
+    write_scores(submissions, 87.5)
+    assert sync(exit_code=0).count(": unchanged") == CLASS_SIZE - len(rescored)
+    assert grades() == expected
+    assert all(len(submissions[student]["comments"]) == 3 for student in rescored)
+
+
+def resubmissions_500s_and_a_sign_in_page_only_affect_their_own_students():
+    # Only the earlier comments say which work was scored, for the students who resubmit.
+    resubmitted = list(submissions)[100:]
+    for student in resubmitted:
+        submissions[student]["submitted_at"] = "2027-03-01T09:00:00.6+01:00"
+    broken_comments.update(zip(rescored, [500, 500, 500, 200]))
+    write_scores([*rescored, *resubmitted], 97.5)
+    report = sync(exit_code=1)
+    assert report.count(", but the latest is of 2027-03-01T08:00:00Z\n") == len(resubmitted)
+    assert report.count("the comment wasn't confirmed") == len(broken_comments)
+    regraded = {student: expected[student] + 10 for student in rescored if student not in broken_comments}
+    assert grades() == {**expected, **regraded}
+    broken_comments.clear()
+
+
+def two_more_essays_share_free_late_days():
+    write_policy(free_late_days=FREE_LATE_DAYS)
+    write_scores(submissions, 87.5)
+    for column, assignment in enumerate(["essay2", "essay3"]):
+        sync(assignment=assignment, exit_code=0)
+        assert grades(assignment) == {student: outcome[column] for student, outcome in outcomes.items()}
+
+    assert sync(assignment="essay2", exit_code=0).count(": unchanged") == CLASS_SIZE
+    check_balances()
+
+
+def a_new_time_zone_only_shows_in_comments_that_are_due_anyway():
+    write_policy(free_late_days=FREE_LATE_DAYS, time_zone="America/New_York")
+    writes_before = len(write_times)
+    assert sync(assignment="essay2", exit_code=0).count(": unchanged") == CLASS_SIZE
+    assert len(write_times) == writes_before
+
+    write_scores(rescored, 97.5)
+    sync(assignment="essay2", exit_code=0)
+    for student in rescored:
+        submission = course["essay2"][student]
+        shown = datetime.datetime.fromisoformat(submission["submitted_at"]) - datetime.timedelta(hours=5)
+        assert f"on {shown:%Y-%m-%d at %H:%M:%S} America/New_York, and" in submission["comments"][-1]["text"]
+        assert submission["grade"] == outcomes[student][0] + 10
+    check_balances()
+
+
 server = http.server.ThreadingHTTPServer(("127.0.0.1", int(os.environ["PORT"])), LearningSystem)
 threading.Thread(target=server.serve_forever, daemon=True).start()
 
-policy = {"grace_minutes": 15, "percent_per_day": 10, "cap_percent": 25, "cutoff_days": 7}
-pathlib.Path("policy.json").write_text(json.dumps(policy))
-write_scores(submissions, 87.5)
-
-assert sync("--dry-run", exit_code=0).count(": would post ") == CLASS_SIZE
-assert not write_times
-
-assert "student 7: NOT POSTED" in sync(exit_code=1)
-assert write_times[1] - write_times[0] >= 2
-assert grades() == {**expected, "student 7": None}
-
-closed_to_comments.clear()
-writes_before = len(write_times)
-assert sync(exit_code=0).count(": unchanged") == CLASS_SIZE - 1
-assert len(write_times) == writes_before + 2
-assert grades() == expected and not graded_without_comment
-assert all(len(submission["comments"]) == 1 for submission in submissions.values())
-
-# Each of these grades needs a new comment, though an older one may give the same score.
-rescored = [student for student in submissions if expected[student] > 0][:50]
-write_scores(rescored, 97.5)
-sync(exit_code=0)
-assert grades() == {**expected, **{student: expected[student] + 10 for student in rescored}}
-
-write_scores(submissions, 87.5)
-assert sync(exit_code=0).count(": unchanged") == CLASS_SIZE - len(rescored)
-assert grades() == expected and not graded_without_comment
-assert all(len(submissions[student]["comments"]) == 3 for student in rescored)
-
-# Only the earlier comments say which work was scored, for the students who resubmit.
-resubmitted = list(submissions)[100:]
-for student in resubmitted:
-    submissions[student]["submitted_at"] = "2027-03-01T09:00:00.6+01:00"
-broken_comments.update(zip(rescored, [500, 500, 500, 200]))
-write_scores([*rescored, *resubmitted], 97.5)
-report = sync(exit_code=1)
-assert report.count(", but the latest is of 2027-03-01T08:00:00Z\n") == len(resubmitted)
-assert report.count("the comment wasn't confirmed") == len(broken_comments)
-regraded = {student: expected[student] + 10 for student in rescored if student not in broken_comments}
-assert grades() == {**expected, **regraded} and not graded_without_comment
-
-# For each of CASES, the grades for essay2 and essay3, and the balance after both.
-TERM = [
-    (87.5, 87.5, "3 left"),
-    (87.5, 87.5, "3 left"),
-    (87.5, 77.5, "0 left (essay2 2, essay3 1)"),
-    (62.5, 62.5, "3 left"),
-    (0, 0, "3 left"),
-    (87.5, 87.5, "1 left (essay2 1, essay3 1)"),
-]
-outcomes = {student: TERM[number % len(TERM)] for number, student in enumerate(submissions)}
-
-broken_comments.clear()
-policy["free_late_days"] = {"per_student": 3, "per_assignment": 2, "assignments": list(course)}
-pathlib.Path("policy.json").write_text(json.dumps(policy))
-write_scores(submissions, 87.5)
-for column, assignment in enumerate(["essay2", "essay3"]):
-    sync(assignment=assignment, exit_code=0)
-    assert grades(assignment) == {student: outcome[column] for student, outcome in outcomes.items()}
-
-assert sync(assignment="essay2", exit_code=0).count(": unchanged") == CLASS_SIZE
-balances = run_program("--balances", exit_code=0).splitlines()
-assert balances == [f"{student}: {outcomes[student][2]}" for student in sorted(outcomes)]
-assert not graded_without_comment
-
-policy["time_zone"] = "America/New_York"
-pathlib.Path("policy.json").write_text(json.dumps(policy))
-writes_before = len(write_times)
-assert sync(assignment="essay2", exit_code=0).count(": unchanged") == CLASS_SIZE
-assert len(write_times) == writes_before
-
-write_scores(rescored, 97.5)
-sync(assignment="essay2", exit_code=0)
-for student in rescored:
-    submission = course["essay2"][student]
-    shown = datetime.datetime.fromisoformat(submission["submitted_at"]) - datetime.timedelta(hours=5)
-    assert f"on {shown:%Y-%m-%d at %H:%M:%S} America/New_York, and" in submission["comments"][-1]["text"]
-    assert submission["grade"] == outcomes[student][0] + 10
-assert run_program("--balances", exit_code=0).splitlines() == balances
+for step in [
+    a_dry_run_posts_nothing,
+    a_run_keeps_a_wait_and_goes_on_past_a_rejected_comment,
+    the_next_run_only_posts_what_was_left,
+    scores_that_change_and_change_back_get_a_comment_each_time,
+    resubmissions_500s_and_a_sign_in_page_only_affect_their_own_students,
+    two_more_essays_share_free_late_days,
+    a_new_time_zone_only_shows_in_comments_that_are_due_anyway,
+]:
+    print(step.__name__, flush=True)
+    step()
+    assert not graded_without_comment
