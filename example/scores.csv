@@ -1,0 +1,5 @@
+student,score
+ann,90
+bo,87.5
+cy,80
+di,
