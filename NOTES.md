@@ -26,92 +26,68 @@
     accepted, if the learning system saves each within 30 s.
 
 ## Other rules
-- Raw scores only come from the teacher's file. They're never read back from the learning system,
-  where a second run would take a penalized grade for a raw one.
-- The daily penalty and the cap are percentages of the possible points, so an assignment that's
-  worth 0 points has no penalty before the cutoff.
-- The grace window doesn't move the deadline. Once it's missed, late days count from the deadline.
-- An extension moves the final cutoff, so work that meets an extension is never given a zero.
-- Of several extensions for one student, the latest date counts. One that's earlier than the
-  assignment's deadline is still the deadline in the comment for work that met it.
-- The line for a missed early extension gives whole seconds, so its two times can look the same.
-- A late day is 24 hours, whatever the local clocks do. Comments give their times in the policy's
-  `time_zone`, or in UTC without one.
-- A `time_zone` of null is the same as none. Names are compared exactly, so `america/new_york` is
-  refused, and an old name such as `US/Eastern` is accepted and counts as another zone.
-- Adding, changing or removing `time_zone` posts nothing for a student who's otherwise unchanged. A
-  grade that's still to be posted gets a new comment first if the latest one names another zone.
-- When the clocks show a time twice, a comment means the first, unless it says "You submitted after
-  the clocks went back." of the work, or "The deadline was after the clocks went back." of the
-  student's deadline, extended or not.
-- An older comment that lacks the deadline's sentence stays if the student is otherwise unchanged. A
-  grade that's still to be posted gets a new comment first.
-- A comment's submission time is read back in the zone that the comment names. If a later build
-  has other rules for that zone at that time, the student needs attention until `submitted_at` is
-  given.
-- A time that would fall outside the years 0 to 9999 in the zone is given in UTC, and says so.
-- Work that comes exactly at the end of the grace window, a late day or the cutoff is still inside it.
+SPEC.md and README.md give the rest.
+
+### The input
 - A policy whose grace window ends after its cutoff is refused, since rules 2 and 4 would conflict.
-- A deduction is rounded down to a hundredth of a point, in the student's favor.
+- A `time_zone` or a `free_late_days` of null is the same as none, and the list of assignments may
+  be empty.
+- Ids and zones' names are compared exactly. So `--assignment Essay1` isn't listed by `essay1`,
+  `america/new_york` is refused, and an old name such as `US/Eastern` counts as another zone.
+- An id is unusable just when the HTTP client won't send it: it's empty, or a server could read a
+  part of it as `.`, `..` or a NUL, as with `..;a`, `%2e` and `%00`. A student who has such an id in
+  the learning system, but no row in the scores, is skipped like any other.
+- What this run doesn't use is checked too: an id or a `submitted_at` beside a blank score, an id in
+  the policy's list, and two columns of the same name.
+- A `submitted_at` needs its seconds, and an offset such as `Z` or `-05:00`. In a misspelling of its
+  heading, a tab, a line break or a no-break space counts as a space.
+- A student who's listed twice, in the scores or in any fetched submissions, stops the run before
+  any post. So does an assignment with no deadline, but the others that share its free days need
+  none.
+- `--dry-run` makes no difference to `--balances`.
+
+### The score
+- Raw scores only come from the teacher's file, and it wins: a grade that was changed by hand in the
+  learning system is overwritten. To keep it, leave that student's score blank.
 - A raw score may be above the possible points, as extra credit.
-- On-time work gets a comment too, which says that nothing was deducted.
-- A student with a raw score but no submission gets no grade, and needs attention. Missing work is
-  never given a zero.
+- Work that comes exactly at the end of the grace window, a late day or the cutoff is still inside it.
+- A deduction is rounded down to a hundredth of a point, in the student's favor.
+- Free days depend on lateness alone, even if they save no points, as with a raw score of 0 or an
+  assignment that's worth 0 points.
+- Work that met an early extension is given that as its deadline in the comment. The line for work
+  that missed one gives whole seconds, so its two times can look the same.
+
+### Earlier comments
+- A grade that's still to be posted goes without a new comment just when the syncer's latest is the
+  same, word for word, apart from the free days left. So an older one that lacks "The deadline was
+  after the clocks went back." is replaced then, but not while the student is unchanged.
 - Scoring a resubmission posts nothing if its grade is already there, and it uses the free days that
   are recorded. The latest comment then still gives the earlier time, so the student needs attention
   again if their `submitted_at` is cleared.
-- A `submitted_at` cell is checked even beside a blank score. It needs its seconds, and an offset
-  such as `Z` or `-05:00`.
-- In a misspelled `submitted_at` heading, a tab, a line break or a no-break space counts as a space.
-- An id is unusable just when the HTTP client won't send it: it's empty, or a server could read a
-  part of it as `.`, `..` or a NUL, as with `..;a`, `%2e` and `%00`. It's refused even beside a
-  blank score, or in a list that this run doesn't use. A student who has such an id in the learning
-  system, but no row in the scores, is skipped like any other.
-- A student who's listed twice, in the scores or in the submissions, stops the run before any post.
-  So does an assignment with no deadline. Of the other assignments that share its free days, only
-  the submissions are fetched, so they need no deadline, but can't list a student twice either.
-- A scores file with two columns of the same name is refused, even if they'd be ignored.
-- A page with no `next` is the last, as if it were null.
-- The scores file wins: a grade that was changed by hand in the learning system is overwritten. To
-  keep it, leave that student's score blank.
-- A comment isn't posted again if it's the syncer's latest one on that submission, or only differs
-  from that in the free days left. So a refused grade goes alone if only "left" has changed.
-- A comment's author is taken for a student if they're listed in that assignment's submissions. If
-  the token's owner is listed, none of their comments count as the syncer's: a comment may then be
-  repeated, a wrong one isn't corrected, no free days are recorded, and only the scores file can say
-  which submission was scored.
-- If the grade is unchanged, but the syncer's latest comment announces another, only a corrected
-  comment is posted. On a listed assignment, that also happens if the free days used aren't those
-  recorded.
-- A comment's "Free late days" sentence still counts if words were added after it. Of two such
-  sentences, the last counts.
-- Free days depend on lateness alone, even if they save no points, as with a raw score of 0 or an
-  assignment that's worth 0 points.
-- Days that a comment gives back are available at once, even if its grade is then refused.
-- A `free_late_days` of null is the same as none, and its list of assignments may be empty. Ids are
-  compared exactly, so `--assignment Essay1` isn't listed by `essay1`.
-- `--dry-run` makes no difference to `--balances`.
-- A call is tried up to six times, with waits that double from 1 s, or as long as Retry-After asks
-  if that's longer.
-- A date in Retry-After is measured from the reply's Date header, or without one, from the teacher's
+- A comment's submission time is read back in the zone that the comment names. If a later build
+  has other rules for that zone at that time, the student needs attention until `submitted_at` is
+  given.
+- A comment's "Free late days" sentence counts even if words were added after it, and of two such
+  sentences the last counts. Days that it gives back are available at once, even if its grade is
+  then refused.
+- If the token's owner is listed in an assignment's submissions, they're taken for a student, and
+  none of their comments there count as the syncer's. A comment may then be repeated, a wrong one
+  isn't corrected, no free days are recorded, and only the scores file can say which submission was
+  scored.
+
+### Failures and other runs
+- The waits between a call's tries double from 1 s, or are as long as Retry-After asks if that's
+  longer. A date there is measured from the reply's Date header, or without one, from the teacher's
   clock.
-- A run doesn't end until the last wait that it was asked for is over, so the next run keeps it too.
-- The learning system is taken to save a write that it queued or didn't confirm within 30 s, or
-  never. One that's saved later, or after its run was killed, can undo the next run's post until a
-  further run.
-- Overlapping runs aren't supported, and nothing stops them. They may each post the same comment, or
-  both exit with 0 and leave one's grade under the other's comment until a further run.
-- A run goes by what it fetched at the start. It misses an extension that's granted meanwhile, and
-  the next run corrects that grade. A resubmission that comes meanwhile is noticed by the next run.
-- A comment that may have been saved, as after a timeout, a 500 or a reply that broke off, isn't
-  sent again in that run, and its grade waits for the next.
-- After a 2xx whose body isn't empty or JSON, a comment or a grade "wasn't confirmed", and isn't
-  sent again in that run. That includes a body that's only spaces, breaks off or is over 16 MiB.
-- A post "wasn't confirmed" if any of its tries may have been saved, even if the last was refused.
-- After three students in a row fail by an outage, a slow-down that doesn't end, a refused token or
-  a 2xx that accepts nothing, the rest aren't tried. A rejected comment or grade only affects its
-  own student.
-- But if the last try for any of those three got a 5xx that isn't a slow-down, the run fetches the
-  assignment again, even if nobody is left. That's one fetch of the assignment alone, without its
-  extensions or submissions. If it succeeds, the run goes on and counts afresh. A sign-in page isn't
-  a success.
+- A post "wasn't confirmed" after a timeout, a 500, a reply that broke off, or a 2xx whose body
+  isn't JSON, is only spaces or is over 16 MiB. Such a comment's grade waits for the next run.
+- The failures that count toward three in a row are an outage, a slow-down that doesn't end, a
+  refused token and a 2xx that accepts nothing. A rejected post only affects its own student.
+- Only a post's last try can call for the further fetch, which is made even if nobody is left. It
+  fetches the assignment alone, and a sign-in page isn't a success. After a success, the run counts
+  afresh.
+- A run goes by what it fetched at the start. An extension or a resubmission that comes meanwhile is
+  left to the next run.
+- A post that's saved more than 30 s late, or after its run was killed, can undo the next run's.
+  Nothing stops runs from overlapping either, and they may each post the same comment, or both exit
+  with 0 and leave one's grade under the other's comment. A further run mends the grade.
