@@ -33,7 +33,8 @@ SPEC.md and README.md give the rest.
 - A `time_zone` or a `free_late_days` of null is the same as none, and the list of assignments may
   be empty.
 - Ids and zones' names are compared exactly. So `--assignment Essay1` isn't listed by `essay1`,
-  `america/new_york` is refused, and an old name such as `US/Eastern` counts as another zone.
+  `america/new_york` is refused, and an old name such as `US/Eastern` is accepted, but counts as
+  another zone.
 - An id is unusable just when the HTTP client won't send it: it's empty, or a server could read a
   part of it as `.`, `..` or a NUL, as with `..;a`, `%2e` and `%00`. A student who has such an id in
   the learning system, but no row in the scores, is skipped like any other.
@@ -50,7 +51,7 @@ SPEC.md and README.md give the rest.
 - Raw scores only come from the teacher's file, and it wins: a grade that was changed by hand in the
   learning system is overwritten. To keep it, leave that student's score blank.
 - A raw score may be above the possible points, as extra credit.
-- Work that comes exactly at the end of the grace window, a late day or the cutoff is still inside it.
+- Work that comes exactly at the end of the grace window, a late day or the cutoff is inside it.
 - A deduction is rounded down to a hundredth of a point, in the student's favor.
 - Free days depend on lateness alone, even if they save no points, as with a raw score of 0 or an
   assignment that's worth 0 points.
@@ -79,8 +80,10 @@ SPEC.md and README.md give the rest.
 - The waits between a call's tries double from 1 s, or are as long as Retry-After asks if that's
   longer. A date there is measured from the reply's Date header, or without one, from the teacher's
   clock.
-- A post "wasn't confirmed" after a timeout, a 500, a reply that broke off, or a 2xx whose body
-  isn't JSON, is only spaces or is over 16 MiB. Such a comment's grade waits for the next run.
+- A comment may have been saved after a timeout, a 500 or a reply that broke off, and its grade then
+  waits for the next run.
+- A 2xx whose body is only spaces, breaks off or is over 16 MiB accepts nothing, and its post
+  "wasn't confirmed".
 - The failures that count toward three in a row are an outage, a slow-down that doesn't end, a
   refused token and a 2xx that accepts nothing. A rejected post only affects its own student.
 - Only a post's last try can call for the further fetch, which is made even if nobody is left. It
